@@ -1,0 +1,93 @@
+// Chooses the words for a reference, once it's known where it and its target are.
+
+import ./numbering
+
+// Where a target's page is, for someone who is reading the reference. Each relation leads to just
+// one page, so a wording that's true names the page as surely as its number does.
+pub type Relation =
+  | same_page
+  | facing_page  // The other page of the open book, whether that's to the left or the right.
+  | overleaf     // The back of a right-hand page.
+  | next_page
+  | previous_page
+
+pub data Wording { when: Relation, text: Text }
+
+// A reference is printed as the first of its alternatives that's true. If none is, it's printed as
+// the target's page number, between `before` and `after`.
+pub data Reference {
+  target: Text,
+  before: Text = "page ",
+  after: Text = "",
+  alternatives: List<Wording> = [],
+}
+
+// The indexes of the pages that a reference's first and last words are on, and of its target's.
+pub data Sightline { first_page: Size, last_page: Size, target_page: Size }
+
+fn Relation.holds(self, page: Size, target_page: Size) -> Bool {
+  claim result == is_true(self, page, target_page)
+
+  is_next = target_page == page + 1
+  is_previous = target_page == page - 1
+  is_left = numbering.side_of(page) is :left
+
+  match self {
+    :same_page => target_page == page
+    :facing_page => if is_left { is_next } else { is_previous }
+    :overleaf => is_next and not is_left
+    :next_page => is_next
+    :previous_page => is_previous
+  }
+}
+
+// A reference that's split between two pages is read from both, and no relation is true of both.
+fn Relation.fits(self, sightline: Sightline) -> Bool {
+  claim result == is_true_throughout(self, sightline)
+
+  sightline.first_page == sightline.last_page
+    and @holds(sightline.first_page, sightline.target_page)
+}
+
+pub fn Reference.numbered(self, label: Str) -> Text { @before + label + @after }
+
+pub fn Reference.text_for(self, sightline: Sightline, front_pages: Size) -> Text {
+  spec label = numbering.label_of(sightline.target_page, front_pages)
+
+  claim match @alternatives.find_where(wording => is_true_throughout(wording.when, sightline)) {
+    some(first_true) => result == @alternatives[first_true].text
+    none => result == @before + label + @after
+  }
+
+  if @alternatives.first_where(wording => wording.when.fits(sightline)) is some(wording) {
+    return wording.text
+  }
+
+  @numbered(numbering.label_of(sightline.target_page, front_pages))
+}
+
+// The claims describe a bound book, whose leaves each have two pages, and which lies open at one
+// spread. The first page is alone in its spread.
+
+spec fn leaf_of(page: Int) -> Int { page / 2 }
+spec fn spread_of(page: Int) -> Int { (page + 1) / 2 }
+
+pub spec fn is_true(relation: Relation, page: Int, target_page: Int) -> Bool {
+  match relation {
+    :same_page => target_page == page
+    :facing_page => target_page != page and spread_of(target_page) == spread_of(page)
+    :overleaf => target_page > page and leaf_of(target_page) == leaf_of(page)
+    :next_page => target_page - page == 1
+    :previous_page => page - target_page == 1
+  }
+}
+
+pub spec fn is_true_throughout(relation: Relation, sightline: Sightline) -> Bool {
+  is_true(relation, sightline.first_page, sightline.target_page)
+    and is_true(relation, sightline.last_page, sightline.target_page)
+}
+
+// A reader who follows a true wording can't arrive at the wrong page.
+pub proof fn a_relation_leads_to_one_page(relation: Relation, page: Size, a: Size, b: Size) {
+  claim if is_true(relation, page, a) and is_true(relation, page, b) { a == b }
+}
