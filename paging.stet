@@ -1,0 +1,103 @@
+// Fills pages with lines. It knows a line only by its height, and by whether a page may end above
+// it.
+
+import ./numbering
+
+// Whether a new page begins at a line. An avoided break is still taken if the lines that it would
+// keep together are taller than a page.
+pub type Break = avoided | allowed | new_page | right_page
+
+// The space above a row is dropped at the top of a page.
+pub data Row { height: Size, space_before: Size = 0, break_before: Break = :allowed }
+
+pub data Position { page: Size, top: Size }
+
+// Returns the position of each row.
+pub fn paginate(rows: [Row], page_height: Size) -> List<Position> {
+  require every row in rows { row.height <= page_height }
+
+  claim is_paged(rows, result, page_height)
+
+  var positions = List<Position>()
+  for at, row in rows {
+    invariant is_paged(rows[..at], positions, page_height)
+    invariant if at > 0 { positions[at - 1].page <= 2 * at }
+
+    if at == 0 {
+      positions.push(Position { page: 0, top: 0 })
+      continue
+    }
+
+    above = positions[at - 1]
+    bottom = above.top + rows[at - 1].height
+    positions.push(
+      if stays_on_page(rows[at..], page_height - bottom) {
+        Position { page: above.page, top: bottom + row.space_before }
+      } else {
+        Position { page: page_after(above.page, row.break_before), top: 0 }
+      }
+    )
+  }
+
+  positions
+}
+
+// Whether the first of these rows goes on a page that has this much room left.
+fn stays_on_page(rows: [Row], room: Int) -> Bool {
+  require not rows.is_empty(), room >= 0
+
+  claim if result { rows[0].space_before + rows[0].height <= room }
+
+  match rows[0].break_before {
+    :avoided => rows[0].space_before + rows[0].height <= room
+    :allowed => group_fits(rows, room)
+    :new_page | :right_page => false
+  }
+}
+
+// Whether there's room for the first of these rows, and for those that are kept with it.
+fn group_fits(rows: [Row], room: Int) -> Bool {
+  require not rows.is_empty(), room >= 0
+
+  claim if result { rows[0].space_before + rows[0].height <= room }
+
+  var left = room
+  for at, row in rows {
+    invariant left <= room and if at > 0 { rows[0].space_before + rows[0].height <= room }
+
+    if at > 0 and row.break_before is not :avoided { break }
+    left -= row.space_before + row.height
+    if left < 0 { return false }
+  }
+
+  true
+}
+
+fn page_after(page: Size, break_before: Break) -> Size {
+  leaves_blank = break_before is :right_page and numbering.side_of(page) is :right
+  if leaves_blank { page + 2 } else { page + 1 }
+}
+
+// Every row has a position inside a page, and comes straight after the row before it.
+pub spec fn is_paged(rows: [Row], positions: [Position], page_height: Int) -> Bool {
+  positions.size == rows.size
+    and (rows.size == 0 or (positions[0].page == 0 and positions[0].top == 0))
+    and (every at in 0..rows.size { positions[at].top + rows[at].height <= page_height })
+    and every at in 1..rows.size {
+      follows(rows[at], positions[at], rows[at - 1], positions[at - 1])
+    }
+}
+
+// A page is only left blank to reach a right-hand one.
+pub spec fn follows(row: Row, position: Position, row_above: Row, above: Position) -> Bool {
+  is_below =
+    position.page == above.page and position.top == above.top + row_above.height + row.space_before
+
+  is_on_next_page = position.top == 0 and position.page == above.page + 1
+
+  match row.break_before {
+    :avoided | :allowed => is_below or is_on_next_page
+    :new_page => is_on_next_page
+    :right_page => position.top == 0 and position.page == above.page / 2 * 2 + 2
+  }
+}
