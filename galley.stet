@@ -1,0 +1,86 @@
+// What a measuring function is given, and what it returns.
+
+// Where a block came from: a position in the book's front matter or body, or in the contents list.
+pub type Source = front(Size) | body(Size) | contents(Size)
+
+Source is Shown {
+  fn text(self) -> Text {
+    match self {
+      :front(at) => "block {at} of the front matter"
+      :body(at) => "block {at} of the body"
+      :contents(at) => "entry {at} of the contents"
+    }
+  }
+}
+
+// The bytes of a galley's text that came from one piece of its block.
+//
+// If `room_for` isn't empty, the span is a reference whose choices began to cycle. Measure it as
+// one unbreakable word that's as wide as the widest of those texts, which include its own. The
+// block's lines are then the same whichever of them is printed.
+pub data Span { start: Size, end: Size, room_for: List<Text> = [] }
+
+// A block with its references filled in, ready to be broken into lines. It has a span for each of
+// the block's pieces, in order.
+pub data Galley { source: Source, style: Text, text: Text, spans: List<Span> }
+
+// A line starts where the one before it ends, so it includes the spaces at which it's broken. `end`
+// counts bytes of the galley's text. A picture or a rule is a line with no text.
+pub data Line { end: Size, height: Size }
+
+// The first and last of a block's lines that a span is on.
+pub data Extent { first: Size, last: Size }
+
+// Whether these lines divide up the whole text, in order, without splitting a character.
+pub fn divides(lines: [Line], text: Str) -> Bool {
+  claim if result {
+    are_in_order(lines) and lines[lines.size - 1].end == text.size
+  }
+
+  if lines.last()?.end != text.size { return false }
+
+  for at, line in lines {
+    invariant at == 0 or are_in_order(lines[..at])
+
+    if text.slice(start_of(lines, at), line.end) is none { return false }
+  }
+
+  true
+}
+
+pub fn start_of(lines: [Line], at: Size) -> Size {
+  require at < lines.size
+
+  if at == 0 { 0 } else { lines[at - 1].end }
+}
+
+// A span with no text, such as a target's, goes with what follows it. At the very end of a block,
+// it goes with what it follows.
+pub fn extent_of(span: Span, lines: [Line]) -> Extent {
+  proved require are_in_order(lines) and span.start <= span.end <= lines[lines.size - 1].end
+
+  claim result.first <= result.last < lines.size
+  claim start_of(lines, result.first) <= span.start <= lines[result.first].end
+  claim start_of(lines, result.last) <= span.end <= lines[result.last].end
+
+  first = line_after(span.start, lines)
+  if span.start == span.end { return Extent { first, last: first } }
+  Extent { first, last: lines.partition_point(line => line.end < span.end) }
+}
+
+fn line_after(offset: Size, lines: [Line]) -> Size {
+  proved require are_in_order(lines) and offset <= lines[lines.size - 1].end
+
+  claim result < lines.size and start_of(lines, result) <= offset <= lines[result].end
+  claim offset < lines[result].end or offset == start_of(lines, result) or result == lines.size - 1
+
+  reaching = lines.partition_point(line => line.end < offset)
+  is_at_break = offset > 0 and lines[reaching].end == offset and reaching + 1 < lines.size
+  if is_at_break { reaching + 1 } else { reaching }
+}
+
+pub spec fn are_in_order(lines: [Line]) -> Bool {
+  lines.size > 0 and every later in 0..lines.size {
+    every earlier in 0..later { lines[earlier].end <= lines[later].end }
+  }
+}
