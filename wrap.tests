@@ -1,0 +1,58 @@
+import ./galley { Span }
+
+// Each part is a span's text, and the texts that it has room for.
+fn galley_of(parts: [(Str, List<Text>)]) -> Galley {
+  var text = "", spans = List<Span>()
+  for (part, room_for) in parts {
+    spans.push(Span { start: text.size, end: text.size + part.size, room_for })
+    text.add(part)
+  }
+
+  Galley { source: :body(0), style: "", text, spans }
+}
+
+fn wrapped(set: Galley) -> List<Text> {
+  lines = wrap(set, 10, 1, text => text.char_count())
+  List.filled_by(lines.size, at => copy set.text[galley.start_of(lines, at)..lines[at].end])
+}
+
+fn wrapped_text(text: Str) -> Text { wrapped(galley_of([(text, [])])).join("|") }
+
+test wrapped_text {
+  ""                     => ""
+  "one two go"           => "one two go"
+  "one two ten"          => "one two |ten"
+  "één twéé é  ten"      => "één twéé é  |ten"
+  "a unpronounceable b"  => "a |unpronounceable |b"
+  "one\n\n  two \nten\n" => "one\n|\n|  two \n|ten\n"
+}
+
+test "a word can run across spans" {
+  expect wrapped(galley_of([("see page ", []), ("9", []), (".", [])])) == ["see page ", "9."]
+}
+
+test "a reference with room reserved is one word, as wide as its widest text" {
+  room: List<Text> = ["p. 9", "opposite"]
+  expect wrapped(galley_of([("see ", []), ("p. 9", [])])) == ["see p. 9"]
+  expect wrapped(galley_of([("see ", []), ("p. 9", room)])) == ["see ", "p. 9"]
+}
+
+test "any text is divided into lines" (first: Text, second: Text, is_reserved: Bool) {
+  set = galley_of([(first, []), (second, if is_reserved { [second] } else { [] }), (first, [])])
+  expect galley.divides(wrap(set, 10, 1, text => text.size), set.text)
+}
+
+test "a reference's text makes no difference once it has room" (
+  before: Text,
+  after: Text,
+  one: Text,
+  other: Text,
+) {
+  shapes = [one, other].map(text => {
+    set = galley_of([("{before} ", []), (text, [one, other]), (" {after}", [])])
+    lines = wrap(set, 10, 1, part => part.size)
+    (lines.size, galley.extent_of(set.spans[1], lines))
+  })
+
+  expect shapes[0] == shapes[1]
+}
