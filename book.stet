@@ -1,0 +1,33 @@
+// What the user supplies, and what can be wrong with it.
+
+import ./galley { Source }
+import ./wording { Reference }
+
+// A target prints nothing. It gives a name to the place where the next piece begins.
+pub type Piece = text(Text) | target(Text) | reference(Reference)
+
+pub type Start = anywhere | new_page | right_page
+
+// A paragraph, a heading, a figure or anything else that's measured as one. `style` only means
+// something to the measuring function.
+pub data Block {
+  pieces: List<Piece>,
+  style: Text = "",
+  start: Start = :anywhere,
+  space_before: Size = 0,
+  keep_together: Bool = false,
+  keep_with_next: Bool = false,
+}
+
+pub data Book { front: List<Block> = [], body: List<Block> = [] }
+
+pub type Problem = unknown_target(Source, Text) | duplicate_target(Source, Text)
+
+Problem is Shown {
+  fn text(self) -> Text {
+    match self {
+      :unknown_target(source, name) => "{source} refers to \"{name}\", which isn't a target"
+      :duplicate_target(source, name) => "{source} has a second target named \"{name}\""
+    }
+  }
+}
