@@ -21,13 +21,29 @@ pub data Block {
 
 pub data Book { front: List<Block> = [], body: List<Block> = [] }
 
-pub type Problem = unknown_target(Source, Text) | duplicate_target(Source, Text)
+// Heights are whole numbers of any unit, such as lines or hundredths of a point.
+pub data Options {
+  page_height: Size,
+
+  // The fewest lines of a block that may be left at the foot of a page, or carried over to the
+  // next.
+  fewest_lines_at_break: Size = 2,
+}
+
+pub type Problem =
+  | unknown_target(Source, Text)
+  | duplicate_target(Source, Text)
+  | bad_lines(Source)
+  | taller_than_page(Source)
 
 Problem is Shown {
   fn text(self) -> Text {
     match self {
       :unknown_target(source, name) => "{source} refers to \"{name}\", which isn't a target"
       :duplicate_target(source, name) => "{source} has a second target named \"{name}\""
+      :bad_lines(source) =>
+        "the lines measured for {source} don't divide up its whole text in order"
+      :taller_than_page(source) => "{source} has a line that's taller than page_height"
     }
   }
 }

@@ -1,0 +1,38 @@
+// One block, with its references filled in and its text broken into lines.
+
+import ./book { Problem }
+import ./galley { Extent, Galley, Line, Span }
+import ./manuscript { Passage }
+
+// `extents` says which lines each of the block's pieces is on.
+pub data Setting { galley: Galley, lines: List<Line>, extents: List<Extent> }
+
+// `texts` has the text of each of the passage's references.
+pub fn compose(passage: Passage, texts: [Text]) -> Galley {
+  var text = "", spans = List<Span>(), references = 0
+  for piece in passage.block.pieces {
+    start = text.size
+    match piece {
+      :text(words) => text.add(words)
+      :target(_) => {}
+      :reference(_) => {
+        text.add(texts[references])
+        references += 1
+      }
+    }
+
+    spans.push(Span { start, end: text.size })
+  }
+
+  Galley { source: passage.source, style: passage.block.style, text, spans }
+}
+
+// The lines come from the user's measuring function, so they're checked.
+pub fn Setting.new(take measured: Galley, take lines: List<Line>, page_height: Size) -> Setting
+    fails Problem {
+  if not galley.divides(lines, measured.text) { fail :bad_lines(measured.source) }
+  if lines.any(line => line.height > page_height) { fail :taller_than_page(measured.source) }
+
+  extents = measured.spans.map(span => galley.extent_of(span, lines))
+  Setting { galley: measured, lines, extents }
+}

@@ -1,0 +1,28 @@
+import ./book { Block }
+import ./wording { Reference }
+
+fn sample() -> Galley {
+  block = Block {
+    pieces: [:target("a"), :text("See "), :reference(Reference { target: "b" }), :text(".")],
+    style: "note",
+  }
+
+  compose(Passage { source: :body(7), block }, ["page 9"])
+}
+
+test "a galley has its references filled in, and a span for each piece" {
+  expect sample().text == "See page 9." and sample().style == "note"
+  expect sample().spans.map(span => span.end) == [0, 4, 10, 11]
+}
+
+test "each piece is found on its lines" {
+  setting = Setting(sample(), [Line { end: 9, height: 1 }, Line { end: 11, height: 5 }], 5)
+  expect setting.extents.map(extent => (extent.first, extent.last))
+    == [(0, 0), (0, 0), (0, 1), (1, 1)]
+}
+
+test "lines that lose text or can't fit on a page are refused" {
+  expect Setting(sample(), [], 5) fails :bad_lines(:body(7))
+  expect Setting(sample(), [Line { end: 10, height: 1 }], 5) fails :bad_lines(:body(7))
+  expect Setting(sample(), [Line { end: 11, height: 6 }], 5) fails :taller_than_page(:body(7))
+}
