@@ -1,0 +1,79 @@
+// What the user gets back. Pages are known here by their indexes in `Layout.pages`.
+
+import ./galley { Galley, Source }
+import ./manuscript { Manuscript }
+import ./numbering { Side }
+import ./pagination { Pagination }
+import ./setting { Setting }
+import ./wording { Sightline }
+
+// `text` is the bytes from `start` to `end` of the galley at `block` in `Layout.blocks`.
+pub data PlacedLine { block: Size, start: Size, end: Size, text: Text, top: Size, height: Size }
+
+// A blank page has a label and no lines.
+pub data Page { label: Text, side: Side, lines: List<PlacedLine> }
+
+// `source` and `piece` say which of the book's references this is.
+pub data PlacedReference { source: Source, piece: Size, text: Text, sightline: Sightline }
+
+// `blocks` and `references` are in reading order. `targets` has the page of each target.
+pub data Layout {
+  pages: List<Page>,
+  front_pages: Size,
+  blocks: List<Galley>,
+  references: List<PlacedReference>,
+  targets: Map<Text, Size>,
+}
+
+// `texts` has the text to print for each link, which is as long as the text that was measured.
+pub fn assemble(
+  manuscript: Manuscript,
+  settings: [Setting],
+  pagination: Pagination,
+  texts: [Text],
+) -> Layout {
+  blocks = manuscript.passages.map(passage => {
+    setting.compose(passage, texts[passage.first_link..passage.end_link])
+  })
+
+  references = List.filled_by(manuscript.links.size, index => {
+    link = manuscript.links[index]
+    PlacedReference {
+      source: manuscript.passages[link.at.block].source,
+      piece: link.at.piece,
+      text: texts[index],
+      sightline: pagination.sightline(link, settings),
+    }
+  })
+
+  var targets = Map<Text, Size>()
+  for name, mark in manuscript.targets { targets[name] = pagination.page_of(mark, settings) }
+
+  pages = pages_of(blocks, settings, pagination)
+  Layout { pages, front_pages: pagination.front_pages, blocks, references, targets }
+}
+
+fn pages_of(blocks: [Galley], settings: [Setting], pagination: Pagination) -> List<Page> {
+  var pages = List.filled_by(pagination.page_count, page => Page {
+    label: numbering.label_of(page, pagination.front_pages),
+    side: numbering.side_of(page),
+    lines: [],
+  })
+
+  for block, setting in settings {
+    for at, line in setting.lines {
+      position = pagination.positions[block][at]
+      start = galley.start_of(setting.lines, at)
+      pages[position.page].lines.push(PlacedLine {
+        block,
+        start,
+        end: line.end,
+        text: blocks[block].text[start..line.end],
+        top: position.top,
+        height: line.height,
+      })
+    }
+  }
+
+  pages
+}
