@@ -21,9 +21,14 @@ pub data Block {
 
 pub data Book { front: List<Block> = [], body: List<Block> = [] }
 
+pub type PassLimit = Int where it >= 1
+
 // Heights are whole numbers of any unit, such as lines or hundredths of a point.
 pub data Options {
   page_height: Size,
+
+  // The most times that the book is paginated. A book with references needs at least two passes.
+  pass_limit: PassLimit = 50,
 
   // The fewest lines of a block that may be left at the foot of a page, or carried over to the
   // next.

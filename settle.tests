@@ -1,0 +1,111 @@
+// These books have lines of 20 characters, and pages of two lines.
+const options = Options { page_height: 2, fewest_lines_at_break: 1 }
+
+fn measure(galley: Galley) -> List<Line> { wrap(galley, 20, 1, text => text.char_count()) }
+
+fn words(text: Str) -> Block { Block { pieces: [:text(text)] } }
+fn filler(lines: Size) -> List<Block> { List.filled(lines, words("filler")) }
+fn target(name: Str) -> Block { Block { pieces: [:target(name), :text(name)] } }
+
+fn citing(text: Str, reference: Reference) -> Block {
+  Block { pieces: [:text(text), :reference(reference)] }
+}
+
+const see_map = Reference { target: "map" }
+
+const see_map_nearby = Reference {
+  ..see_map,
+  alternatives: [Wording { when: :facing_page, text: "the facing page" }],
+}
+
+fn settled(book: Book) -> Layout {
+  :settled(finished) = lay_out(book, options, measure) else panic("the book didn't settle")
+  finished
+}
+
+fn printed(page: Page) -> Text { page.lines.map(line => line.text).join("|") }
+
+test "an empty book has no pages" { expect settled(Book {}).pages.is_empty() }
+
+test "a reference names its target's page, in the front matter or the body" {
+  finished = settled(Book {
+    front: [citing("See ", see_map), target("preface")],
+    body: filler(2) + [target("map"), citing("See ", Reference { target: "preface" })],
+  })
+
+  expect finished.pages.map(printed)
+    == ["See page 2|preface", "", "filler|filler", "map|See page i"]
+}
+
+test "the facing page is only the other page of the same spread" {
+  cited = citing("See ", see_map_nearby)
+  from_left = settled(Book { body: filler(3) + [cited, target("map")] })
+  from_right = settled(Book { body: filler(1) + [cited, target("map")] })
+  expect from_left.references[0].text == "the facing page"
+  expect from_right.references[0].text == "page 2"
+}
+
+// The line has room for "page 99", but not for "page 100".
+fn book_with_map_after(lines: Size) -> Book {
+  Book { body: [citing("For more see ", see_map)] + filler(lines) + [target("map")] }
+}
+
+test "writing page 100 in place of page 99 can move the target again" {
+  expect settled(book_with_map_after(196)).references[0].text == "page 99"
+
+  finished = settled(book_with_map_after(199))
+  expect printed(finished.pages[0]) == "For more see page |101"
+  expect printed(finished.pages[100]) == "filler|map" and finished.pages[100].label == "101"
+
+  moved = settled(book_with_map_after(198))
+  expect moved.references[0].text == "page 101" and printed(moved.pages[100]) == "map"
+}
+
+test "only a block whose reference changed is measured again" {
+  var measured = List<Text>()
+  var book = book_with_map_after(198)
+  book.body.insert(1, citing("See ", Reference { target: "start" }))
+  book.body.remove(2)
+  book.body[0].pieces.insert(0, :target("start"))
+
+  _ = lay_out(book, options, galley => {
+    measured.push(galley.text)
+    measure(galley)
+  })
+
+  expect measured[book.body.size..]
+    == ["For more see page 100", "See page 1", "For more see page 101"]
+}
+
+test "at the pass limit, a reference that's still wrong is listed and isn't printed" {
+  var book = book_with_map_after(198)
+  book.front.push(Block { pieces: [:target("top"), :reference(Reference { target: "top" })] })
+
+  outcome = lay_out(book, Options { ..options, pass_limit: 2 }, measure)
+  :unsettled(draft, unsettled) = outcome else panic("two passes aren't enough")
+  expect unsettled == [
+    Unsettled {
+      source: :body(0),
+      piece: 1,
+      target: "map",
+      measured: "page 100",
+      wanted: "page 101",
+    },
+  ]
+
+  expect draft.references.map(reference => reference.text) == ["page i", "????????"]
+  expect printed(draft.pages[2]) == "For more see ?????|???"
+  expect lay_out(book, Options { ..options, pass_limit: 3 }, measure) is :settled(_)
+}
+
+data MissingFont {}
+
+test "problems and the measuring function's own failures reach the caller" {
+  book = Book { body: [words("a")] }
+  expect lay_out(book, options, _ => fail MissingFont {}) fails MissingFont {}
+  expect lay_out(book, options, _ => []) fails :bad_lines(:body(0))
+  expect lay_out(Book { body: [citing("", see_map)] }, options, measure) fails :unknown_target(
+    :body(0),
+    "map",
+  )
+}
