@@ -1,5 +1,6 @@
 // What the user gets back. Pages are known here by their indexes in `Layout.pages`.
 
+import ./choice { Choice }
 import ./galley { Galley, Source }
 import ./manuscript { Manuscript }
 import ./numbering { Side }
@@ -25,15 +26,15 @@ pub data Layout {
   targets: Map<Text, Size>,
 }
 
-// `texts` has the text to print for each link, which is as long as the text that was measured.
+// `choices` has the text to print for each link, which is as long as the text that was measured.
 pub fn assemble(
   manuscript: Manuscript,
   settings: [Setting],
   pagination: Pagination,
-  texts: [Text],
+  choices: [Choice],
 ) -> Layout {
   blocks = manuscript.passages.map(passage => {
-    setting.compose(passage, texts[passage.first_link..passage.end_link])
+    setting.compose(passage, choices[passage.first_link..passage.end_link])
   })
 
   references = List.filled_by(manuscript.links.size, index => {
@@ -41,7 +42,7 @@ pub fn assemble(
     PlacedReference {
       source: manuscript.passages[link.at.block].source,
       piece: link.at.piece,
-      text: texts[index],
+      text: choices[index].text,
       sightline: pagination.sightline(link, settings),
     }
   })

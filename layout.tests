@@ -8,14 +8,14 @@ test "a layout has the pages, the references and the targets" {
     body: [Block { pieces: [:text("one two three four five six "), :target("end"), :text("ten")] }],
   })
 
-  texts: List<Text> = ["page 2"]
+  choices = [Choice("page 2")]
   settings = manuscript.passages.map(passage => {
-    set = setting.compose(passage, texts)
+    set = setting.compose(passage, choices)
     Setting(set, wrap.wrap(set, 10, 5, text => text.size), 10)
   })
 
   pagination = Pagination(manuscript, settings, Options { page_height: 10 })
-  layout = assemble(manuscript, settings, pagination, texts)
+  layout = assemble(manuscript, settings, pagination, choices)
 
   expect layout.pages.map(
     page => "{page.label} {page.side}: {page.lines.map(line => line.text).join("|")}"

@@ -1,4 +1,5 @@
 import ./book { Block, Book }
+import ./choice { Choice }
 import ./galley { Line }
 import ./wording { Reference }
 
@@ -7,7 +8,7 @@ const options = Options { page_height: 4 }
 // Each byte takes a line, so a block of "abc" is three lines tall. Every reference takes two.
 fn settings_of(manuscript: Manuscript) -> List<Setting> {
   manuscript.passages.map(passage => {
-    galley = setting.compose(passage, ["rr"])
+    galley = setting.compose(passage, [Choice("rr")])
     Setting(galley, List.filled_by(galley.text.size, at => Line { end: at + 1, height: 1 }), 4)
   })
 }

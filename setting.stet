@@ -1,27 +1,30 @@
 // One block, with its references filled in and its text broken into lines.
 
 import ./book { Problem }
+import ./choice { Choice }
 import ./galley { Extent, Galley, Line, Span }
 import ./manuscript { Passage }
 
 // `extents` says which lines each of the block's pieces is on.
 pub data Setting { galley: Galley, lines: List<Line>, extents: List<Extent> }
 
-// `texts` has the text of each of the passage's references.
-pub fn compose(passage: Passage, texts: [Text]) -> Galley {
+// `choices` has one for each of the passage's references.
+pub fn compose(passage: Passage, choices: [Choice]) -> Galley {
   var text = "", spans = List<Span>(), references = 0
   for piece in passage.block.pieces {
     start = text.size
+    var room_for = List<Text>()
     match piece {
       :text(words) => text.add(words)
       :target(_) => {}
       :reference(_) => {
-        text.add(texts[references])
+        text.add(choices[references].text)
+        room_for = choices[references].room_for()
         references += 1
       }
     }
 
-    spans.push(Span { start, end: text.size })
+    spans.push(Span { start, end: text.size, room_for })
   }
 
   Galley { source: passage.source, style: passage.block.style, text, spans }
@@ -35,4 +38,10 @@ pub fn Setting.new(take measured: Galley, take lines: List<Line>, page_height: S
 
   extents = measured.spans.map(span => galley.extent_of(span, lines))
   Setting { galley: measured, lines, extents }
+}
+
+// Whether either setting of a block would put every line and piece in the same place on the pages.
+pub fn Setting.has_shape_of(self, other: Setting) -> Bool {
+  @extents == other.extents
+    and @lines.map(line => line.height) == other.lines.map(line => line.height)
 }

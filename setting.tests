@@ -7,7 +7,7 @@ fn sample() -> Galley {
     style: "note",
   }
 
-  compose(Passage { source: :body(7), block }, ["page 9"])
+  compose(Passage { source: :body(7), block }, [Choice("page 9")])
 }
 
 test "a galley has its references filled in, and a span for each piece" {

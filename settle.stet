@@ -4,6 +4,7 @@
 pub module
 
 import ./book
+import ./choice { Choice }
 import ./galley
 import ./layout
 import ./manuscript { Manuscript, Passage }
@@ -55,8 +56,8 @@ pub fn lay_out<E>(
   manuscript = Manuscript(book)
 
   // No page has this number, but it's about as wide as a real one.
-  var texts = manuscript.links.map(link => link.reference.numbered("00"))
-  var settings = manuscript.passages.map(passage => set(passage, texts, options, measure))
+  var choices = manuscript.links.map(link => Choice(link.reference.numbered("00")))
+  var settings = manuscript.passages.map(passage => set(passage, choices, options, measure))
   var passes = 1
 
   loop {
@@ -67,29 +68,47 @@ pub fn lay_out<E>(
       link.reference.text_for(pagination.sightline(link, settings), pagination.front_pages)
     })
 
-    if wanted == texts or passes >= options.pass_limit {
-      return conclude(manuscript, settings, pagination, texts, wanted)
+    is_settled = choices.map(choice => choice.text) == wanted
+    if is_settled or passes >= options.pass_limit {
+      return conclude(manuscript, settings, pagination, choices, wanted)
     }
 
-    for index, passage in manuscript.passages {
-      first = passage.first_link
-      if wanted[first..passage.end_link] != texts[first..passage.end_link] {
-        settings[index] = set(passage, wanted, options, measure)
+    for block, passage in manuscript.passages {
+      changed = update(edit choices, passage, wanted)
+      if changed.is_empty() { continue }
+
+      reset = set(passage, choices, options, measure)
+      if not reset.has_shape_of(settings[block]) {
+        for index in changed { choices[index].note_moved_lines() }
       }
+
+      settings[block] = reset
     }
 
-    texts = wanted
     passes += 1
   }
 }
 
+// Gives a block's references the texts that are wanted, and returns the indexes of those that
+// changed.
+fn update(edit choices: [Choice], passage: Passage, wanted: [Text]) -> List<Size> {
+  var changed = List<Size>()
+  for index in passage.first_link..passage.end_link {
+    if choices[index].text == wanted[index] { continue }
+    choices[index].change_to(wanted[index])
+    changed.push(index)
+  }
+
+  changed
+}
+
 fn set<E>(
   passage: Passage,
-  texts: [Text],
+  choices: [Choice],
   options: Options,
   measure: fn(Galley) -> List<Line> fails E,
 ) -> Setting fails Problem | E {
-  composed = setting.compose(passage, texts[passage.first_link..passage.end_link])
+  composed = setting.compose(passage, choices[passage.first_link..passage.end_link])
   lines = measure(composed)
   Setting(composed, lines, options.page_height)
 }
@@ -98,20 +117,19 @@ fn conclude(
   manuscript: Manuscript,
   settings: [Setting],
   pagination: Pagination,
-  texts: [Text],
+  choices: [Choice],
   wanted: [Text],
 ) -> Outcome {
-  var printed = copy texts, unsettled = List<Unsettled>()
+  var printed = copy choices, unsettled = List<Unsettled>()
   for index, link in manuscript.links {
-    if texts[index] == wanted[index] { continue }
+    if choices[index].text == wanted[index] { continue }
 
-    // It takes as many bytes as the text that was measured, so the lines still end where they did.
-    printed[index] = "?".repeat(texts[index].size)
+    printed[index] = choices[index].masked()
     unsettled.push(Unsettled {
       source: manuscript.passages[link.at.block].source,
       piece: link.at.piece,
       target: link.reference.target,
-      measured: texts[index],
+      measured: choices[index].text,
       wanted: wanted[index],
     })
   }

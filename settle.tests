@@ -98,6 +98,46 @@ test "at the pass limit, a reference that's still wrong is listed and isn't prin
   expect lay_out(book, Options { ..options, pass_limit: 3 }, measure) is :settled(_)
 }
 
+// "The facing page" takes a second line, which pushes the map out of the spread. "Page 4" fits on
+// one, which brings it back.
+fn book_that_cycles() -> Book {
+  Book { body: filler(2) + [citing("The map: ", see_map_nearby)] + filler(2) + [target("map")] }
+}
+
+test "a reference that keeps moving its target gets room for both wordings" {
+  finished = settled(book_that_cycles())
+  expect finished.pages.map(printed)
+    == ["filler|filler", "The map: |page 4", "filler|filler", "map"]
+  expect finished.blocks[2].spans[1].room_for == ["the facing page", "page 4"]
+}
+
+test "a reference that's only swung by another's cycle gets no room" {
+  var book = book_that_cycles()
+  book.body.push(citing("See ", see_map))
+  finished = settled(book)
+  expect finished.references[1].text == "page 4" and finished.blocks[6].spans[1].room_for.is_empty()
+}
+
+test "a wording that would be split between pages is given up" {
+  finished =
+    settled(Book { body: filler(3) + [citing("The map: ", see_map_nearby), target("map")] })
+  expect printed(finished.pages[2]) == "page 3|map"
+}
+
+test "a measuring function that ignores reserved room is stopped at the pass limit" {
+  pass_limit = each(1..=8)
+  var passes = 0
+  outcome = lay_out(book_that_cycles(), Options { ..options, pass_limit }, galley => {
+    if galley.source == :body(2) { passes += 1 }
+    measure(Galley { ..galley, spans: [Span { start: 0, end: galley.text.size }] })
+  })
+
+  expect passes == pass_limit
+  expect outcome is :unsettled(draft, [only])
+    and only.source == :body(2)
+    and draft.pages.all(page => not printed(page).contains("facing"))
+}
+
 data MissingFont {}
 
 test "problems and the measuring function's own failures reach the caller" {
