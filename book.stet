@@ -3,8 +3,14 @@
 import ./galley { Source }
 import ./wording { Reference }
 
-// A target prints nothing. It gives a name to the place where the next piece begins.
-pub type Piece = text(Text) | target(Text) | reference(Reference)
+// 1 is the top level, such as a chapter's.
+pub type Level = Int where it >= 1
+
+pub data Listing { title: Text, level: Level = 1 }
+
+// A target gives a name to the place where the next piece begins, and a listing puts that place in
+// the contents. Neither prints anything there.
+pub type Piece = text(Text) | target(Text) | listing(Listing) | reference(Reference)
 
 pub type Start = anywhere | new_page | right_page
 
@@ -17,6 +23,10 @@ pub data Block {
   space_before: Size = 0,
   keep_together: Bool = false,
   keep_with_next: Bool = false,
+
+  // If this is set, the contents down to that level are printed after the block. Each entry becomes
+  // a block with its title, a tab and its page number, in a style such as "contents 1".
+  contents_depth: Level? = none,
 }
 
 pub data Book { front: List<Block> = [], body: List<Block> = [] }

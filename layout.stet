@@ -1,5 +1,6 @@
 // What the user gets back. Pages are known here by their indexes in `Layout.pages`.
 
+import ./book { Level }
 import ./choice { Choice }
 import ./galley { Galley, Source }
 import ./manuscript { Manuscript }
@@ -17,12 +18,17 @@ pub data Page { label: Text, side: Side, lines: List<PlacedLine> }
 // `source` and `piece` say which of the book's references this is.
 pub data PlacedReference { source: Source, piece: Size, text: Text, sightline: Sightline }
 
-// `blocks` and `references` are in reading order. `targets` has the page of each target.
+// `label` is the label of the page at index `page`.
+pub data Entry { title: Text, level: Level, page: Size, label: Text }
+
+// The lists are in reading order, and `references` includes the numbers in any printed contents.
+// `contents` has every listing, whether or not it's printed. `targets` has the page of each target.
 pub data Layout {
   pages: List<Page>,
   front_pages: Size,
   blocks: List<Galley>,
   references: List<PlacedReference>,
+  contents: List<Entry>,
   targets: Map<Text, Size>,
 }
 
@@ -47,11 +53,17 @@ pub fn assemble(
     }
   })
 
+  contents = manuscript.headings.map(heading => {
+    page = pagination.page_of(heading.at, settings)
+    label = numbering.label_of(page, pagination.front_pages)
+    Entry { title: heading.listing.title, level: heading.listing.level, page, label }
+  })
+
   var targets = Map<Text, Size>()
   for name, mark in manuscript.targets { targets[name] = pagination.page_of(mark, settings) }
 
   pages = pages_of(blocks, settings, pagination)
-  Layout { pages, front_pages: pagination.front_pages, blocks, references, targets }
+  Layout { pages, front_pages: pagination.front_pages, blocks, references, contents, targets }
 }
 
 fn pages_of(blocks: [Galley], settings: [Setting], pagination: Pagination) -> List<Page> {

@@ -16,7 +16,7 @@ pub fn compose(passage: Passage, choices: [Choice]) -> Galley {
     var room_for = List<Text>()
     match piece {
       :text(words) => text.add(words)
-      :target(_) => {}
+      :target(_) | :listing(_) => {}
       :reference(_) => {
         text.add(choices[references].text)
         room_for = choices[references].room_for()

@@ -17,6 +17,8 @@ import ./wrap as wrapping
 pub type Book = book.Book
 pub type Block = book.Block
 pub type Piece = book.Piece
+pub type Listing = book.Listing
+pub type Level = book.Level
 pub type Start = book.Start
 pub type Reference = wording.Reference
 pub type Wording = wording.Wording
@@ -35,6 +37,7 @@ pub type Page = layout.Page
 pub type Side = numbering.Side
 pub type PlacedLine = layout.PlacedLine
 pub type PlacedReference = layout.PlacedReference
+pub type Entry = layout.Entry
 pub type Sightline = wording.Sightline
 
 // A reference that was still changing at the pass limit. The last pass was laid out with its

@@ -138,6 +138,48 @@ test "a measuring function that ignores reserved room is stopped at the pass lim
     and draft.pages.all(page => not printed(page).contains("facing"))
 }
 
+fn heading(title: Str, level: Level) -> Block {
+  Block { pieces: [:listing(Listing { title, level }), :text(title)] }
+}
+
+fn contents(depth: Level) -> Block { Block { ..words("Contents"), contents_depth: depth } }
+
+test "the contents list counts the pages that it takes itself" {
+  finished = settled(Book {
+    front: [contents(1), heading("Preface", 1)],
+    body: [heading("Tides", 1), heading("Neaps", 2), heading("Winds", 1)],
+  })
+
+  expect finished.pages.map(printed)
+    == ["Contents|Preface\tiii", "Tides\t1|Winds\t2", "Preface", "", "Tides|Neaps", "Winds"]
+
+  expect finished.contents == [
+    Entry { title: "Preface", level: 1, page: 2, label: "iii" },
+    Entry { title: "Tides", level: 1, page: 4, label: "1" },
+    Entry { title: "Neaps", level: 2, page: 4, label: "1" },
+    Entry { title: "Winds", level: 1, page: 5, label: "2" },
+  ]
+}
+
+// With "iii" the entry takes two lines, which moves the heading to page iv. With "iv" it takes one.
+test "a contents entry that keeps moving its own heading settles" {
+  finished = settled(Book { front: [contents(1)] + filler(3) + [heading("Notes on the text", 1)] })
+  expect finished.blocks[1].spans[1].room_for == ["iii", "iv"]
+  expect finished.blocks[1].text == "Notes on the text\tiv"
+  expect printed(finished.pages[3]) == "filler|Notes on the text"
+}
+
+test "a book can have a short contents list at the front, and a full one at the back" {
+  finished = settled(Book {
+    front: [contents(1)],
+    body: [heading("Notes", 1), words("filler"), heading("Notes", 2), contents(2)],
+  })
+
+  entries = finished.blocks.filter(block => block.source is :contents(_))
+  expect entries.map(entry => "{entry.style}: {entry.text}")
+    == ["contents 1: Notes\t1", "contents 1: Notes\t1", "contents 2: Notes\t2"]
+}
+
 data MissingFont {}
 
 test "problems and the measuring function's own failures reach the caller" {
