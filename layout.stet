@@ -30,6 +30,7 @@ pub data Layout {
   references: List<PlacedReference>,
   contents: List<Entry>,
   targets: Map<Text, Size>,
+  passes: Int,
 }
 
 // `choices` has the text to print for each link, which is as long as the text that was measured.
@@ -38,6 +39,7 @@ pub fn assemble(
   settings: [Setting],
   pagination: Pagination,
   choices: [Choice],
+  passes: Int,
 ) -> Layout {
   blocks = manuscript.passages.map(passage => {
     setting.compose(passage, choices[passage.first_link..passage.end_link])
@@ -63,7 +65,15 @@ pub fn assemble(
   for name, mark in manuscript.targets { targets[name] = pagination.page_of(mark, settings) }
 
   pages = pages_of(blocks, settings, pagination)
-  Layout { pages, front_pages: pagination.front_pages, blocks, references, contents, targets }
+  Layout {
+    pages,
+    front_pages: pagination.front_pages,
+    blocks,
+    references,
+    contents,
+    targets,
+    passes,
+  }
 }
 
 fn pages_of(blocks: [Galley], settings: [Setting], pagination: Pagination) -> List<Page> {

@@ -15,7 +15,7 @@ test "a layout has the pages, the references and the targets" {
   })
 
   pagination = Pagination(manuscript, settings, Options { page_height: 10 })
-  layout = assemble(manuscript, settings, pagination, choices)
+  layout = assemble(manuscript, settings, pagination, choices, 2)
 
   expect layout.pages.map(
     page => "{page.label} {page.side}: {page.lines.map(line => line.text).join("|")}"

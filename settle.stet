@@ -73,7 +73,7 @@ pub fn lay_out<E>(
 
     is_settled = choices.map(choice => choice.text) == wanted
     if is_settled or passes >= options.pass_limit {
-      return conclude(manuscript, settings, pagination, choices, wanted)
+      return conclude(manuscript, settings, pagination, choices, wanted, passes)
     }
 
     for block, passage in manuscript.passages {
@@ -122,6 +122,7 @@ fn conclude(
   pagination: Pagination,
   choices: [Choice],
   wanted: [Text],
+  passes: Int,
 ) -> Outcome {
   var printed = copy choices, unsettled = List<Unsettled>()
   for index, link in manuscript.links {
@@ -137,7 +138,7 @@ fn conclude(
     })
   }
 
-  assembled = layout.assemble(manuscript, settings, pagination, printed)
+  assembled = layout.assemble(manuscript, settings, pagination, printed, passes)
   if unsettled.is_empty() { :settled(assembled) } else { :unsettled(assembled, unsettled) }
 }
 
