@@ -39,4 +39,8 @@ pub fn Choice.note_moved_lines(edit self) {
 }
 
 // Question marks that take as many bytes as the text, so that its lines still end where they did.
-pub fn Choice.masked(self) -> Choice { Choice { ..self, text: "?".repeat(@text.size) } }
+pub fn Choice.masked(self) -> Choice {
+  claim every byte in result.text.bytes { byte == '?' }
+
+  Choice { ..self, text: "?".repeat(@text.size) }
+}

@@ -84,3 +84,7 @@ pub spec fn are_in_order(lines: [Line]) -> Bool {
     every earlier in 0..later { lines[earlier].end <= lines[later].end }
   }
 }
+
+pub spec fn has_spans_in_text(galley: Galley) -> Bool {
+  every span in galley.spans { span.start <= span.end <= galley.text.size }
+}

@@ -7,7 +7,7 @@ import ./manuscript { Manuscript }
 import ./numbering { Side }
 import ./pagination { Pagination }
 import ./setting { Setting }
-import ./wording { Sightline }
+import ./wording { Reference, Sightline }
 
 // `text` is the bytes from `start` to `end` of the galley at `block` in `Layout.blocks`.
 pub data PlacedLine { block: Size, start: Size, end: Size, text: Text, top: Size, height: Size }
@@ -16,7 +16,13 @@ pub data PlacedLine { block: Size, start: Size, end: Size, text: Text, top: Size
 pub data Page { label: Text, side: Side, lines: List<PlacedLine> }
 
 // `source` and `piece` say which of the book's references this is.
-pub data PlacedReference { source: Source, piece: Size, text: Text, sightline: Sightline }
+pub data PlacedReference {
+  source: Source,
+  piece: Size,
+  reference: Reference,
+  text: Text,
+  sightline: Sightline,
+}
 
 // `label` is the label of the page at index `page`.
 pub data Entry { title: Text, level: Level, page: Size, label: Text }
@@ -41,6 +47,17 @@ pub fn assemble(
   choices: [Choice],
   passes: Int,
 ) -> Layout {
+  claim result.passes == passes and result.front_pages == pagination.front_pages
+  claim result.references.size == manuscript.links.size
+  claim every index, placed in result.references {
+    link = manuscript.links[index]
+    placed.text == choices[index].text
+      and placed.reference == link.reference
+      and placed.sightline == pagination.sightline(link, settings)
+      and placed.source == manuscript.passages[link.at.block].source
+      and placed.piece == link.at.piece
+  }
+
   blocks = manuscript.passages.map(passage => {
     setting.compose(passage, choices[passage.first_link..passage.end_link])
   })
@@ -50,6 +67,7 @@ pub fn assemble(
     PlacedReference {
       source: manuscript.passages[link.at.block].source,
       piece: link.at.piece,
+      reference: link.reference,
       text: choices[index].text,
       sightline: pagination.sightline(link, settings),
     }

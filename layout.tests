@@ -31,8 +31,15 @@ test "a layout has the pages, the references and the targets" {
     == PlacedLine { block: 1, start: 28, end: 31, text: "ten", top: 5, height: 5 }
 
   sightline = Sightline { first_page: 0, last_page: 0, target_page: 3 }
-  expect layout.references
-    == [PlacedReference { source: :front(0), piece: 1, text: "page 2", sightline }]
+  expect layout.references == [
+    PlacedReference {
+      source: :front(0),
+      piece: 1,
+      reference: Reference { target: "end" },
+      text: "page 2",
+      sightline,
+    },
+  ]
 
   expect layout.front_pages == 2 and layout.targets.get("end") == 3
 }

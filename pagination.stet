@@ -77,3 +77,8 @@ pub fn Pagination.sightline(self, link: Link, settings: [Setting]) -> Sightline 
     target_page: @page_of(link.target, settings),
   }
 }
+
+// The text that these pages call for.
+pub fn Pagination.text_for(self, link: Link, settings: [Setting]) -> Text {
+  link.reference.text_for(@sightline(link, settings), @front_pages)
+}

@@ -10,8 +10,12 @@ pub data Setting { galley: Galley, lines: List<Line>, extents: List<Extent> }
 
 // `choices` has one for each of the passage's references.
 pub fn compose(passage: Passage, choices: [Choice]) -> Galley {
+  claim galley.has_spans_in_text(result)
+
   var text = "", spans = List<Span>(), references = 0
   for piece in passage.block.pieces {
+    invariant every span in spans { span.start <= span.end <= text.size }
+
     start = text.size
     var room_for = List<Text>()
     match piece {
@@ -33,6 +37,8 @@ pub fn compose(passage: Passage, choices: [Choice]) -> Galley {
 // The lines come from the user's measuring function, so they're checked.
 pub fn Setting.new(take measured: Galley, take lines: List<Line>, page_height: Size) -> Setting
     fails Problem {
+  proved require galley.has_spans_in_text(measured)
+
   if not galley.divides(lines, measured.text) { fail :bad_lines(measured.source) }
   if lines.any(line => line.height > page_height) { fail :taller_than_page(measured.source) }
 

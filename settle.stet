@@ -56,6 +56,15 @@ pub fn lay_out<E>(
   options: Options,
   measure: fn(Galley) -> List<Line> fails E,
 ) -> Outcome fails Problem | E {
+  claim terminates
+  claim if succeeds { is_honest(result) }
+  claim if succeeds {
+    match result {
+      :settled(finished) => finished.passes <= options.pass_limit
+      :unsettled(draft, _) => draft.passes == options.pass_limit
+    }
+  }
+
   manuscript = Manuscript(book)
 
   // No page has this number, but it's about as wide as a real one.
@@ -64,12 +73,11 @@ pub fn lay_out<E>(
   var passes = 1
 
   loop {
+    invariant 1 <= passes <= options.pass_limit
     decreases options.pass_limit - passes
 
     pagination = Pagination(manuscript, settings, options)
-    wanted = manuscript.links.map(link => {
-      link.reference.text_for(pagination.sightline(link, settings), pagination.front_pages)
-    })
+    wanted = manuscript.links.map(link => pagination.text_for(link, settings))
 
     is_settled = choices.map(choice => choice.text) == wanted
     if is_settled or passes >= options.pass_limit {
@@ -124,8 +132,30 @@ fn conclude(
   wanted: [Text],
   passes: Int,
 ) -> Outcome {
+  proved require choices.size == wanted.size == manuscript.links.size
+  proved require every index, link in manuscript.links {
+    wanted[index] == pagination.text_for(link, settings)
+  }
+
+  claim is_honest(result)
+  claim match result {
+    :settled(finished) => finished.passes == passes
+    :unsettled(draft, _) => draft.passes == passes
+      and any index in 0..wanted.size { choices[index].text != wanted[index] }
+  }
+
   var printed = copy choices, unsettled = List<Unsettled>()
   for index, link in manuscript.links {
+    invariant printed.size == choices.size
+    invariant every later in index..choices.size { printed[later].text == choices[later].text }
+    invariant unsettled.is_empty() or any done in 0..index { choices[done].text != wanted[done] }
+    invariant every done in 0..index {
+      at = manuscript.links[done].at
+      printed[done].text == wanted[done]
+        or (is_withheld(printed[done].text)
+          and is_listed(manuscript.passages[at.block].source, at.piece, unsettled))
+    }
+
     if choices[index].text == wanted[index] { continue }
 
     printed[index] = choices[index].masked()
@@ -151,4 +181,30 @@ pub fn wrap(
   width_of: fn(Str) -> Size,
 ) -> List<Line> {
   wrapping.wrap(galley, line_width, line_height, width_of)
+}
+
+// Every reference is right, or else it's withheld and listed, which can't happen in a settled
+// layout.
+spec fn is_honest(outcome: Outcome) -> Bool {
+  match outcome {
+    :settled(finished) => every placed in finished.references {
+      is_right(placed, finished.front_pages)
+    }
+    :unsettled(draft, unsettled) => every placed in draft.references {
+      is_right(placed, draft.front_pages)
+        or (is_withheld(placed.text) and is_listed(placed.source, placed.piece, unsettled))
+    }
+  }
+}
+
+spec fn is_right(placed: PlacedReference, front_pages: Size) -> Bool {
+  placed.text == placed.reference.text_for(placed.sightline, front_pages)
+}
+
+spec fn is_withheld(text: Str) -> Bool {
+  every byte in text.bytes { byte == '?' }
+}
+
+spec fn is_listed(source: Source, piece: Size, unsettled: [Unsettled]) -> Bool {
+  any each in unsettled { each.source == source and each.piece == piece }
 }
