@@ -37,10 +37,3 @@ pub fn Choice.change_to(edit self, text: Str) {
 pub fn Choice.note_moved_lines(edit self) {
   if @tried.size > 1 { @has_moved_lines = true }
 }
-
-// Question marks that take as many bytes as the text, so that its lines still end where they did.
-pub fn Choice.masked(self) -> Choice {
-  claim every byte in result.text.bytes { byte == '?' }
-
-  Choice { ..self, text: "?".repeat(@text.size) }
-}

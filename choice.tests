@@ -22,5 +22,3 @@ test "room grows to take in a new text" {
 test "a reference that only moved lines by replacing its guess gets no room" {
   expect room_after([("a", true), ("b", false), ("a", false), ("b", false)]) == ""
 }
-
-expect Choice("à 9").masked().text == "????"

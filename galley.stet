@@ -24,6 +24,8 @@ pub data Span { start: Size, end: Size, room_for: List<Text> = [] }
 // the block's pieces, in order.
 pub data Galley { source: Source, style: Text, text: Text, spans: List<Span> }
 
+pub fn Galley.text_of(self, piece: Size) -> Str { @text[@spans[piece].start..@spans[piece].end] }
+
 // A line starts where the one before it ends, so it includes the spaces at which it's broken. `end`
 // counts bytes of the galley's text. A picture or a rule is a line with no text.
 pub data Line { end: Size, height: Size }
@@ -59,9 +61,7 @@ pub fn start_of(lines: [Line], at: Size) -> Size {
 pub fn extent_of(span: Span, lines: [Line]) -> Extent {
   proved require are_in_order(lines) and span.start <= span.end <= lines[lines.size - 1].end
 
-  claim result.first <= result.last < lines.size
-  claim start_of(lines, result.first) <= span.start <= lines[result.first].end
-  claim start_of(lines, result.last) <= span.end <= lines[result.last].end
+  claim is_extent_of(span, result, lines)
 
   first = line_after(span.start, lines)
   if span.start == span.end { return Extent { first, last: first } }
@@ -87,4 +87,26 @@ pub spec fn are_in_order(lines: [Line]) -> Bool {
 
 pub spec fn has_spans_in_text(galley: Galley) -> Bool {
   every span in galley.spans { span.start <= span.end <= galley.text.size }
+}
+
+pub spec fn is_extent_of(span: Span, extent: Extent, lines: [Line]) -> Bool {
+  extent.first <= extent.last < lines.size
+    and begins_in(
+      span,
+      start_of(lines, extent.first),
+      lines[extent.first].end,
+      lines[lines.size - 1].end,
+    )
+    and ends_in(span, start_of(lines, extent.last), lines[extent.last].end)
+    and (span.start < span.end or extent.first == extent.last)
+}
+
+// Whether a span begins in the line that has the bytes from `start` to `end`. It can only begin at
+// the line's end if the line has no text, or if no text follows.
+pub spec fn begins_in(span: Span, start: Int, end: Int, text_size: Int) -> Bool {
+  start <= span.start < end or (span.start == end and (start == end or end == text_size))
+}
+
+pub spec fn ends_in(span: Span, start: Int, end: Int) -> Bool {
+  if span.start == span.end { start <= span.end <= end } else { start < span.end <= end }
 }

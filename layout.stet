@@ -1,9 +1,8 @@
 // What the user gets back. Pages are known here by their indexes in `Layout.pages`.
 
 import ./book { Level }
-import ./choice { Choice }
-import ./galley { Galley, Source }
-import ./manuscript { Manuscript }
+import ./galley { Galley, Source, Span }
+import ./manuscript { Manuscript, Mark }
 import ./numbering { Side }
 import ./pagination { Pagination }
 import ./setting { Setting }
@@ -15,17 +14,18 @@ pub data PlacedLine { block: Size, start: Size, end: Size, text: Text, top: Size
 // A blank page has a label and no lines.
 pub data Page { label: Text, side: Side, lines: List<PlacedLine> }
 
-// `source` and `piece` say which of the book's references this is.
+// This is the reference at `at`, whose block came from `source`.
 pub data PlacedReference {
   source: Source,
-  piece: Size,
+  at: Mark,
+  target: Mark,
   reference: Reference,
   text: Text,
   sightline: Sightline,
 }
 
-// `label` is the label of the page at index `page`.
-pub data Entry { title: Text, level: Level, page: Size, label: Text }
+// The listing at `at` is on the page at index `page`, whose label is `label`.
+pub data Entry { title: Text, level: Level, at: Mark, page: Size, label: Text }
 
 // The lists are in reading order, and `references` includes the numbers in any printed contents.
 // `contents` has every listing, whether or not it's printed. `targets` has the page of each target.
@@ -39,54 +39,50 @@ pub data Layout {
   passes: Int,
 }
 
-// `choices` has the text to print for each link, which is as long as the text that was measured.
 pub fn assemble(
   manuscript: Manuscript,
   settings: [Setting],
   pagination: Pagination,
-  choices: [Choice],
   passes: Int,
 ) -> Layout {
   claim result.passes == passes and result.front_pages == pagination.front_pages
+  claim is_true_to_its_pages(result)
   claim result.references.size == manuscript.links.size
   claim every index, placed in result.references {
     link = manuscript.links[index]
-    placed.text == choices[index].text
+    placed.text == settings[link.at.block].galley.text_of(link.at.piece)
       and placed.reference == link.reference
       and placed.sightline == pagination.sightline(link, settings)
-      and placed.source == manuscript.passages[link.at.block].source
-      and placed.piece == link.at.piece
   }
 
-  blocks = manuscript.passages.map(passage => {
-    setting.compose(passage, choices[passage.first_link..passage.end_link])
-  })
-
-  references = List.filled_by(manuscript.links.size, index => {
-    link = manuscript.links[index]
-    PlacedReference {
-      source: manuscript.passages[link.at.block].source,
-      piece: link.at.piece,
-      reference: link.reference,
-      text: choices[index].text,
-      sightline: pagination.sightline(link, settings),
-    }
+  references = manuscript.links.map(link => PlacedReference {
+    source: settings[link.at.block].galley.source,
+    at: link.at,
+    target: link.target,
+    reference: link.reference,
+    text: settings[link.at.block].galley.text_of(link.at.piece),
+    sightline: pagination.sightline(link, settings),
   })
 
   contents = manuscript.headings.map(heading => {
     page = pagination.page_of(heading.at, settings)
     label = numbering.label_of(page, pagination.front_pages)
-    Entry { title: heading.listing.title, level: heading.listing.level, page, label }
+    Entry {
+      title: heading.listing.title,
+      level: heading.listing.level,
+      at: heading.at,
+      page,
+      label,
+    }
   })
 
   var targets = Map<Text, Size>()
   for name, mark in manuscript.targets { targets[name] = pagination.page_of(mark, settings) }
 
-  pages = pages_of(blocks, settings, pagination)
   Layout {
-    pages,
+    pages: pages_of(settings, pagination),
     front_pages: pagination.front_pages,
-    blocks,
+    blocks: settings.map(setting => setting.galley),
     references,
     contents,
     targets,
@@ -94,7 +90,12 @@ pub fn assemble(
   }
 }
 
-fn pages_of(blocks: [Galley], settings: [Setting], pagination: Pagination) -> List<Page> {
+fn pages_of(settings: [Setting], pagination: Pagination) -> List<Page> {
+  claim are_labeled(result, pagination.front_pages)
+  claim every block, setting in settings {
+    every at in 0..setting.lines.size { is_placed(result, settings, pagination, block, at) }
+  }
+
   var pages = List.filled_by(pagination.page_count, page => Page {
     label: numbering.label_of(page, pagination.front_pages),
     side: numbering.side_of(page),
@@ -102,14 +103,28 @@ fn pages_of(blocks: [Galley], settings: [Setting], pagination: Pagination) -> Li
   })
 
   for block, setting in settings {
+    invariant are_labeled(pages, pagination.front_pages)
+    invariant every done in 0..block {
+      every at in 0..settings[done].lines.size { is_placed(pages, settings, pagination, done, at) }
+    }
+
     for at, line in setting.lines {
+      invariant are_labeled(pages, pagination.front_pages)
+      invariant every done in 0..block {
+        every each in 0..settings[done].lines.size {
+          is_placed(pages, settings, pagination, done, each)
+        }
+      }
+
+      invariant every done in 0..at { is_placed(pages, settings, pagination, block, done) }
+
       position = pagination.positions[block][at]
       start = galley.start_of(setting.lines, at)
       pages[position.page].lines.push(PlacedLine {
         block,
         start,
         end: line.end,
-        text: blocks[block].text[start..line.end],
+        text: setting.galley.text[start..line.end],
         top: position.top,
         height: line.height,
       })
@@ -117,4 +132,100 @@ fn pages_of(blocks: [Galley], settings: [Setting], pagination: Pagination) -> Li
   }
 
   pages
+}
+
+// Prints question marks over some of the references, given by their indexes in rising order. Each
+// byte becomes one mark, so the lines still end where they did.
+pub fn Layout.withhold(edit self, indexes: [Size]) {
+  claim @passes == old @passes and @front_pages == old @front_pages
+  claim @references.size == old @references.size
+  claim every index, before in old @references {
+    after = @references[index]
+    after == PlacedReference { ..before, text: after.text }
+      and if indexes.has(index) { is_withheld(after.text) } else { after.text == before.text }
+  }
+
+  for index in indexes {
+    edit placed = @references[index]
+    placed.text = "?".repeat(placed.text.size)
+  }
+
+  marks = indexes.map(index => @references[index].at)
+  for in_block in marks.chunks_by(mark => mark.block) {
+    edit block = @blocks[in_block[0].block]
+    block.text = masked(block.text, in_block.map(mark => block.spans[mark.piece]))
+  }
+
+  for edit page in @pages {
+    for edit line in page.lines { line.text = @blocks[line.block].text[line.start..line.end] }
+  }
+}
+
+fn masked(text: Str, spans: [Span]) -> Text {
+  var output = ""
+  for span in spans {
+    output.add(text[output.size..span.start])
+    output.add("?".repeat(span.end - span.start))
+  }
+
+  output + text[output.size..]
+}
+
+pub spec fn is_withheld(text: Str) -> Bool {
+  every byte in text.bytes { byte == '?' }
+}
+
+// What a layout says about its references and its contents can be seen on its pages.
+pub spec fn is_true_to_its_pages(layout: Layout) -> Bool {
+  are_labeled(layout.pages, layout.front_pages)
+    and (every placed in layout.references {
+      begins_on(layout, placed.target, placed.sightline.target_page)
+        and begins_on(layout, placed.at, placed.sightline.first_page)
+        and ends_on(layout, placed.at, placed.sightline.last_page)
+        and placed.text == layout.blocks[placed.at.block].text_of(placed.at.piece)
+    })
+    and every entry in layout.contents {
+      begins_on(layout, entry.at, entry.page) and entry.label == layout.pages[entry.page].label
+    }
+}
+
+spec fn are_labeled(pages: [Page], front_pages: Size) -> Bool {
+  every index, page in pages { page.label == numbering.label_of(index, front_pages) }
+}
+
+spec fn begins_on(layout: Layout, mark: Mark, page: Size) -> Bool {
+  has_mark(layout, mark) and page < layout.pages.size and any line in layout.pages[page].lines {
+    block = layout.blocks[mark.block]
+    line.block == mark.block
+      and galley.begins_in(block.spans[mark.piece], line.start, line.end, block.text.size)
+  }
+}
+
+spec fn ends_on(layout: Layout, mark: Mark, page: Size) -> Bool {
+  has_mark(layout, mark) and page < layout.pages.size and any line in layout.pages[page].lines {
+    line.block == mark.block
+      and galley.ends_in(layout.blocks[mark.block].spans[mark.piece], line.start, line.end)
+  }
+}
+
+spec fn has_mark(layout: Layout, mark: Mark) -> Bool {
+  mark.block < layout.blocks.size and mark.piece < layout.blocks[mark.block].spans.size
+}
+
+// A block's line is among those of the page that it was given.
+spec fn is_placed(
+  pages: [Page],
+  settings: [Setting],
+  pagination: Pagination,
+  block: Size,
+  at: Size,
+) -> Bool {
+  if block >= settings.size or at >= settings[block].lines.size { return false }
+  if block >= pagination.positions.size or at >= pagination.positions[block].size { return false }
+
+  page = pagination.positions[block][at].page
+  lines = settings[block].lines
+  page < pages.size and any line in pages[page].lines {
+    line.block == block and line.start == galley.start_of(lines, at) and line.end == lines[at].end
+  }
 }

@@ -1,4 +1,5 @@
 import ./book { Block, Book, Options }
+import ./choice { Choice }
 import ./wording { Reference }
 import ./wrap
 
@@ -15,17 +16,18 @@ test "a layout has the pages, the references and the targets" {
   })
 
   pagination = Pagination(manuscript, settings, Options { page_height: 10 })
-  layout = assemble(manuscript, settings, pagination, choices, 2)
+  layout = assemble(manuscript, settings, pagination, 2)
 
-  expect layout.pages.map(
-    page => "{page.label} {page.side}: {page.lines.map(line => line.text).join("|")}"
-  )
-    == [
-      "i right: See page 2",
-      "ii left: ",
-      "1 right: one two |three four ",
-      "2 left: five six |ten",
-    ]
+  printed = layout.pages.map(page => {
+    "{page.label} {page.side}: {page.lines.map(line => line.text).join("|")}"
+  })
+
+  expect printed == [
+    "i right: See page 2",
+    "ii left: ",
+    "1 right: one two |three four ",
+    "2 left: five six |ten",
+  ]
 
   expect layout.pages[3].lines[1]
     == PlacedLine { block: 1, start: 28, end: 31, text: "ten", top: 5, height: 5 }
@@ -34,7 +36,8 @@ test "a layout has the pages, the references and the targets" {
   expect layout.references == [
     PlacedReference {
       source: :front(0),
-      piece: 1,
+      at: Mark { block: 0, piece: 1 },
+      target: Mark { block: 1, piece: 1 },
       reference: Reference { target: "end" },
       text: "page 2",
       sightline,
@@ -43,3 +46,6 @@ test "a layout has the pages, the references and the targets" {
 
   expect layout.front_pages == 2 and layout.targets.get("end") == 3
 }
+
+expect masked("à 9, à 10.", [Span { start: 0, end: 4 }, Span { start: 6, end: 11 }])
+  == "????, ?????."

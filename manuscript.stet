@@ -5,7 +5,7 @@ import ./book { Block, Book, Listing, Problem }
 import ./galley { Source }
 import ./wording { Reference }
 
-// A piece of one of the manuscript's blocks.
+// A piece of a block. Blocks are counted through the whole book, including its contents entries.
 pub data Mark { block: Size, piece: Size }
 
 pub data Link { at: Mark, reference: Reference, target: Mark }

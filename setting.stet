@@ -6,7 +6,14 @@ import ./galley { Extent, Galley, Line, Span }
 import ./manuscript { Passage }
 
 // `extents` says which lines each of the block's pieces is on.
-pub data Setting { galley: Galley, lines: List<Line>, extents: List<Extent> }
+pub type Setting {
+  pub readonly galley: Galley,
+  pub readonly lines: List<Line>,
+  pub readonly extents: List<Extent>,
+}
+  claim @lines.size > 0 and @lines[@lines.size - 1].end == @galley.text.size
+  claim @extents.size == @galley.spans.size
+  claim every piece, span in @galley.spans { galley.is_extent_of(span, @extents[piece], @lines) }
 
 // `choices` has one for each of the passage's references.
 pub fn compose(passage: Passage, choices: [Choice]) -> Galley {

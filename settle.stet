@@ -38,6 +38,7 @@ pub type Side = numbering.Side
 pub type PlacedLine = layout.PlacedLine
 pub type PlacedReference = layout.PlacedReference
 pub type Entry = layout.Entry
+pub type Mark = manuscript.Mark
 pub type Sightline = wording.Sightline
 
 // A reference that was still changing at the pass limit. The last pass was laid out with its
@@ -58,6 +59,7 @@ pub fn lay_out<E>(
 ) -> Outcome fails Problem | E {
   claim terminates
   claim if succeeds { is_honest(result) }
+  claim if succeeds and result is :settled(finished) { layout.is_true_to_its_pages(finished) }
   claim if succeeds {
     match result {
       :settled(finished) => finished.passes <= options.pass_limit
@@ -79,9 +81,14 @@ pub fn lay_out<E>(
     pagination = Pagination(manuscript, settings, options)
     wanted = manuscript.links.map(link => pagination.text_for(link, settings))
 
-    is_settled = choices.map(choice => choice.text) == wanted
-    if is_settled or passes >= options.pass_limit {
-      return conclude(manuscript, settings, pagination, choices, wanted, passes)
+    // This reads the text that was really measured, and not the choice that should have led to it.
+    wrong = indexes_of_wrong(manuscript, settings, wanted)
+    if wrong.is_empty() {
+      return :settled(layout.assemble(manuscript, settings, pagination, passes))
+    }
+
+    if passes >= options.pass_limit {
+      return give_up(layout.assemble(manuscript, settings, pagination, passes), wrong, wanted)
     }
 
     for block, passage in manuscript.passages {
@@ -124,52 +131,40 @@ fn set<E>(
   Setting(composed, lines, options.page_height)
 }
 
-fn conclude(
-  manuscript: Manuscript,
-  settings: [Setting],
-  pagination: Pagination,
-  choices: [Choice],
-  wanted: [Text],
-  passes: Int,
-) -> Outcome {
-  proved require choices.size == wanted.size == manuscript.links.size
-  proved require every index, link in manuscript.links {
-    wanted[index] == pagination.text_for(link, settings)
+fn indexes_of_wrong(manuscript: Manuscript, settings: [Setting], wanted: [Text]) -> List<Size> {
+  claim every index, link in manuscript.links {
+    result.has(index) or settings[link.at.block].galley.text_of(link.at.piece) == wanted[index]
+  }
+
+  var wrong = List<Size>()
+  for index, link in manuscript.links {
+    if settings[link.at.block].galley.text_of(link.at.piece) != wanted[index] { wrong.push(index) }
+  }
+
+  wrong
+}
+
+fn give_up(take draft: Layout, wrong: [Size], wanted: [Text]) -> Outcome {
+  proved require every index, placed in draft.references {
+    wrong.has(index) or is_right(placed, draft.front_pages)
   }
 
   claim is_honest(result)
-  claim match result {
-    :settled(finished) => finished.passes == passes
-    :unsettled(draft, _) => draft.passes == passes
-      and any index in 0..wanted.size { choices[index].text != wanted[index] }
-  }
+  claim result is :unsettled(withheld, _) and withheld.passes == old draft.passes
 
-  var printed = copy choices, unsettled = List<Unsettled>()
-  for index, link in manuscript.links {
-    invariant printed.size == choices.size
-    invariant every later in index..choices.size { printed[later].text == choices[later].text }
-    invariant unsettled.is_empty() or any done in 0..index { choices[done].text != wanted[done] }
-    invariant every done in 0..index {
-      at = manuscript.links[done].at
-      printed[done].text == wanted[done]
-        or (is_withheld(printed[done].text)
-          and is_listed(manuscript.passages[at.block].source, at.piece, unsettled))
-    }
-
-    if choices[index].text == wanted[index] { continue }
-
-    printed[index] = choices[index].masked()
-    unsettled.push(Unsettled {
-      source: manuscript.passages[link.at.block].source,
-      piece: link.at.piece,
-      target: link.reference.target,
-      measured: choices[index].text,
+  unsettled = wrong.map(index => {
+    placed = draft.references[index]
+    Unsettled {
+      source: placed.source,
+      piece: placed.at.piece,
+      target: placed.reference.target,
+      measured: placed.text,
       wanted: wanted[index],
-    })
-  }
+    }
+  })
 
-  assembled = layout.assemble(manuscript, settings, pagination, printed, passes)
-  if unsettled.is_empty() { :settled(assembled) } else { :unsettled(assembled, unsettled) }
+  draft.withhold(wrong)
+  :unsettled(draft, unsettled)
 }
 
 // A ready-made way to measure a block, given the width of any text in its font. It fills each line
@@ -192,17 +187,14 @@ spec fn is_honest(outcome: Outcome) -> Bool {
     }
     :unsettled(draft, unsettled) => every placed in draft.references {
       is_right(placed, draft.front_pages)
-        or (is_withheld(placed.text) and is_listed(placed.source, placed.piece, unsettled))
+        or (layout.is_withheld(placed.text)
+          and is_listed(placed.source, placed.at.piece, unsettled))
     }
   }
 }
 
 spec fn is_right(placed: PlacedReference, front_pages: Size) -> Bool {
   placed.text == placed.reference.text_for(placed.sightline, front_pages)
-}
-
-spec fn is_withheld(text: Str) -> Bool {
-  every byte in text.bytes { byte == '?' }
 }
 
 spec fn is_listed(source: Source, piece: Size, unsettled: [Unsettled]) -> Bool {

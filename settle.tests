@@ -154,10 +154,10 @@ test "the contents list counts the pages that it takes itself" {
     == ["Contents|Preface\tiii", "Tides\t1|Winds\t2", "Preface", "", "Tides|Neaps", "Winds"]
 
   expect finished.contents == [
-    Entry { title: "Preface", level: 1, page: 2, label: "iii" },
-    Entry { title: "Tides", level: 1, page: 4, label: "1" },
-    Entry { title: "Neaps", level: 2, page: 4, label: "1" },
-    Entry { title: "Winds", level: 1, page: 5, label: "2" },
+    Entry { title: "Preface", level: 1, at: Mark { block: 4, piece: 0 }, page: 2, label: "iii" },
+    Entry { title: "Tides", level: 1, at: Mark { block: 5, piece: 0 }, page: 4, label: "1" },
+    Entry { title: "Neaps", level: 2, at: Mark { block: 6, piece: 0 }, page: 4, label: "1" },
+    Entry { title: "Winds", level: 1, at: Mark { block: 7, piece: 0 }, page: 5, label: "2" },
   ]
 }
 

@@ -58,7 +58,7 @@ test "a draft withholds just the references that it lists, and the rest are righ
       expect proofreader.mistakes(draft.pages) == List<Text>.filled(unsettled.size, "withheld")
       expect draft.references
           .filter(each => each.text.starts_with("?"))
-          .map(each => (each.source, each.piece))
+          .map(each => (each.source, each.at.piece))
         == unsettled.map(each => (each.source, each.piece))
     }
   }
