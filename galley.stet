@@ -42,8 +42,6 @@ pub fn divides(lines: [Line], text: Str) -> Bool {
   if lines.last()?.end != text.size { return false }
 
   for at, line in lines {
-    invariant at == 0 or are_in_order(lines[..at])
-
     if text.slice(start_of(lines, at), line.end) is none { return false }
   }
 

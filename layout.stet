@@ -103,19 +103,11 @@ fn pages_of(settings: [Setting], pagination: Pagination) -> List<Page> {
   })
 
   for block, setting in settings {
-    invariant are_labeled(pages, pagination.front_pages)
     invariant every done in 0..block {
       every at in 0..settings[done].lines.size { is_placed(pages, settings, pagination, done, at) }
     }
 
     for at, line in setting.lines {
-      invariant are_labeled(pages, pagination.front_pages)
-      invariant every done in 0..block {
-        every each in 0..settings[done].lines.size {
-          is_placed(pages, settings, pagination, done, each)
-        }
-      }
-
       invariant every done in 0..at { is_placed(pages, settings, pagination, block, done) }
 
       position = pagination.positions[block][at]

@@ -21,8 +21,6 @@ pub fn compose(passage: Passage, choices: [Choice]) -> Galley {
 
   var text = "", spans = List<Span>(), references = 0
   for piece in passage.block.pieces {
-    invariant every span in spans { span.start <= span.end <= text.size }
-
     start = text.size
     var room_for = List<Text>()
     match piece {
