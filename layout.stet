@@ -154,6 +154,8 @@ pub fn Layout.withhold(edit self, indexes: [Size]) {
 }
 
 fn masked(text: Str, spans: [Span]) -> Text {
+  require spans.all(span => text.slice(span.start, span.end) is not none)
+
   var output = ""
   for span in spans {
     output.add(text[output.size..span.start])

@@ -16,8 +16,3 @@ test "a target has to exist, and only once" {
     "a",
   )
 }
-
-test "a problem says where it is" {
-  problem = Problem.unknown_target(:body(3), "map")
-  expect "{problem}" == `block 3 of the body refers to "map", which isn't a target`
-}

@@ -8,7 +8,8 @@ const options = Options { page_height: 4 }
 // Each byte takes a line, so a block of "abc" is three lines tall. Every reference takes two.
 fn settings_of(manuscript: Manuscript) -> List<Setting> {
   manuscript.passages.map(passage => {
-    galley = setting.compose(passage, [Choice("rr")])
+    galley =
+      setting.compose(passage, List.filled(passage.end_link - passage.first_link, Choice("rr")))
     Setting(galley, List.filled_by(galley.text.size, at => Line { end: at + 1, height: 1 }), 4)
   })
 }

@@ -15,8 +15,9 @@ pub type Setting {
   claim @extents.size == @galley.spans.size
   claim every piece, span in @galley.spans { galley.is_extent_of(span, @extents[piece], @lines) }
 
-// `choices` has one for each of the passage's references.
 pub fn compose(passage: Passage, choices: [Choice]) -> Galley {
+  require choices.size == passage.block.pieces.count(piece => piece is :reference(_))
+
   claim galley.has_spans_in_text(result)
 
   var text = "", spans = List<Span>(), references = 0
