@@ -14,3 +14,18 @@
 5. Every line is printed once, in order, and none overlaps another or runs off its page.
 6. A block is measured again only if one of its references has changed.
 7. Front matter is numbered i, ii, iii, and the body starts from 1 on a right-hand page.
+
+## Other rules
+- A book is bound and printed on both sides, and its first page is a right-hand one.
+- A blank page before the body belongs to the front matter. Blank pages have labels like any other.
+- The last page of the front matter faces page 1.
+- "Overleaf" only looks forward, from a right-hand page to its back.
+- A reference that's split between two pages gives the number, since no wording is true from both.
+- A target at the very end of a block is on that block's last line.
+- Room is reserved when a reference returns to an earlier text, if lines have moved with one of its
+  changes. It covers every text that the reference has had, and stays for the rest of that layout.
+- Lines that are kept together but are taller than a page start a new page, and split where it's full.
+- A block that asks for a new page gets it, even if the block before is kept with it.
+- The space before a block is dropped at the top of a page.
+- Roman numerals above 3,999 repeat m.
+- An unsettled contents entry is reported with its title as its target.
