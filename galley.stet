@@ -54,14 +54,21 @@ pub fn start_of(lines: [Line], at: Size) -> Size {
   if at == 0 { 0 } else { lines[at - 1].end }
 }
 
-// A span with no text, such as a target's, goes with what follows it. At the very end of a block,
-// it goes with what it follows.
+// A span with no text, such as a target's, goes with what follows it, which may be a picture. At
+// the very end of a block, it goes with what it follows.
 pub fn extent_of(span: Span, lines: [Line]) -> Extent {
   proved require are_in_order(lines) and span.start <= span.end <= lines[lines.size - 1].end
 
   claim is_extent_of(span, result, lines)
 
-  first = line_after(span.start, lines)
+  // Reserved room counts as a word even while it's empty, or else filling it could move the span.
+  is_word = span.start < span.end or not span.room_for.is_empty()
+  first = if is_word and span.start < lines[lines.size - 1].end {
+    lines.partition_point(line => line.end <= span.start)
+  } else {
+    line_after(span.start, lines)
+  }
+
   if span.start == span.end { return Extent { first, last: first } }
   Extent { first, last: lines.partition_point(line => line.end < span.end) }
 }
@@ -99,10 +106,11 @@ pub spec fn is_extent_of(span: Span, extent: Extent, lines: [Line]) -> Bool {
     and (span.start < span.end or extent.first == extent.last)
 }
 
-// Whether a span begins in the line that has the bytes from `start` to `end`. It can only begin at
-// the line's end if the line has no text, or if no text follows.
+// Whether a span begins in the line that has the bytes from `start` to `end`. Only an empty span
+// can begin at the line's end, and only if the line has no text, or if no text follows.
 pub spec fn begins_in(span: Span, start: Int, end: Int, text_size: Int) -> Bool {
-  start <= span.start < end or (span.start == end and (start == end or end == text_size))
+  start <= span.start < end
+    or (span.start == end and span.end == end and (start == end or end == text_size))
 }
 
 pub spec fn ends_in(span: Span, start: Int, end: Int) -> Bool {

@@ -27,4 +27,6 @@ test lines_of_span {
   5, 10  => (2, 2)
   4, 6   => (1, 2)
   9, 15  => (2, 4)
+  0, 2   => (1, 1)
+  10, 12 => (4, 4)
 }

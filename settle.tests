@@ -138,6 +138,34 @@ test "a measuring function that ignores reserved room is stopped at the pass lim
     and draft.pages.all(page => not printed(page).contains("facing"))
 }
 
+// The second block has a picture at the foot of page 1, and its text on page 2.
+fn reference_after_picture(when_on_same_page: Str) -> PlacedReference {
+  nearby = Reference {
+    ..see_map,
+    alternatives: [Wording { when: :same_page, text: when_on_same_page }],
+  }
+
+  caption = Block { pieces: [:reference(nearby), :text(".")] }
+  outcome = lay_out(Book { body: filler(1) + [caption, target("map")] }, options, galley => {
+    var lines = measure(galley)
+    if galley.source == :body(1) { lines.insert(0, Line { end: 0, height: 1 }) }
+    lines
+  })
+
+  :settled(finished) = outcome else panic("the book didn't settle")
+  finished.references[0]
+}
+
+test "a reference is read from the page that has its words, and not from a picture before them" {
+  placed = reference_after_picture("Below")
+  expect placed.sightline == Sightline { first_page: 1, last_page: 1, target_page: 1 }
+  expect placed.text == "Below"
+}
+
+test "a wording with no text settles after a picture" {
+  expect reference_after_picture("").text == ""
+}
+
 fn heading(title: Str, level: Level) -> Block {
   Block { pieces: [:listing(Listing { title, level }), :text(title)] }
 }

@@ -2,16 +2,21 @@
 
 import settle { Page }
 
-// `page_at` has the page that each byte of `text` is on.
-type Reading { text: Text, page_at: List<Size> }
+// `page_at` has the page that each byte of `text` is on. Where a block has pictures just before a
+// byte, `pictures` has the page of the first of them.
+type Reading { text: Text = "", page_at: List<Size> = [], pictures: Map<Size, Size> = Map() }
 
 // Returns a note on each reference or contents entry that's wrong. One that's printed as question
 // marks is noted as "withheld".
 pub fn mistakes(pages: [Page]) -> List<Text> {
-  var reading = Reading { text: "", page_at: [] }
+  var reading = Reading {}, block = -1
   for index, page in pages {
     for line in page.lines {
-      reading.text.add(if line.start == 0 { "\n{line.text}" } else { line.text })
+      if line.block != block { reading.text.add("\n") }
+      block = line.block
+
+      if line.text.is_empty() { _ = reading.pictures.get_or_insert(reading.text.size, index) }
+      reading.text.add(line.text)
       reading.page_at.grow_to(reading.text.size, index)
     }
   }
@@ -39,12 +44,15 @@ pub fn mistakes(pages: [Page]) -> List<Text> {
 fn Reading.places(self) -> Map<Text, Size> {
   var places = Map<Text, Size>()
   for at, byte in @text.bytes {
-    if byte == '[' { places[@until(at + 1, ']')] = @page_at[at] }
-    if byte == '#' and not @until(at, '\n').has('\t') { places[@until(at, '\n')] = @page_at[at] }
+    if byte == '[' { places[@until(at + 1, ']')] = @place_at(at) }
+    if byte == '#' and not @until(at, '\n').has('\t') { places[@until(at, '\n')] = @place_at(at) }
   }
 
   places
 }
+
+// A name that comes straight after a picture is its caption, so it stands for the picture's page.
+fn Reading.place_at(self, at: Size) -> Size { @pictures.get(at) else @page_at[at] }
 
 // Returns what a reference says, and what it should say.
 fn Reading.reference_at(self, at: Size, places: Map<Text, Size>, pages: [Page]) -> (Text, Text) {
