@@ -34,7 +34,9 @@ fn restyled(edit rng: Rng, block: Block) -> Block {
 
 pub fn measure(galley: Galley) -> List<Line> {
   var lines = books.measure(galley, 30)
-  if galley.source is :contents(_) { return lines }
+
+  // Each contents entry has a rule under it, so that it could be split.
+  if galley.source is :contents(_) { return lines + [Line { end: galley.text.size, height: 1 }] }
 
   for at, letter in galley.style.bytes {
     if letter == 'p' and at <= lines.size {

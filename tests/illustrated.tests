@@ -1,5 +1,6 @@
 import settle { Layout, Options }
 import ./books { Plan }
+import ./compositor { Spot }
 import ./proofreader
 
 type Paragraphs = Int where 1 <= it <= 40
@@ -49,4 +50,22 @@ test "the pages hold every line and picture, as tall as it was measured" (sample
   lines = layout.pages.flat_map(page => page.lines)
   expect lines.map(line => Line { end: line.end, height: line.height })
     == layout.blocks.flat_map(measure)
+}
+
+fn Sample.expect_plain_paging(self) {
+  layout = @settled()
+  var found = List<Spot>()
+  for page, printed in layout.pages {
+    found.append(printed.lines.map(line => Spot { page, top: line.top }))
+  }
+
+  expect found == compositor.spots(@book(), @options(), layout.blocks, measure)
+}
+
+test "each line is where a plain compositor would put it" (sample: Sample) {
+  sample.expect_plain_paging()
+}
+
+test "each line of a long book is where a plain compositor would put it" {
+  long_sample(u32(each(0..65))).expect_plain_paging()
 }
