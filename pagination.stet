@@ -10,10 +10,26 @@ import ./wording { Sightline }
 pub data Pagination { positions: List<List<Position>>, front_pages: Size, page_count: Size }
 
 pub fn Pagination.new(manuscript: Manuscript, settings: [Setting], options: Options) -> Pagination {
-  all = paging.paginate(rows_of(manuscript, settings, options), options.page_height)
+  claim has_every_line(result.positions, settings)
+  claim fits_every_line(result.positions, settings, options.page_height)
+  claim opens_body_at(result, manuscript.first_of_body)
+
+  rows = rows_of(manuscript, settings, options)
+  all = paging.paginate(rows, options.page_height)
+  prove every row in 1..all.size {
+    paging.is_clear_of(all[row], all[row - 1], rows[row - 1].height)
+  }
 
   var positions = List<List<Position>>(), first_row = 0
-  for setting in settings {
+  for block, setting in settings {
+    invariant positions.size == block and first_row == lines_before(settings, block)
+    invariant every done in 0..block { positions[done].size == settings[done].lines.size }
+    invariant every done in 0..block {
+      every at in 0..positions[done].size {
+        all.get(lines_before(settings, done) + at) == positions[done][at]
+      }
+    }
+
     positions.push(copy all[first_row..first_row + setting.lines.size])
     first_row += setting.lines.size
   }
@@ -29,10 +45,31 @@ pub fn Pagination.new(manuscript: Manuscript, settings: [Setting], options: Opti
 }
 
 fn rows_of(manuscript: Manuscript, settings: [Setting], options: Options) -> List<Row> {
+  claim are_rows_of(result, settings, settings.size)
+  claim if manuscript.first_of_body < settings.size {
+    result.get(lines_before(settings, manuscript.first_of_body))?.break_before == :right_page
+  }
+
   var rows = List<Row>()
   for index, setting in settings {
+    invariant rows.size == lines_before(settings, index) and are_rows_of(rows, settings, index)
+    invariant if manuscript.first_of_body < index {
+      rows.get(lines_before(settings, manuscript.first_of_body))?.break_before == :right_page
+    }
+
+    spec earlier = rows
     block = manuscript.passages[index].block
     for at, line in setting.lines {
+      invariant rows.size == earlier.size + at
+      invariant every row in 0..earlier.size { rows[row] == earlier[row] }
+      invariant every done in 0..at {
+        rows[earlier.size + done].height == setting.lines[done].height
+      }
+
+      invariant if at > 0 and index == manuscript.first_of_body {
+        rows[earlier.size].break_before == :right_page
+      }
+
       if at == 0 {
         break_before = break_before_block(manuscript, index)
         rows.push(Row { height: line.height, space_before: block.space_before, break_before })
@@ -81,4 +118,73 @@ pub fn Pagination.sightline(self, link: Link, settings: [Setting]) -> Sightline 
 // The text that these pages call for.
 pub fn Pagination.text_for(self, link: Link, settings: [Setting]) -> Text {
   link.reference.text_for(@sightline(link, settings), @front_pages)
+}
+
+pub spec fn has_every_line(positions: [List<Position>], settings: [Setting]) -> Bool {
+  positions.size == settings.size
+    and every block in 0..settings.size { positions[block].size == settings[block].lines.size > 0 }
+}
+
+// Each line is inside its page, and clear of the one before it.
+pub spec fn fits_every_line(
+  positions: [List<Position>],
+  settings: [Setting],
+  page_height: Int,
+) -> Bool {
+  has_every_line(positions, settings) and every block in 0..settings.size {
+    every at in 0..positions[block].size {
+      positions[block][at].top + settings[block].lines[at].height <= page_height
+        and if at > 0 {
+          paging.is_clear_of(
+            positions[block][at],
+            positions[block][at - 1],
+            settings[block].lines[at - 1].height,
+          )
+        } else if block > 0 {
+          last = positions[block - 1].size - 1
+          paging.is_clear_of(
+            positions[block][at],
+            positions[block - 1][last],
+            settings[block - 1].lines[last].height,
+          )
+        } else {
+          true
+        }
+    }
+  }
+}
+
+// The front matter's pages have just the blocks before this one, which begins the next page, and
+// that's a right-hand one.
+pub spec fn opens_body_at(pagination: Pagination, first_of_body: Int) -> Bool {
+  every block, positions in pagination.positions {
+    every at, position in positions {
+      (position.page < pagination.front_pages) == (block < first_of_body)
+        and if block == first_of_body and at == 0 {
+          position.page == pagination.front_pages and position.page % 2 == 0
+        }
+    }
+  }
+}
+
+spec fn lines_before(settings: [Setting], block: Int) -> Int {
+  claim result >= 0
+
+  if 0 < block <= settings.size {
+    lines_before(settings, block - 1) + settings[block - 1].lines.size
+  } else {
+    0
+  }
+}
+
+// Each line of the first few blocks has a row of its own height.
+spec fn are_rows_of(rows: [Row], settings: [Setting], blocks: Int) -> Bool {
+  blocks <= settings.size
+    and rows.size == lines_before(settings, blocks)
+    and every block in 0..blocks {
+      every at in 0..settings[block].lines.size {
+        row = lines_before(settings, block) + at
+        row < rows.size and rows[row].height == settings[block].lines[at].height
+      }
+    }
 }

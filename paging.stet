@@ -17,10 +17,12 @@ pub fn paginate(rows: [Row], page_height: Size) -> List<Position> {
   require every row in rows { row.height <= page_height }
 
   claim is_paged(rows, result, page_height)
+  claim never_turn_back(result)
 
   var positions = List<Position>()
   for at, row in rows {
     invariant is_paged(rows[..at], positions, page_height)
+    invariant never_turn_back(positions)
     invariant if at > 0 { positions[at - 1].page <= 2 * at }
 
     if at == 0 {
@@ -100,4 +102,15 @@ pub spec fn follows(row: Row, position: Position, row_above: Row, above: Positio
     :new_page => is_on_next_page
     :right_page => position.top == 0 and position.page == above.page / 2 * 2 + 2
   }
+}
+
+pub spec fn never_turn_back(positions: [Position]) -> Bool {
+  every later in 0..positions.size {
+    every earlier in 0..later { positions[earlier].page <= positions[later].page }
+  }
+}
+
+// Whether a position is past the foot of a line of this height that's at `above`.
+pub spec fn is_clear_of(position: Position, above: Position, height: Int) -> Bool {
+  position.page > above.page or (position.page == above.page and position.top >= above.top + height)
 }
