@@ -1,7 +1,7 @@
 // A book as one run of blocks, including its contents entries, with each reference linked to its
 // target. Nothing here changes from one pass to the next.
 
-import ./book { Block, Book, Listing, Problem }
+import ./book { Block, Book, Listing, Piece, Problem }
 import ./galley { Source }
 import ./wording { Reference }
 
@@ -24,6 +24,12 @@ pub data Manuscript {
 }
 
 pub fn Manuscript.new(book: Book) -> Manuscript fails Problem {
+  claim if succeeds { are_targets_of(result.targets, result.passages) }
+  claim if succeeds { are_headings_of(result.headings, result.passages) }
+  claim if succeeds {
+    are_links_of(result.links, result.passages, result.targets, result.headings)
+  }
+
   listings = listings_in(book.front) + listings_in(book.body)
 
   var passages = List<Passage>()
@@ -70,9 +76,15 @@ fn entry_for(listing: Listing) -> Block {
 }
 
 fn headings_in(passages: [Passage]) -> List<Heading> {
+  claim are_headings_of(result, passages)
+
   var headings = List<Heading>()
   for block, passage in passages {
+    invariant every heading in headings { heading.at.block < block }
+
     for piece, content in passage.block.pieces {
+      invariant every heading in headings { precedes(heading.at, Mark { block, piece }) }
+
       if content is :listing(listing) {
         headings.push(Heading { listing, at: Mark { block, piece } })
       }
@@ -83,6 +95,8 @@ fn headings_in(passages: [Passage]) -> List<Heading> {
 }
 
 fn targets_in(passages: [Passage]) -> Map<Text, Mark> fails Problem {
+  claim if succeeds { are_targets_of(result, passages) }
+
   var targets = Map<Text, Mark>()
   for block, passage in passages {
     for piece, content in passage.block.pieces {
@@ -100,10 +114,17 @@ fn link_references(
   targets: Map<Text, Mark>,
   headings: [Heading],
 ) -> List<Link> fails Problem {
+  claim have_same_blocks(passages, old passages)
+  claim if succeeds { are_links_of(result, old passages, targets, headings) }
+
   var links = List<Link>()
   for block, edit passage in passages {
+    invariant every link in links { link.at.block < block }
+
     passage.first_link = links.size
     for piece, content in passage.block.pieces {
+      invariant every link in links { precedes(link.at, Mark { block, piece }) }
+
       :reference(reference) = content else continue
       name = reference.target
       target = match passage.source {
@@ -118,4 +139,83 @@ fn link_references(
   }
 
   links
+}
+
+pub spec fn precedes(mark: Mark, other: Mark) -> Bool {
+  mark.block < other.block or (mark.block == other.block and mark.piece < other.piece)
+}
+
+pub spec fn is_at(mark: Mark, block: Int, piece: Int) -> Bool {
+  mark.block == block and mark.piece == piece
+}
+
+pub spec fn piece_at(passages: [Passage], mark: Mark) -> Piece? {
+  if mark.block < passages.size { passages[mark.block].block.pieces.get(mark.piece) } else { none }
+}
+
+spec fn have_same_blocks(passages: [Passage], others: [Passage]) -> Bool {
+  passages.size == others.size and every at in 0..passages.size {
+    passages[at].source == others[at].source and passages[at].block == others[at].block
+  }
+}
+
+pub spec fn are_targets_of(targets: Map<Text, Mark>, passages: [Passage]) -> Bool {
+  (every name, mark in targets { piece_at(passages, mark) == :target(name) })
+    and every block, passage in passages {
+      every piece, content in passage.block.pieces {
+        if content is :target(name) {
+          targets.get(name) is some(mark) and is_at(mark, block, piece)
+        }
+      }
+    }
+}
+
+pub spec fn are_headings_of(headings: [Heading], passages: [Passage]) -> Bool {
+  (every heading in headings { piece_at(passages, heading.at) == :listing(heading.listing) })
+    and (every later in 0..headings.size {
+      every earlier in 0..later { precedes(headings[earlier].at, headings[later].at) }
+    })
+    and every block, passage in passages {
+      every piece, content in passage.block.pieces {
+        if content is :listing(_) {
+          any heading in headings { is_at(heading.at, block, piece) }
+        }
+      }
+    }
+}
+
+pub spec fn are_links_of(
+  links: [Link],
+  passages: [Passage],
+  targets: Map<Text, Mark>,
+  headings: [Heading],
+) -> Bool {
+  (every link in links { is_link_of(link, passages, targets, headings) })
+    and are_in_reading_order(links)
+    and every block, passage in passages {
+      every piece, content in passage.block.pieces {
+        if content is :reference(_) {
+          any link in links { is_at(link.at, block, piece) }
+        }
+      }
+    }
+}
+
+pub spec fn are_in_reading_order(links: [Link]) -> Bool {
+  every later in 0..links.size {
+    every earlier in 0..later { precedes(links[earlier].at, links[later].at) }
+  }
+}
+
+spec fn is_link_of(
+  link: Link,
+  passages: [Passage],
+  targets: Map<Text, Mark>,
+  headings: [Heading],
+) -> Bool {
+  piece_at(passages, link.at) == :reference(link.reference)
+    and match passages[link.at.block].source {
+      :contents(entry) => entry < headings.size and link.target == headings[entry].at
+      :front(_) | :body(_) => targets.get(link.reference.target) == link.target
+    }
 }
