@@ -62,3 +62,48 @@ Problem is Shown {
     }
   }
 }
+
+// A contents entry isn't one of the book's own blocks.
+pub spec fn block_at(book: Book, source: Source) -> Block? {
+  match source {
+    :front(at) => book.front.get(at)
+    :body(at) => book.body.get(at)
+    :contents(_) => none
+  }
+}
+
+pub spec fn listings_of(book: Book) -> [Listing] {
+  listings_among(book.front) + listings_among(book.body)
+}
+
+pub spec fn listings_among(blocks: [Block]) -> [Listing] {
+  blocks.flat_map(block => listed_by(block.pieces))
+}
+
+pub spec fn listed_by(pieces: [Piece]) -> [Listing] {
+  pieces.flat_map(piece => if piece is :listing(listing) { [listing] } else { [] })
+}
+
+// The sources of all that's printed, in order: each block of the front matter and then of the body,
+// followed by any contents entries that it asks for.
+pub spec fn running_order(book: Book) -> [Source] {
+  listings = listings_of(book)
+  front_order(book.front, listings) + body_order(book.body, listings)
+}
+
+pub spec fn front_order(blocks: [Block], listings: [Listing]) -> [Source] {
+  last = Size.of(blocks.size - 1) else return []
+  front_order(blocks[..last], listings) + [:front(last)] + entries_after(blocks[last], listings)
+}
+
+pub spec fn body_order(blocks: [Block], listings: [Listing]) -> [Source] {
+  last = Size.of(blocks.size - 1) else return []
+  body_order(blocks[..last], listings) + [:body(last)] + entries_after(blocks[last], listings)
+}
+
+pub spec fn entries_after(block: Block, listings: [Listing]) -> [Source] {
+  depth = block.contents_depth else return []
+  last = Size.of(listings.size - 1) else return []
+  earlier = entries_after(block, listings[..last])
+  if listings[last].level <= depth { earlier + [:contents(last)] } else { earlier }
+}

@@ -1,7 +1,10 @@
 // A book as one run of blocks, including its contents entries, with each reference linked to its
 // target. Nothing here changes from one pass to the next.
 
-import ./book { Block, Book, Listing, Piece, Problem }
+import ./book {
+  Block, Book, Listing, Piece, Problem, block_at, body_order, entries_after, front_order, listed_by,
+  listings_among, listings_of, running_order,
+}
 import ./galley { Source }
 import ./wording { Reference }
 
@@ -24,6 +27,12 @@ pub data Manuscript {
 }
 
 pub fn Manuscript.new(book: Book) -> Manuscript fails Problem {
+  claim if succeeds { are_passages_of(result.passages, book) }
+  claim if succeeds { is_first_of_body(result.first_of_body, result.passages) }
+  claim if succeeds {
+    result.headings.map(heading => heading.listing) == listings_of(book)
+  }
+
   claim if succeeds { are_targets_of(result.targets, result.passages) }
   claim if succeeds { are_headings_of(result.headings, result.passages) }
   claim if succeeds {
@@ -33,10 +42,27 @@ pub fn Manuscript.new(book: Book) -> Manuscript fails Problem {
   listings = listings_in(book.front) + listings_in(book.body)
 
   var passages = List<Passage>()
-  for at, block in book.front { add_block(edit passages, :front(at), block, listings) }
+  for at, block in book.front {
+    invariant sources_of(passages) == front_order(book.front[..at], listings)
+    invariant listed_in(passages) == listings_among(book.front[..at])
+    invariant every passage in passages {
+      comes_from(passage, book) and passage.source is not :body(_)
+    }
+
+    add_block(edit passages, :front(at), block, listings)
+  }
 
   first_of_body = passages.size
-  for at, block in book.body { add_block(edit passages, :body(at), block, listings) }
+  for at, block in book.body {
+    invariant sources_of(passages)
+      == front_order(book.front, listings) + body_order(book.body[..at], listings)
+    invariant listed_in(passages) == listings_among(book.front) + listings_among(book.body[..at])
+    invariant every passage in passages { comes_from(passage, book) }
+    invariant is_first_of_body(first_of_body, passages)
+      and (at == 0) == (passages.size == first_of_body)
+
+    add_block(edit passages, :body(at), block, listings)
+  }
 
   targets = targets_in(passages)
   headings = headings_in(passages)
@@ -45,6 +71,8 @@ pub fn Manuscript.new(book: Book) -> Manuscript fails Problem {
 }
 
 fn listings_in(blocks: [Block]) -> List<Listing> {
+  claim result == listings_among(blocks)
+
   blocks.flat_map(block => {
     block.pieces.filter_map(piece => if piece is :listing(listing) { listing } else { none })
   })
@@ -52,10 +80,21 @@ fn listings_in(blocks: [Block]) -> List<Listing> {
 
 // Adds a block, and then any contents entries that it asks for.
 fn add_block(edit passages: List<Passage>, source: Source, block: Block, listings: [Listing]) {
+  spec before = old passages
+
+  claim sources_of(passages) == sources_of(before) + [source] + entries_after(block, listings)
+  claim listed_in(passages) == listed_in(before) + listed_by(block.pieces)
+  claim passages.size > before.size and every at in 0..before.size { passages[at] == before[at] }
+  claim passages[before.size].source == source and passages[before.size].block == block
+  claim every at in before.size + 1..passages.size { is_entry(passages[at], listings) }
+
   passages.push(Passage { source, block })
 
   depth = block.contents_depth else return
   for at, listing in listings {
+    invariant sources_of(passages)
+      == sources_of(before) + [source] + entries_after(block, listings[..at])
+
     if listing.level <= depth {
       passages.push(Passage { source: :contents(at), block: entry_for(listing) })
     }
@@ -77,13 +116,17 @@ fn entry_for(listing: Listing) -> Block {
 
 fn headings_in(passages: [Passage]) -> List<Heading> {
   claim are_headings_of(result, passages)
+  claim result.map(heading => heading.listing) == listed_in(passages)
 
   var headings = List<Heading>()
   for block, passage in passages {
     invariant every heading in headings { heading.at.block < block }
+    invariant headings.map(heading => heading.listing) == listed_in(passages[..block])
 
     for piece, content in passage.block.pieces {
       invariant every heading in headings { precedes(heading.at, Mark { block, piece }) }
+      invariant headings.map(heading => heading.listing)
+        == listed_in(passages[..block]) + listed_by(passage.block.pieces[..piece])
 
       if content is :listing(listing) {
         headings.push(Heading { listing, at: Mark { block, piece } })
@@ -218,4 +261,38 @@ spec fn is_link_of(
       :contents(entry) => entry < headings.size and link.target == headings[entry].at
       :front(_) | :body(_) => targets.get(link.reference.target) == link.target
     }
+}
+
+pub spec fn are_passages_of(passages: [Passage], book: Book) -> Bool {
+  sources_of(passages) == running_order(book)
+    and every passage in passages { comes_from(passage, book) }
+}
+
+pub spec fn is_first_of_body(first: Int, passages: [Passage]) -> Bool {
+  first <= passages.size and every index, passage in passages {
+    match passage.source {
+      :front(_) => index < first
+      :body(at) => if at == 0 { index == first } else { index > first }
+      :contents(_) => index != first
+    }
+  }
+}
+
+pub spec fn sources_of(passages: [Passage]) -> [Source] { passages.map(passage => passage.source) }
+
+spec fn listed_in(passages: [Passage]) -> [Listing] {
+  passages.flat_map(passage => listed_by(passage.block.pieces))
+}
+
+spec fn comes_from(passage: Passage, book: Book) -> Bool {
+  block_at(book, passage.source) == passage.block or is_entry(passage, listings_of(book))
+}
+
+// A contents entry is its listing's title, a tab and a bare page number.
+spec fn is_entry(passage: Passage, listings: [Listing]) -> Bool {
+  passage.source is :contents(at)
+    and at < listings.size
+    and passage.block.pieces is [:text(words), :reference(reference)]
+    and words == listings[at].title + "\t"
+    and wording.is_bare_number(reference)
 }

@@ -66,6 +66,10 @@ pub fn Reference.text_for(self, sightline: Sightline, front_pages: Size) -> Text
   @numbered(numbering.label_of(sightline.target_page, front_pages))
 }
 
+pub spec fn is_bare_number(reference: Reference) -> Bool {
+  reference.before == "" and reference.after == "" and reference.alternatives.size == 0
+}
+
 // The claims describe a bound book, whose leaves each have two pages, and which lies open at one
 // spread. The first page is alone in its spread.
 
