@@ -184,7 +184,10 @@ pub spec fn is_true_to_its_pages(layout: Layout) -> Bool {
 }
 
 spec fn are_labeled(pages: [Page], front_pages: Size) -> Bool {
-  every index, page in pages { page.label == numbering.label_of(index, front_pages) }
+  every index, page in pages {
+    page.label.bytes == numbering.label_for(index, front_pages)
+      and (page.side is :right) == (index % 2 == 0)
+  }
 }
 
 spec fn begins_on(layout: Layout, mark: Mark, page: Size) -> Bool {

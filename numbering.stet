@@ -29,6 +29,8 @@ pub proof fn no_two_pages_share_a_number(page: Size, other: Size, front_pages: S
 
 // What's printed on a page, and in a reference to it.
 pub fn label_of(page: Size, front_pages: Size) -> Text {
+  claim result.bytes == label_for(page, front_pages)
+
   match number_of(page, front_pages) {
     :front(n) => roman(n)
     :body(n) => "{n}"
@@ -43,6 +45,32 @@ const roman_ones: List<Text> = ["", "i", "ii", "iii", "iv", "v", "vi", "vii", "v
 fn roman(n: Int) -> Text {
   require n >= 1
 
+  claim result.bytes == in_roman(n)
+
   thousands = "m".repeat(n / 1000)
   "{thousands}{roman_hundreds[n / 100 % 10]}{roman_tens[n / 10 % 10]}{roman_ones[n % 10]}"
+}
+
+// The front matter is numbered i, ii, iii, and then the body 1, 2, 3.
+pub spec fn label_for(page: Int, front_pages: Int) -> [u8] {
+  opaque
+
+  if page < front_pages { in_roman(page + 1) } else { signed_decimal(page - front_pages + 1) }
+}
+
+spec fn in_roman(n: Int) -> [u8] {
+  repeated_byte('m', max(n / 1000, 0))
+    + roman_digit(n / 100 % 10, 'c', 'd', 'm')
+    + roman_digit(n / 10 % 10, 'x', 'l', 'c')
+    + roman_digit(n % 10, 'i', 'v', 'x')
+}
+
+spec fn roman_digit(digit: Int, one: u8, five: u8, ten: u8) -> [u8] {
+  match digit {
+    1..=3 => repeated_byte(one, digit)
+    4 => [one, five]
+    5..=8 => [five] + repeated_byte(one, digit - 5)
+    9 => [one, ten]
+    else => []
+  }
 }

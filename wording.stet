@@ -52,18 +52,24 @@ fn Relation.fits(self, sightline: Sightline) -> Bool {
 pub fn Reference.numbered(self, label: Str) -> Text { @before + label + @after }
 
 pub fn Reference.text_for(self, sightline: Sightline, front_pages: Size) -> Text {
-  spec label = numbering.label_of(sightline.target_page, front_pages)
-
-  claim match @alternatives.find_where(wording => is_true_throughout(wording.when, sightline)) {
-    some(first_true) => result == @alternatives[first_true].text
-    none => result == @before + label + @after
-  }
+  claim result.bytes == right_text(self, sightline, front_pages)
 
   if @alternatives.first_where(wording => wording.when.fits(sightline)) is some(wording) {
     return wording.text
   }
 
   @numbered(numbering.label_of(sightline.target_page, front_pages))
+}
+
+// The first alternative that's true, or else the number of the target's page.
+pub spec fn right_text(reference: Reference, sightline: Sightline, front_pages: Int) -> [u8] {
+  opaque
+
+  label = numbering.label_for(sightline.target_page, front_pages)
+  match reference.alternatives.find_where(wording => is_true_throughout(wording.when, sightline)) {
+    some(first_true) => reference.alternatives[first_true].text.bytes
+    none => reference.before.bytes + label + reference.after.bytes
+  }
 }
 
 pub spec fn is_bare_number(reference: Reference) -> Bool {
