@@ -90,8 +90,27 @@ pub spec fn are_in_order(lines: [Line]) -> Bool {
   }
 }
 
-pub spec fn has_spans_in_text(galley: Galley) -> Bool {
-  every span in galley.spans { span.start <= span.end <= galley.text.size }
+// The text is the spans' bytes, one after another, with nothing else among them.
+pub spec fn is_made_of_spans(galley: Galley) -> Bool {
+  end_of_first(galley.spans, galley.spans.size) == galley.text.size
+    and every piece, span in galley.spans {
+      span.start == end_of_first(galley.spans, piece) and span.start <= span.end <= galley.text.size
+    }
+}
+
+pub spec fn end_of_first(spans: [Span], count: Int) -> Int {
+  if 0 < count <= spans.size { spans[count - 1].end } else { 0 }
+}
+
+// Whether a piece of the galley reads just like this.
+pub spec fn reads(galley: Galley, piece: Int, words: [u8]) -> Bool {
+  0 <= piece < galley.spans.size
+    and spells(galley.text.bytes, galley.spans[piece].start, galley.spans[piece].end, words)
+}
+
+// Whether these words are the bytes of the text from `start` to `end`.
+pub spec fn spells(text: [u8], start: Int, end: Int, words: [u8]) -> Bool {
+  0 <= start <= end <= text.size and text[start..end] == words
 }
 
 pub spec fn is_extent_of(span: Span, extent: Extent, lines: [Line]) -> Bool {

@@ -1,10 +1,10 @@
 // What the user gets back. Pages are known here by their indexes in `Layout.pages`.
 
 import ./book { Level }
-import ./galley { Galley, Source, Span }
+import ./galley { Galley, Source }
 import ./manuscript { Manuscript, Mark }
 import ./numbering { Side }
-import ./pagination { Pagination }
+import ./pagination { Pagination, sightline_of }
 import ./setting { Setting }
 import ./wording { Reference, Sightline }
 
@@ -50,9 +50,13 @@ pub fn assemble(
   claim result.references.size == manuscript.links.size
   claim every index, placed in result.references {
     link = manuscript.links[index]
-    placed.text == settings[link.at.block].galley.text_of(link.at.piece)
+    link.at.block < settings.size
+      and galley.reads(settings[link.at.block].galley, link.at.piece, placed.text.bytes)
+      and placed.source == settings[link.at.block].galley.source
+      and placed.at == link.at
+      and placed.target == link.target
       and placed.reference == link.reference
-      and placed.sightline == pagination.sightline(link, settings)
+      and placed.sightline == sightline_of(pagination, link, settings)
   }
 
   references = manuscript.links.map(link => PlacedReference {
@@ -126,49 +130,6 @@ fn pages_of(settings: [Setting], pagination: Pagination) -> List<Page> {
   pages
 }
 
-// Prints question marks over some of the references, given by their indexes in rising order. Each
-// byte becomes one mark, so the lines still end where they did.
-pub fn Layout.withhold(edit self, indexes: [Size]) {
-  claim @passes == old @passes and @front_pages == old @front_pages
-  claim @references.size == old @references.size
-  claim every index, before in old @references {
-    after = @references[index]
-    after == PlacedReference { ..before, text: after.text }
-      and if indexes.has(index) { is_withheld(after.text) } else { after.text == before.text }
-  }
-
-  for index in indexes {
-    edit placed = @references[index]
-    placed.text = "?".repeat(placed.text.size)
-  }
-
-  marks = indexes.map(index => @references[index].at)
-  for in_block in marks.chunks_by(mark => mark.block) {
-    edit block = @blocks[in_block[0].block]
-    block.text = masked(block.text, in_block.map(mark => block.spans[mark.piece]))
-  }
-
-  for edit page in @pages {
-    for edit line in page.lines { line.text = @blocks[line.block].text[line.start..line.end] }
-  }
-}
-
-fn masked(text: Str, spans: [Span]) -> Text {
-  require spans.all(span => text.slice(span.start, span.end) is not none)
-
-  var output = ""
-  for span in spans {
-    output.add(text[output.size..span.start])
-    output.add("?".repeat(span.end - span.start))
-  }
-
-  output + text[output.size..]
-}
-
-pub spec fn is_withheld(text: Str) -> Bool {
-  every byte in text.bytes { byte == '?' }
-}
-
 // What a layout says about its references and its contents can be seen on its pages.
 pub spec fn is_true_to_its_pages(layout: Layout) -> Bool {
   are_labeled(layout.pages, layout.front_pages)
@@ -176,7 +137,7 @@ pub spec fn is_true_to_its_pages(layout: Layout) -> Bool {
       begins_on(layout, placed.target, placed.sightline.target_page)
         and begins_on(layout, placed.at, placed.sightline.first_page)
         and ends_on(layout, placed.at, placed.sightline.last_page)
-        and placed.text == layout.blocks[placed.at.block].text_of(placed.at.piece)
+        and galley.reads(layout.blocks[placed.at.block], placed.at.piece, placed.text.bytes)
     })
     and every entry in layout.contents {
       begins_on(layout, entry.at, entry.page) and entry.label == layout.pages[entry.page].label

@@ -46,6 +46,3 @@ test "a layout has the pages, the references and the targets" {
 
   expect layout.front_pages == 2 and layout.targets.get("end") == 3
 }
-
-expect masked("à 9, à 10.", [Span { start: 0, end: 4 }, Span { start: 6, end: 11 }])
-  == "????, ?????."

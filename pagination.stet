@@ -1,6 +1,7 @@
 // Puts a whole manuscript's lines on pages, following each block's rules about breaks.
 
 import ./book { Options }
+import ./galley { Extent }
 import ./manuscript { Link, Manuscript, Mark }
 import ./paging { Break, Position, Row }
 import ./setting { Setting }
@@ -102,10 +103,14 @@ fn break_before_block(manuscript: Manuscript, index: Size) -> Break {
 
 // The page on which a piece begins.
 pub fn Pagination.page_of(self, mark: Mark, settings: [Setting]) -> Size {
+  claim result == page_of_line(self, mark.block, extent_at(settings, mark).first)
+
   @positions[mark.block][settings[mark.block].extents[mark.piece].first].page
 }
 
 pub fn Pagination.sightline(self, link: Link, settings: [Setting]) -> Sightline {
+  claim result == sightline_of(self, link, settings)
+
   last_line = settings[link.at.block].extents[link.at.piece].last
 
   Sightline {
@@ -118,6 +123,26 @@ pub fn Pagination.sightline(self, link: Link, settings: [Setting]) -> Sightline 
 // The text that these pages call for.
 pub fn Pagination.text_for(self, link: Link, settings: [Setting]) -> Text {
   link.reference.text_for(@sightline(link, settings), @front_pages)
+}
+
+pub spec fn sightline_of(pagination: Pagination, link: Link, settings: [Setting]) -> Sightline {
+  Sightline {
+    first_page: page_of_line(pagination, link.at.block, extent_at(settings, link.at).first),
+    last_page: page_of_line(pagination, link.at.block, extent_at(settings, link.at).last),
+    target_page: page_of_line(
+      pagination,
+      link.target.block,
+      extent_at(settings, link.target).first,
+    ),
+  }
+}
+
+spec fn page_of_line(pagination: Pagination, block: Int, line: Int) -> Size {
+  pagination.positions.get(block)?.get(line)?.page else 0
+}
+
+spec fn extent_at(settings: [Setting], mark: Mark) -> Extent {
+  settings.get(mark.block)?.extents.get(mark.piece) else Extent { first: 0, last: 0 }
 }
 
 pub spec fn has_every_line(positions: [List<Position>], settings: [Setting]) -> Bool {

@@ -3,7 +3,7 @@
 import ./book { Problem }
 import ./choice { Choice }
 import ./galley { Extent, Galley, Line, Span }
-import ./manuscript { Passage }
+import ./manuscript { Mark, Passage }
 
 // `extents` says which lines each of the block's pieces is on.
 pub type Setting {
@@ -12,13 +12,14 @@ pub type Setting {
   pub readonly extents: List<Extent>,
 }
   claim @lines.size > 0 and @lines[@lines.size - 1].end == @galley.text.size
+  claim galley.is_made_of_spans(@galley)
   claim @extents.size == @galley.spans.size
   claim every piece, span in @galley.spans { galley.is_extent_of(span, @extents[piece], @lines) }
 
 pub fn compose(passage: Passage, choices: [Choice]) -> Galley {
   require choices.size == passage.block.pieces.count(piece => piece is :reference(_))
 
-  claim galley.has_spans_in_text(result)
+  claim galley.is_made_of_spans(result)
 
   var text = "", spans = List<Span>(), references = 0
   for piece in passage.block.pieces {
@@ -43,7 +44,7 @@ pub fn compose(passage: Passage, choices: [Choice]) -> Galley {
 // The lines come from the user's measuring function, so they're checked.
 pub fn Setting.new(take measured: Galley, take lines: List<Line>, page_height: Size) -> Setting
     fails Problem {
-  proved require galley.has_spans_in_text(measured)
+  proved require galley.is_made_of_spans(measured)
 
   if not galley.divides(lines, measured.text) { fail :bad_lines(measured.source) }
   if lines.any(line => line.height > page_height) { fail :taller_than_page(measured.source) }
@@ -56,4 +57,63 @@ pub fn Setting.new(take measured: Galley, take lines: List<Line>, page_height: S
 pub fn Setting.has_shape_of(self, other: Setting) -> Bool {
   @extents == other.extents
     and @lines.map(line => line.height) == other.lines.map(line => line.height)
+}
+
+// Puts question marks in place of the pieces at these marks.
+pub fn withhold(edit settings: [Setting], marks: Set<Mark>) {
+  claim every block, before in old settings { is_masked(settings[block], before, block, marks) }
+
+  for block, edit setting in settings { setting.mask(block, marks) }
+}
+
+// Each byte becomes one question mark, so the lines still end where they did.
+fn Setting.mask(edit self, block: Size, marks: Set<Mark>) {
+  claim is_masked(self, old self, block, marks)
+
+  var text = ""
+  for piece, span in @galley.spans {
+    invariant text.size == galley.end_of_first(@galley.spans, piece)
+    invariant every done in 0..piece {
+      galley.spells(
+        text.bytes,
+        @galley.spans[done].start,
+        @galley.spans[done].end,
+        shown(@galley, Mark { block, piece: done }, marks),
+      )
+    }
+
+    if marks.has(Mark { block, piece }) {
+      text.add(question_marks(span.end - span.start))
+    } else {
+      text.add(@galley.text_of(piece))
+    }
+  }
+
+  @galley.text = text
+}
+
+fn question_marks(count: Size) -> Text {
+  claim result.bytes == repeated_byte('?', count)
+
+  "?".repeat(count)
+}
+
+pub spec fn is_masked(after: Setting, before: Setting, block: Size, marks: Set<Mark>) -> Bool {
+  after.lines == before.lines
+    and after.extents == before.extents
+    and after.galley == Galley { ..before.galley, text: after.galley.text }
+    and every piece in 0..before.galley.spans.size {
+      galley.reads(after.galley, piece, shown(before.galley, Mark { block, piece }, marks))
+    }
+}
+
+// What a piece is printed as, when those at `marks` are withheld.
+spec fn shown(measured: Galley, mark: Mark, marks: Set<Mark>) -> [u8] {
+  span = measured.spans.get(mark.piece) else return []
+  if not (span.start <= span.end <= measured.text.size) { return [] }
+  if marks.has(mark) {
+    repeated_byte('?', span.end - span.start)
+  } else {
+    measured.text.bytes[span.start..span.end]
+  }
 }

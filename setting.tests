@@ -26,3 +26,12 @@ test "lines that lose text or can't fit on a page are refused" {
   expect Setting(sample(), [Line { end: 10, height: 1 }], 5) fails :bad_lines(:body(7))
   expect Setting(sample(), [Line { end: 11, height: 6 }], 5) fails :taller_than_page(:body(7))
 }
+
+test "a piece that's withheld has a question mark for each of its bytes" {
+  block = Block { pieces: [:text("à 9"), :text(", "), :text("à 10"), :text(".")] }
+  set = Setting(compose(Passage { source: :body(0), block }, []), [Line { end: 12, height: 1 }], 1)
+
+  var settings: List<Setting> = [set, set]
+  withhold(edit settings, Set.of([Mark { block: 1, piece: 0 }, Mark { block: 1, piece: 2 }]))
+  expect settings.map(each => each.galley.text) == ["à 9, à 10.", "????, ?????."]
+}

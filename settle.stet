@@ -7,9 +7,9 @@ import ./book
 import ./choice { Choice }
 import ./galley
 import ./layout
-import ./manuscript { Manuscript, Passage }
+import ./manuscript { Manuscript, Passage, are_in_reading_order }
 import ./numbering
-import ./pagination { Pagination }
+import ./pagination { Pagination, sightline_of }
 import ./setting { Setting }
 import ./wording
 import ./wrap as wrapping
@@ -59,7 +59,7 @@ pub fn lay_out<E>(
 ) -> Outcome fails Problem | E {
   claim terminates
   claim if succeeds { is_honest(result) }
-  claim if succeeds and result is :settled(finished) { layout.is_true_to_its_pages(finished) }
+  claim if succeeds { layout.is_true_to_its_pages(layout_of(result)) }
   claim if succeeds {
     match result {
       :settled(finished) => finished.passes <= options.pass_limit
@@ -88,7 +88,7 @@ pub fn lay_out<E>(
     }
 
     if passes >= options.pass_limit {
-      return give_up(layout.assemble(manuscript, settings, pagination, passes), wrong, wanted)
+      return give_up(manuscript, settings, pagination, passes, wrong, wanted)
     }
 
     for block, passage in manuscript.passages {
@@ -133,8 +133,12 @@ fn set<E>(
 
 fn indexes_of_wrong(manuscript: Manuscript, settings: [Setting], wanted: [Text]) -> List<Size> {
   claim every index, link in manuscript.links {
-    result.has(index) or settings[link.at.block].galley.text_of(link.at.piece) == wanted[index]
+    index < wanted.size
+      and has_piece(settings, link.at)
+      and result.has(index) != says(settings, link.at, wanted[index])
   }
+
+  claim every index in result { index < manuscript.links.size }
 
   var wrong = List<Size>()
   for index, link in manuscript.links {
@@ -144,26 +148,61 @@ fn indexes_of_wrong(manuscript: Manuscript, settings: [Setting], wanted: [Text])
   wrong
 }
 
-fn give_up(take draft: Layout, wrong: [Size], wanted: [Text]) -> Outcome {
-  proved require every index, placed in draft.references {
-    wrong.has(index) or is_right(placed, draft.front_pages)
+// The draft keeps the pages of the last pass, and withholds the references that are wrong for them.
+fn give_up(
+  manuscript: Manuscript,
+  take settings: List<Setting>,
+  pagination: Pagination,
+  passes: Int,
+  wrong: [Size],
+  wanted: [Text],
+) -> Outcome {
+  proved require are_in_reading_order(manuscript.links)
+  proved require wrong.size > 0 and every index in wrong { index < manuscript.links.size }
+  proved require wanted.size == manuscript.links.size
+  proved require every index, link in manuscript.links {
+    has_piece(settings, link.at)
+      and wrong.has(index) != says(settings, link.at, wanted[index])
+      and wanted[index].bytes == wording.right_text(
+        link.reference,
+        sightline_of(pagination, link, settings),
+        pagination.front_pages,
+      )
   }
 
   claim is_honest(result)
-  claim result is :unsettled(withheld, _) and withheld.passes == old draft.passes
+  claim result is :unsettled(draft, _) and draft.passes == passes
+  claim layout.is_true_to_its_pages(layout_of(result))
 
   unsettled = wrong.map(index => {
-    placed = draft.references[index]
+    link = manuscript.links[index]
     Unsettled {
-      source: placed.source,
-      piece: placed.at.piece,
-      target: placed.reference.target,
-      measured: placed.text,
+      source: settings[link.at.block].galley.source,
+      piece: link.at.piece,
+      target: link.reference.target,
+      measured: settings[link.at.block].galley.text_of(link.at.piece),
       wanted: wanted[index],
     }
   })
 
-  draft.withhold(wrong)
+  marks = Set.of(wrong.map(index => manuscript.links[index].at))
+  prove every index, link in manuscript.links { marks.has(link.at) == wrong.has(index) }
+
+  setting.withhold(edit settings, marks)
+  prove every link in manuscript.links {
+    sightline_of(pagination, link, settings) == sightline_of(pagination, link, old settings)
+  }
+
+  draft = layout.assemble(manuscript, settings, pagination, passes)
+  prove every index, placed in draft.references {
+    is_right(wanted[index], placed, draft.front_pages)
+  }
+
+  prove every index, placed in draft.references { wrong.has(index) or placed.text == wanted[index] }
+  prove every at, index in wrong {
+    reports(unsettled[at], draft.references[index], draft.front_pages)
+  }
+
   :unsettled(draft, unsettled)
 }
 
@@ -178,25 +217,49 @@ pub fn wrap(
   wrapping.wrap(galley, line_width, line_height, width_of)
 }
 
-// Every reference is right, or else it's withheld and listed, which can't happen in a settled
-// layout.
-spec fn is_honest(outcome: Outcome) -> Bool {
+spec fn layout_of(outcome: Outcome) -> Layout {
   match outcome {
-    :settled(finished) => every placed in finished.references {
-      is_right(placed, finished.front_pages)
-    }
-    :unsettled(draft, unsettled) => every placed in draft.references {
-      is_right(placed, draft.front_pages)
-        or (layout.is_withheld(placed.text)
-          and is_listed(placed.source, placed.at.piece, unsettled))
-    }
+    :settled(finished) => finished
+    :unsettled(draft, _) => draft
   }
 }
 
-spec fn is_right(placed: PlacedReference, front_pages: Size) -> Bool {
-  placed.text == placed.reference.text_for(placed.sightline, front_pages)
+// In a settled layout every reference is right. In a draft, some are withheld and listed instead,
+// and nothing else is listed.
+spec fn is_honest(outcome: Outcome) -> Bool {
+  match outcome {
+    :settled(finished) => every placed in finished.references {
+      is_right(placed.text, placed, finished.front_pages)
+    }
+    :unsettled(draft, unsettled) => unsettled.size > 0
+      and (every placed in draft.references {
+        is_right(placed.text, placed, draft.front_pages)
+          or any each in unsettled { reports(each, placed, draft.front_pages) }
+      })
+      and every each in unsettled {
+        any placed in draft.references { reports(each, placed, draft.front_pages) }
+      }
+  }
 }
 
-spec fn is_listed(source: Source, piece: Size, unsettled: [Unsettled]) -> Bool {
-  any each in unsettled { each.source == source and each.piece == piece }
+spec fn is_right(text: Str, placed: PlacedReference, front_pages: Size) -> Bool {
+  text.bytes == wording.right_text(placed.reference, placed.sightline, front_pages)
+}
+
+// The reference was measured with a text that's wrong for these pages, and is question marks now.
+spec fn reports(unsettled: Unsettled, placed: PlacedReference, front_pages: Size) -> Bool {
+  unsettled.source == placed.source
+    and unsettled.piece == placed.at.piece
+    and unsettled.target == placed.reference.target
+    and is_right(unsettled.wanted, placed, front_pages)
+    and unsettled.measured != unsettled.wanted
+    and placed.text.bytes == repeated_byte('?', unsettled.measured.size)
+}
+
+spec fn has_piece(settings: [Setting], mark: Mark) -> Bool {
+  mark.block < settings.size and mark.piece < settings[mark.block].galley.spans.size
+}
+
+spec fn says(settings: [Setting], mark: Mark, text: Str) -> Bool {
+  mark.block < settings.size and galley.reads(settings[mark.block].galley, mark.piece, text.bytes)
 }
