@@ -7,12 +7,7 @@ import ./numbering { Side }
 import ./pagination { Pagination, sightline_of }
 import ./setting { Setting }
 import ./wording { Reference, Sightline }
-
-// `text` is the bytes from `start` to `end` of the galley at `block` in `Layout.blocks`.
-pub data PlacedLine { block: Size, start: Size, end: Size, text: Text, top: Size, height: Size }
-
-// A blank page has a label and no lines.
-pub data Page { label: Text, side: Side, lines: List<PlacedLine> }
+import ./printing { Page }
 
 // This is the reference at `at`, whose block came from `source`.
 pub data PlacedReference {
@@ -84,7 +79,7 @@ pub fn assemble(
   for name, mark in manuscript.targets { targets[name] = pagination.page_of(mark, settings) }
 
   Layout {
-    pages: pages_of(settings, pagination),
+    pages: printing.pages_of(settings, pagination),
     front_pages: pagination.front_pages,
     blocks: settings.map(setting => setting.galley),
     references,
@@ -94,45 +89,9 @@ pub fn assemble(
   }
 }
 
-fn pages_of(settings: [Setting], pagination: Pagination) -> List<Page> {
-  claim are_labeled(result, pagination.front_pages)
-  claim every block, setting in settings {
-    every at in 0..setting.lines.size { is_placed(result, settings, pagination, block, at) }
-  }
-
-  var pages = List.filled_by(pagination.page_count, page => Page {
-    label: numbering.label_of(page, pagination.front_pages),
-    side: numbering.side_of(page),
-    lines: [],
-  })
-
-  for block, setting in settings {
-    invariant every done in 0..block {
-      every at in 0..settings[done].lines.size { is_placed(pages, settings, pagination, done, at) }
-    }
-
-    for at, line in setting.lines {
-      invariant every done in 0..at { is_placed(pages, settings, pagination, block, done) }
-
-      position = pagination.positions[block][at]
-      start = galley.start_of(setting.lines, at)
-      pages[position.page].lines.push(PlacedLine {
-        block,
-        start,
-        end: line.end,
-        text: setting.galley.text[start..line.end],
-        top: position.top,
-        height: line.height,
-      })
-    }
-  }
-
-  pages
-}
-
 // What a layout says about its references and its contents can be seen on its pages.
 pub spec fn is_true_to_its_pages(layout: Layout) -> Bool {
-  are_labeled(layout.pages, layout.front_pages)
+  printing.are_labeled(layout.pages, layout.front_pages)
     and (every placed in layout.references {
       begins_on(layout, placed.target, placed.sightline.target_page)
         and begins_on(layout, placed.at, placed.sightline.first_page)
@@ -142,13 +101,6 @@ pub spec fn is_true_to_its_pages(layout: Layout) -> Bool {
     and every entry in layout.contents {
       begins_on(layout, entry.at, entry.page) and entry.label == layout.pages[entry.page].label
     }
-}
-
-spec fn are_labeled(pages: [Page], front_pages: Size) -> Bool {
-  every index, page in pages {
-    page.label.bytes == numbering.label_for(index, front_pages)
-      and (page.side is :right) == (index % 2 == 0)
-  }
 }
 
 spec fn begins_on(layout: Layout, mark: Mark, page: Size) -> Bool {
@@ -168,22 +120,4 @@ spec fn ends_on(layout: Layout, mark: Mark, page: Size) -> Bool {
 
 spec fn has_mark(layout: Layout, mark: Mark) -> Bool {
   mark.block < layout.blocks.size and mark.piece < layout.blocks[mark.block].spans.size
-}
-
-// A block's line is among those of the page that it was given.
-spec fn is_placed(
-  pages: [Page],
-  settings: [Setting],
-  pagination: Pagination,
-  block: Size,
-  at: Size,
-) -> Bool {
-  if block >= settings.size or at >= settings[block].lines.size { return false }
-  if block >= pagination.positions.size or at >= pagination.positions[block].size { return false }
-
-  page = pagination.positions[block][at].page
-  lines = settings[block].lines
-  page < pages.size and any line in pages[page].lines {
-    line.block == block and line.start == galley.start_of(lines, at) and line.end == lines[at].end
-  }
 }

@@ -2,6 +2,7 @@ import ./book { Block, Book, Options }
 import ./choice { Choice }
 import ./wording { Reference }
 import ./wrap
+import ./printing
 
 test "a layout has the pages, the references and the targets" {
   manuscript = Manuscript(Book {
@@ -30,7 +31,7 @@ test "a layout has the pages, the references and the targets" {
   ]
 
   expect layout.pages[3].lines[1]
-    == PlacedLine { block: 1, start: 28, end: 31, text: "ten", top: 5, height: 5 }
+    == printing.PlacedLine { block: 1, start: 28, end: 31, text: "ten", top: 5, height: 5 }
 
   sightline = Sightline { first_page: 0, last_page: 0, target_page: 3 }
   expect layout.references == [

@@ -13,6 +13,7 @@ import ./pagination { Pagination, sightline_of }
 import ./setting { Setting }
 import ./wording
 import ./wrap as wrapping
+import ./printing
 
 pub type Book = book.Book
 pub type Block = book.Block
@@ -33,9 +34,9 @@ pub type Span = galley.Span
 pub type Line = galley.Line
 
 pub type Layout = layout.Layout
-pub type Page = layout.Page
+pub type Page = printing.Page
 pub type Side = numbering.Side
-pub type PlacedLine = layout.PlacedLine
+pub type PlacedLine = printing.PlacedLine
 pub type PlacedReference = layout.PlacedReference
 pub type Entry = layout.Entry
 pub type Mark = manuscript.Mark
