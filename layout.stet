@@ -4,7 +4,7 @@ import ./book { Level }
 import ./galley { Galley, Source }
 import ./manuscript { Manuscript, Mark }
 import ./numbering { Side }
-import ./pagination { Pagination, sightline_of }
+import ./pagination { Pagination, fits_every_line, sightline_of }
 import ./setting { Setting }
 import ./wording { Reference, Sightline }
 import ./printing { Page }
@@ -40,8 +40,11 @@ pub fn assemble(
   pagination: Pagination,
   passes: Int,
 ) -> Layout {
+  proved require fits_every_line(pagination.positions, settings, pagination.page_height)
+
   claim result.passes == passes and result.front_pages == pagination.front_pages
   claim is_true_to_its_pages(result)
+  claim is_well_printed(result, pagination.page_height)
   claim result.references.size == manuscript.links.size
   claim every index, placed in result.references {
     link = manuscript.links[index]
@@ -87,6 +90,14 @@ pub fn assemble(
     targets,
     passes,
   }
+}
+
+// The pages have the text of each block once, in order, and no line overlaps another or runs off.
+pub spec fn is_well_printed(layout: Layout, page_height: Int) -> Bool {
+  opaque
+
+  printing.spell_out(printing.lines_on(layout.pages), layout.blocks)
+    and printing.are_legible(layout.pages, page_height)
 }
 
 // What a layout says about its references and its contents can be seen on its pages.

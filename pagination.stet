@@ -8,10 +8,15 @@ import ./setting { Setting }
 import ./wording { Sightline }
 
 // `positions` has a list for each block, with the position of each of its lines.
-pub data Pagination { positions: List<List<Position>>, front_pages: Size, page_count: Size }
+pub data Pagination {
+  positions: List<List<Position>>,
+  front_pages: Size,
+  page_count: Size,
+  page_height: Size,
+}
 
 pub fn Pagination.new(manuscript: Manuscript, settings: [Setting], options: Options) -> Pagination {
-  claim has_every_line(result.positions, settings)
+  claim result.page_height == options.page_height
   claim fits_every_line(result.positions, settings, options.page_height)
   claim opens_body_at(result, manuscript.first_of_body)
 
@@ -42,7 +47,7 @@ pub fn Pagination.new(manuscript: Manuscript, settings: [Setting], options: Opti
     page_count
   }
 
-  Pagination { positions, front_pages, page_count }
+  Pagination { positions, front_pages, page_count, page_height: options.page_height }
 }
 
 fn rows_of(manuscript: Manuscript, settings: [Setting], options: Options) -> List<Row> {
@@ -145,7 +150,7 @@ spec fn extent_at(settings: [Setting], mark: Mark) -> Extent {
   settings.get(mark.block)?.extents.get(mark.piece) else Extent { first: 0, last: 0 }
 }
 
-pub spec fn has_every_line(positions: [List<Position>], settings: [Setting]) -> Bool {
+spec fn has_every_line(positions: [List<Position>], settings: [Setting]) -> Bool {
   positions.size == settings.size
     and every block in 0..settings.size { positions[block].size == settings[block].lines.size > 0 }
 }

@@ -9,7 +9,7 @@ import ./galley
 import ./layout
 import ./manuscript { Manuscript, Passage, are_in_reading_order }
 import ./numbering
-import ./pagination { Pagination, sightline_of }
+import ./pagination { Pagination, fits_every_line, sightline_of }
 import ./setting { Setting }
 import ./wording
 import ./wrap as wrapping
@@ -61,6 +61,10 @@ pub fn lay_out<E>(
   claim terminates
   claim if succeeds { is_honest(result) }
   claim if succeeds { layout.is_true_to_its_pages(layout_of(result)) }
+  claim if succeeds {
+    layout.is_well_printed(layout_of(result), options.page_height)
+  }
+
   claim if succeeds {
     match result {
       :settled(finished) => finished.passes <= options.pass_limit
@@ -159,6 +163,7 @@ fn give_up(
   wanted: [Text],
 ) -> Outcome {
   proved require are_in_reading_order(manuscript.links)
+  proved require fits_every_line(pagination.positions, settings, pagination.page_height)
   proved require wrong.size > 0 and every index in wrong { index < manuscript.links.size }
   proved require wanted.size == manuscript.links.size
   proved require every index, link in manuscript.links {
@@ -174,6 +179,7 @@ fn give_up(
   claim is_honest(result)
   claim result is :unsettled(draft, _) and draft.passes == passes
   claim layout.is_true_to_its_pages(layout_of(result))
+  claim layout.is_well_printed(layout_of(result), pagination.page_height)
 
   unsettled = wrong.map(index => {
     link = manuscript.links[index]
