@@ -4,8 +4,8 @@ import ./book { Level }
 import ./galley { Galley, Source }
 import ./manuscript { Manuscript, Mark }
 import ./numbering { Side }
-import ./pagination { Pagination, fits_every_line, sightline_of }
-import ./setting { Setting }
+import ./pagination { Pagination, fits_every_line, opens_body_at, sightline_of }
+import ./setting { Setting, are_settings_of, is_galley_of }
 import ./wording { Reference, Sightline }
 import ./printing { Page }
 
@@ -40,11 +40,14 @@ pub fn assemble(
   pagination: Pagination,
   passes: Int,
 ) -> Layout {
+  proved require are_settings_of(settings, manuscript.passages)
   proved require fits_every_line(pagination.positions, settings, pagination.page_height)
+  proved require opens_body_at(pagination, manuscript.first_of_body)
 
   claim result.passes == passes and result.front_pages == pagination.front_pages
   claim is_true_to_its_pages(result)
   claim is_well_printed(result, pagination.page_height)
+  claim has_passages_of(result, manuscript)
   claim result.references.size == manuscript.links.size
   claim every index, placed in result.references {
     link = manuscript.links[index]
@@ -81,8 +84,15 @@ pub fn assemble(
   var targets = Map<Text, Size>()
   for name, mark in manuscript.targets { targets[name] = pagination.page_of(mark, settings) }
 
+  pages = printing.pages_of(settings, pagination)
+  prove if manuscript.first_of_body < settings.size {
+    pagination.positions[manuscript.first_of_body][0].page == pagination.front_pages
+      and pagination.front_pages % 2 == 0
+      and printing.is_placed(pages, settings, pagination, manuscript.first_of_body, 0)
+  }
+
   Layout {
-    pages: printing.pages_of(settings, pagination),
+    pages,
     front_pages: pagination.front_pages,
     blocks: settings.map(setting => setting.galley),
     references,
@@ -98,6 +108,32 @@ pub spec fn is_well_printed(layout: Layout, page_height: Int) -> Bool {
 
   printing.spell_out(printing.lines_on(layout.pages), layout.blocks)
     and printing.are_legible(layout.pages, page_height)
+}
+
+pub spec fn has_passages_of(layout: Layout, manuscript: Manuscript) -> Bool {
+  opaque
+
+  has_body_from(layout, manuscript.first_of_body)
+    and layout.blocks.size == manuscript.passages.size
+    and every at, block in layout.blocks {
+      passage = manuscript.passages[at]
+      block.source == passage.source
+        and galley.is_made_of_spans(block)
+        and is_galley_of(block, passage.block)
+    }
+}
+
+// The front matter's pages have just the blocks before this one. It opens the page after them,
+// which is a right-hand one.
+pub spec fn has_body_from(layout: Layout, first: Int) -> Bool {
+  (every index, page in layout.pages {
+    every line in page.lines { (index < layout.front_pages) == (line.block < first) }
+  })
+    and if first < layout.blocks.size {
+      layout.pages.get(layout.front_pages) is some(opening)
+        and opening.side is :right
+        and any line in opening.lines { line.block == first and line.start == 0 }
+    }
 }
 
 // What a layout says about its references and its contents can be seen on its pages.

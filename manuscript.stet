@@ -264,6 +264,8 @@ spec fn is_link_of(
 }
 
 pub spec fn are_passages_of(passages: [Passage], book: Book) -> Bool {
+  opaque
+
   sources_of(passages) == running_order(book)
     and every passage in passages { comes_from(passage, book) }
 }

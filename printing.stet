@@ -112,7 +112,7 @@ pub spec fn are_labeled(pages: [Page], front_pages: Size) -> Bool {
 }
 
 // A block's line is among those of the page that it was given.
-spec fn is_placed(
+pub spec fn is_placed(
   pages: [Page],
   settings: [Setting],
   pagination: Pagination,

@@ -1,6 +1,6 @@
 // One block, with its references filled in and its text broken into lines.
 
-import ./book { Problem }
+import ./book { Block, Piece, Problem }
 import ./choice { Choice }
 import ./galley { Extent, Galley, Line, Span }
 import ./manuscript { Mark, Passage }
@@ -20,9 +20,15 @@ pub fn compose(passage: Passage, choices: [Choice]) -> Galley {
   require choices.size == passage.block.pieces.count(piece => piece is :reference(_))
 
   claim galley.is_made_of_spans(result)
+  claim result.source == passage.source and is_galley_of(result, passage.block)
 
   var text = "", spans = List<Span>(), references = 0
-  for piece in passage.block.pieces {
+  for at, piece in passage.block.pieces {
+    invariant spans.size == at and text.size == galley.end_of_first(spans, at)
+    invariant every done in 0..at {
+      has_words_of(passage.block.pieces[done], text.bytes, spans[done])
+    }
+
     start = text.size
     var room_for = List<Text>()
     match piece {
@@ -98,6 +104,32 @@ fn question_marks(count: Size) -> Text {
   "?".repeat(count)
 }
 
+pub spec fn are_settings_of(settings: [Setting], passages: [Passage]) -> Bool {
+  settings.size == passages.size
+    and every at, passage in passages { is_setting_of(settings[at], passage) }
+}
+
+pub spec fn is_setting_of(setting: Setting, passage: Passage) -> Bool {
+  setting.galley.source == passage.source and is_galley_of(setting.galley, passage.block)
+}
+
+pub spec fn is_galley_of(set: Galley, block: Block) -> Bool {
+  opaque
+
+  set.style == block.style
+    and set.spans.size == block.pieces.size
+    and every at, piece in block.pieces { has_words_of(piece, set.text.bytes, set.spans[at]) }
+}
+
+// A reference's words depend on the pages, so they're left open here.
+spec fn has_words_of(piece: Piece, text: [u8], span: Span) -> Bool {
+  match piece {
+    :text(words) => galley.spells(text, span.start, span.end, words.bytes)
+    :target(_) | :listing(_) => span.start == span.end
+    :reference(_) => true
+  }
+}
+
 pub spec fn is_masked(after: Setting, before: Setting, block: Size, marks: Set<Mark>) -> Bool {
   after.lines == before.lines
     and after.extents == before.extents
@@ -116,4 +148,19 @@ spec fn shown(measured: Galley, mark: Mark, marks: Set<Mark>) -> [u8] {
   } else {
     measured.text.bytes[span.start..span.end]
   }
+}
+
+pub proof fn masking_references_keeps_the_words(
+  after: Setting,
+  before: Setting,
+  passage: Passage,
+  block: Size,
+  marks: Set<Mark>,
+) {
+  require is_masked(after, before, block, marks), is_setting_of(before, passage)
+  require every mark in marks {
+    if mark.block == block { passage.block.pieces.get(mark.piece) is some(:reference(_)) }
+  }
+
+  claim is_setting_of(after, passage)
 }

@@ -5,12 +5,13 @@ pub module
 
 import ./book
 import ./choice { Choice }
+import ./fidelity
 import ./galley
 import ./layout
-import ./manuscript { Manuscript, Passage, are_in_reading_order }
+import ./manuscript { Manuscript, Passage, are_links_of, piece_at }
 import ./numbering
-import ./pagination { Pagination, fits_every_line, sightline_of }
-import ./setting { Setting }
+import ./pagination { Pagination, fits_every_line, opens_body_at, sightline_of }
+import ./setting { Setting, are_settings_of, is_setting_of }
 import ./wording
 import ./wrap as wrapping
 import ./printing
@@ -65,6 +66,8 @@ pub fn lay_out<E>(
     layout.is_well_printed(layout_of(result), options.page_height)
   }
 
+  claim if succeeds { fidelity.has_every_block(layout_of(result), book) }
+  claim if succeeds { fidelity.numbers_the_body_apart(layout_of(result)) }
   claim if succeeds {
     match result {
       :settled(finished) => finished.passes <= options.pass_limit
@@ -81,6 +84,7 @@ pub fn lay_out<E>(
 
   loop {
     invariant 1 <= passes <= options.pass_limit
+    invariant are_settings_of(settings, manuscript.passages)
     decreases options.pass_limit - passes
 
     pagination = Pagination(manuscript, settings, options)
@@ -88,12 +92,15 @@ pub fn lay_out<E>(
 
     // This reads the text that was really measured, and not the choice that should have led to it.
     wrong = indexes_of_wrong(manuscript, settings, wanted)
-    if wrong.is_empty() {
-      return :settled(layout.assemble(manuscript, settings, pagination, passes))
-    }
+    if wrong.is_empty() or passes >= options.pass_limit {
+      outcome: Outcome = if wrong.is_empty() {
+        :settled(layout.assemble(manuscript, settings, pagination, passes))
+      } else {
+        give_up(manuscript, settings, pagination, passes, wrong, wanted)
+      }
 
-    if passes >= options.pass_limit {
-      return give_up(manuscript, settings, pagination, passes, wrong, wanted)
+      proof fidelity.blocks_carry_over(layout_of(outcome), manuscript, book)
+      return outcome
     }
 
     for block, passage in manuscript.passages {
@@ -131,6 +138,8 @@ fn set<E>(
   options: Options,
   measure: fn(Galley) -> List<Line> fails E,
 ) -> Setting fails Problem | E {
+  claim if succeeds { is_setting_of(result, passage) }
+
   composed = setting.compose(passage, choices[passage.first_link..passage.end_link])
   lines = measure(composed)
   Setting(composed, lines, options.page_height)
@@ -162,7 +171,11 @@ fn give_up(
   wrong: [Size],
   wanted: [Text],
 ) -> Outcome {
-  proved require are_in_reading_order(manuscript.links)
+  proved require are_links_of(
+    manuscript.links, manuscript.passages, manuscript.targets, manuscript.headings,
+  )
+  proved require are_settings_of(settings, manuscript.passages)
+  proved require opens_body_at(pagination, manuscript.first_of_body)
   proved require fits_every_line(pagination.positions, settings, pagination.page_height)
   proved require wrong.size > 0 and every index in wrong { index < manuscript.links.size }
   proved require wanted.size == manuscript.links.size
@@ -180,6 +193,7 @@ fn give_up(
   claim result is :unsettled(draft, _) and draft.passes == passes
   claim layout.is_true_to_its_pages(layout_of(result))
   claim layout.is_well_printed(layout_of(result), pagination.page_height)
+  claim layout.has_passages_of(layout_of(result), manuscript)
 
   unsettled = wrong.map(index => {
     link = manuscript.links[index]
@@ -198,6 +212,17 @@ fn give_up(
   setting.withhold(edit settings, marks)
   prove every link in manuscript.links {
     sightline_of(pagination, link, settings) == sightline_of(pagination, link, old settings)
+  }
+
+  prove every mark in marks { piece_at(manuscript.passages, mark) is some(:reference(_)) }
+  prove every block, passage in manuscript.passages { is_setting_of(settings[block], passage) } by {
+    setting.masking_references_keeps_the_words(
+      settings[block],
+      (old settings)[block],
+      passage,
+      block,
+      marks,
+    )
   }
 
   draft = layout.assemble(manuscript, settings, pagination, passes)
