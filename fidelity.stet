@@ -2,11 +2,15 @@
 
 part proofs/fidelity
 
-import ./book { Book, block_at, listings_of, running_order }
+import ./book { Book, Listing, Piece, block_at, listings_of, running_order }
 import ./galley { Galley, is_made_of_spans, reads }
-import ./layout { Layout, has_body_from, has_passages_of }
-import ./manuscript { Manuscript, are_passages_of, is_first_of_body }
+import ./layout { Layout, PlacedReference, begins_on, has_body_from, has_marks_of, has_passages_of }
+import ./manuscript {
+  Manuscript, Mark, are_headings_of, are_links_of, are_passages_of, are_targets_of,
+  is_first_of_body, piece_at, precedes,
+}
 import ./setting { is_galley_of }
+import ./wording
 
 // The layout has the book's blocks and contents entries in order, with the author's own words.
 pub spec fn has_every_block(layout: Layout, book: Book) -> Bool {
@@ -33,4 +37,78 @@ pub spec fn numbers_the_body_apart(layout: Layout) -> Bool {
     layout,
     layout.blocks.find_where(galley => galley.source is :body(_)) else layout.blocks.size,
   )
+}
+
+// `targets` has the name of each of the book's targets and no other, with the page that it's on.
+pub spec fn has_every_target(layout: Layout, book: Book) -> Bool {
+  opaque
+
+  (every mark: Mark {
+    if written_at(layout, book, mark) is some(:target(name)) {
+      layout.targets.get(name) is some(page) and begins_on(layout, mark, page)
+    }
+  })
+    and every name, _ in layout.targets {
+      any mark: Mark { written_at(layout, book, mark) == :target(name) }
+    }
+}
+
+// `contents` has each of the book's listings once, in reading order, and nothing else.
+pub spec fn has_every_listing(layout: Layout, book: Book) -> Bool {
+  opaque
+
+  layout.contents.size == listings_of(book).size
+    and (every index, entry in layout.contents {
+      listing = Listing { title: entry.title, level: entry.level }
+      listing == listings_of(book)[index]
+        and written_at(layout, book, entry.at) == :listing(listing)
+        and (index == 0 or precedes(layout.contents[index - 1].at, entry.at))
+    })
+    and every mark: Mark {
+      if written_at(layout, book, mark) is some(:listing(_)) {
+        any entry in layout.contents { entry.at == mark }
+      }
+    }
+}
+
+// `references` has each of the book's references and each contents entry's number once, in reading
+// order, and nothing else.
+pub spec fn has_every_reference(layout: Layout, book: Book) -> Bool {
+  opaque
+
+  (every index, placed in layout.references {
+    cites_its_own_target(placed, layout, book)
+      and (index == 0 or precedes(layout.references[index - 1].at, placed.at))
+  })
+    and every mark: Mark {
+      if is_reference_at(layout, book, mark) {
+        any placed in layout.references { placed.at == mark }
+      }
+    }
+}
+
+spec fn cites_its_own_target(placed: PlacedReference, layout: Layout, book: Book) -> Bool {
+  if layout.blocks.get(placed.at.block)?.source != placed.source { return false }
+
+  match placed.source {
+    :front(_) | :body(_) => written_at(layout, book, placed.at) == :reference(placed.reference)
+      and written_at(layout, book, placed.target) == :target(placed.reference.target)
+      and layout.targets.get(placed.reference.target) == placed.sightline.target_page
+    :contents(index) => layout.contents.get(index) is some(entry)
+      and entry.at == placed.target
+      and entry.page == placed.sightline.target_page
+      and wording.is_bare_number(placed.reference)
+  }
+}
+
+spec fn is_reference_at(layout: Layout, book: Book, mark: Mark) -> Bool {
+  written_at(layout, book, mark) is some(:reference(_))
+    or (layout.blocks.get(mark.block)?.source is some(:contents(_)) and mark.piece == 1)
+}
+
+// The piece that the author wrote at a place in the layout.
+spec fn written_at(layout: Layout, book: Book, mark: Mark) -> Piece? {
+  galley = try layout.blocks.get(mark.block)
+  block = try block_at(book, galley.source)
+  block.pieces.get(mark.piece)
 }

@@ -2,9 +2,9 @@
 
 import ./book { Level }
 import ./galley { Galley, Source }
-import ./manuscript { Manuscript, Mark }
+import ./manuscript { Heading, Link, Manuscript, Mark }
 import ./numbering { Side }
-import ./pagination { Pagination, fits_every_line, opens_body_at, sightline_of }
+import ./pagination { Pagination, first_page_of, fits_every_line, opens_body_at, sightline_of }
 import ./setting { Setting, are_settings_of, is_galley_of }
 import ./wording { Reference, Sightline }
 import ./printing { Page }
@@ -48,6 +48,7 @@ pub fn assemble(
   claim is_true_to_its_pages(result)
   claim is_well_printed(result, pagination.page_height)
   claim has_passages_of(result, manuscript)
+  claim has_marks_of(result, manuscript)
   claim result.references.size == manuscript.links.size
   claim every index, placed in result.references {
     link = manuscript.links[index]
@@ -81,9 +82,7 @@ pub fn assemble(
     }
   })
 
-  var targets = Map<Text, Size>()
-  for name, mark in manuscript.targets { targets[name] = pagination.page_of(mark, settings) }
-
+  targets = pages_of_targets(manuscript.targets, settings, pagination)
   pages = printing.pages_of(settings, pagination)
   prove if manuscript.first_of_body < settings.size {
     pagination.positions[manuscript.first_of_body][0].page == pagination.front_pages
@@ -100,6 +99,22 @@ pub fn assemble(
     targets,
     passes,
   }
+}
+
+fn pages_of_targets(
+  targets: Map<Text, Mark>,
+  settings: [Setting],
+  pagination: Pagination,
+) -> Map<Text, Size> {
+  claim every name, _ in result { targets.has(name) }
+  claim every name, mark in targets {
+    setting.has_piece(settings, mark)
+      and result.get(name) == first_page_of(pagination, mark, settings)
+  }
+
+  var pages = Map<Text, Size>()
+  for name, mark in targets { pages[name] = pagination.page_of(mark, settings) }
+  pages
 }
 
 // The pages have the text of each block once, in order, and no line overlaps another or runs off.
@@ -121,6 +136,41 @@ pub spec fn has_passages_of(layout: Layout, manuscript: Manuscript) -> Bool {
         and galley.is_made_of_spans(block)
         and is_galley_of(block, passage.block)
     }
+}
+
+pub spec fn has_marks_of(layout: Layout, manuscript: Manuscript) -> Bool {
+  opaque
+
+  has_targets(layout, manuscript.targets)
+    and has_headings(layout, manuscript.headings)
+    and has_links_of(layout, manuscript)
+}
+
+spec fn has_targets(layout: Layout, targets: Map<Text, Mark>) -> Bool {
+  (every name, _ in layout.targets { targets.has(name) }) and every name, mark in targets {
+    layout.targets.get(name) is some(page) and begins_on(layout, mark, page)
+  }
+}
+
+spec fn has_headings(layout: Layout, headings: [Heading]) -> Bool {
+  layout.contents.size == headings.size and every index, entry in layout.contents {
+    heading = headings[index]
+    entry.at == heading.at
+      and entry.title == heading.listing.title
+      and entry.level == heading.listing.level
+  }
+}
+
+spec fn has_links_of(layout: Layout, manuscript: Manuscript) -> Bool {
+  layout.references.size == manuscript.links.size and every index, placed in layout.references {
+    link = manuscript.links[index]
+    name = link.reference.target
+    page = placed.sightline.target_page
+    link == Link { at: placed.at, reference: placed.reference, target: placed.target }
+      and layout.blocks.get(link.at.block)?.source == placed.source
+      and (manuscript.targets.get(name) != link.target or layout.targets.get(name) == page)
+      and every entry in layout.contents { entry.at != link.target or entry.page == page }
+  }
 }
 
 // The front matter's pages have just the blocks before this one. It opens the page after them,
@@ -150,7 +200,7 @@ pub spec fn is_true_to_its_pages(layout: Layout) -> Bool {
     }
 }
 
-spec fn begins_on(layout: Layout, mark: Mark, page: Size) -> Bool {
+pub spec fn begins_on(layout: Layout, mark: Mark, page: Size) -> Bool {
   has_mark(layout, mark) and page < layout.pages.size and any line in layout.pages[page].lines {
     block = layout.blocks[mark.block]
     line.block == mark.block

@@ -108,7 +108,7 @@ fn break_before_block(manuscript: Manuscript, index: Size) -> Break {
 
 // The page on which a piece begins.
 pub fn Pagination.page_of(self, mark: Mark, settings: [Setting]) -> Size {
-  claim result == page_of_line(self, mark.block, extent_at(settings, mark).first)
+  claim result == first_page_of(self, mark, settings)
 
   @positions[mark.block][settings[mark.block].extents[mark.piece].first].page
 }
@@ -132,14 +132,14 @@ pub fn Pagination.text_for(self, link: Link, settings: [Setting]) -> Text {
 
 pub spec fn sightline_of(pagination: Pagination, link: Link, settings: [Setting]) -> Sightline {
   Sightline {
-    first_page: page_of_line(pagination, link.at.block, extent_at(settings, link.at).first),
+    first_page: first_page_of(pagination, link.at, settings),
     last_page: page_of_line(pagination, link.at.block, extent_at(settings, link.at).last),
-    target_page: page_of_line(
-      pagination,
-      link.target.block,
-      extent_at(settings, link.target).first,
-    ),
+    target_page: first_page_of(pagination, link.target, settings),
   }
+}
+
+pub spec fn first_page_of(pagination: Pagination, mark: Mark, settings: [Setting]) -> Size {
+  page_of_line(pagination, mark.block, extent_at(settings, mark).first)
 }
 
 spec fn page_of_line(pagination: Pagination, block: Int, line: Int) -> Size {

@@ -104,6 +104,10 @@ fn question_marks(count: Size) -> Text {
   "?".repeat(count)
 }
 
+pub spec fn has_piece(settings: [Setting], mark: Mark) -> Bool {
+  mark.block < settings.size and mark.piece < settings[mark.block].galley.spans.size
+}
+
 pub spec fn are_settings_of(settings: [Setting], passages: [Passage]) -> Bool {
   settings.size == passages.size
     and every at, passage in passages { is_setting_of(settings[at], passage) }

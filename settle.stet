@@ -11,7 +11,7 @@ import ./layout
 import ./manuscript { Manuscript, Passage, are_links_of, piece_at }
 import ./numbering
 import ./pagination { Pagination, fits_every_line, opens_body_at, sightline_of }
-import ./setting { Setting, are_settings_of, is_setting_of }
+import ./setting { Setting, are_settings_of, has_piece, is_setting_of }
 import ./wording
 import ./wrap as wrapping
 import ./printing
@@ -67,6 +67,9 @@ pub fn lay_out<E>(
   }
 
   claim if succeeds { fidelity.has_every_block(layout_of(result), book) }
+  claim if succeeds { fidelity.has_every_target(layout_of(result), book) }
+  claim if succeeds { fidelity.has_every_listing(layout_of(result), book) }
+  claim if succeeds { fidelity.has_every_reference(layout_of(result), book) }
   claim if succeeds { fidelity.numbers_the_body_apart(layout_of(result)) }
   claim if succeeds {
     match result {
@@ -100,6 +103,7 @@ pub fn lay_out<E>(
       }
 
       proof fidelity.blocks_carry_over(layout_of(outcome), manuscript, book)
+      proof fidelity.marks_carry_over(layout_of(outcome), manuscript, book)
       return outcome
     }
 
@@ -194,6 +198,7 @@ fn give_up(
   claim layout.is_true_to_its_pages(layout_of(result))
   claim layout.is_well_printed(layout_of(result), pagination.page_height)
   claim layout.has_passages_of(layout_of(result), manuscript)
+  claim layout.has_marks_of(layout_of(result), manuscript)
 
   unsettled = wrong.map(index => {
     link = manuscript.links[index]
@@ -286,10 +291,6 @@ spec fn reports(unsettled: Unsettled, placed: PlacedReference, front_pages: Size
     and is_right(unsettled.wanted, placed, front_pages)
     and unsettled.measured != unsettled.wanted
     and placed.text.bytes == repeated_byte('?', unsettled.measured.size)
-}
-
-spec fn has_piece(settings: [Setting], mark: Mark) -> Bool {
-  mark.block < settings.size and mark.piece < settings[mark.block].galley.spans.size
 }
 
 spec fn says(settings: [Setting], mark: Mark, text: Str) -> Bool {

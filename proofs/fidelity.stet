@@ -16,3 +16,40 @@ pub proof fn blocks_carry_over(layout: Layout, manuscript: Manuscript, book: Boo
   prove (layout.blocks.find_where(galley => galley.source is :body(_)) else layout.blocks.size)
     == first
 }
+
+// The manuscript's pieces are the author's, but for the two in each contents entry.
+spec fn has_same_pieces(layout: Layout, manuscript: Manuscript, book: Book) -> Bool {
+  layout.blocks.size == manuscript.passages.size
+    and (every at, galley in layout.blocks { galley.source == manuscript.passages[at].source })
+    and every mark: Mark {
+      piece = piece_at(manuscript.passages, mark)
+      (piece is some(:reference(_))) == is_reference_at(layout, book, mark)
+        and if layout.blocks.get(mark.block)?.source is some(:contents(_)) {
+          written_at(layout, book, mark) is none and match piece {
+            some(:reference(number)) => wording.is_bare_number(number)
+            some(:target(_)) | some(:listing(_)) => false
+            some(:text(_)) | none => true
+          }
+        } else {
+          written_at(layout, book, mark) == piece
+        }
+    }
+}
+
+pub proof fn marks_carry_over(layout: Layout, manuscript: Manuscript, book: Book) {
+  require are_passages_of(manuscript.passages, book), has_passages_of(layout, manuscript)
+  require has_marks_of(layout, manuscript)
+  require are_targets_of(manuscript.targets, manuscript.passages)
+  require are_headings_of(manuscript.headings, manuscript.passages)
+  require manuscript.headings.map(heading => heading.listing) == listings_of(book)
+  require are_links_of(
+    manuscript.links, manuscript.passages, manuscript.targets, manuscript.headings,
+  )
+
+  claim has_every_target(layout, book)
+  claim has_every_listing(layout, book)
+  claim has_every_reference(layout, book)
+
+  prove has_same_pieces(layout, manuscript, book)
+  prove every name, mark in manuscript.targets { written_at(layout, book, mark) == :target(name) }
+}
