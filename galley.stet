@@ -35,6 +35,7 @@ pub data Extent { first: Size, last: Size }
 
 // Whether these lines divide up the whole text, in order, without splitting a character.
 pub fn divides(lines: [Line], text: Str) -> Bool {
+  claim result == is_divided_by(text, lines)
   claim if result {
     are_in_order(lines) and lines[lines.size - 1].end == text.size
   }
@@ -82,6 +83,12 @@ fn line_after(offset: Size, lines: [Line]) -> Size {
   reaching = lines.partition_point(line => line.end < offset)
   is_at_break = offset > 0 and lines[reaching].end == offset and reaching + 1 < lines.size
   if is_at_break { reaching + 1 } else { reaching }
+}
+
+pub spec fn is_divided_by(text: Str, lines: [Line]) -> Bool {
+  are_in_order(lines)
+    and lines[lines.size - 1].end == text.size
+    and every line in lines { text.is_boundary(line.end) }
 }
 
 pub spec fn are_in_order(lines: [Line]) -> Bool {

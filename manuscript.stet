@@ -139,11 +139,17 @@ fn headings_in(passages: [Passage]) -> List<Heading> {
 
 fn targets_in(passages: [Passage]) -> Map<Text, Mark> fails Problem {
   claim if succeeds { are_targets_of(result, passages) }
+  claim fails == repeats_a_name(passages)
 
   var targets = Map<Text, Mark>()
   for block, passage in passages {
+    invariant every _, mark in targets { mark.block < block }
+
     for piece, content in passage.block.pieces {
+      invariant every _, mark in targets { precedes(mark, Mark { block, piece }) }
+
       :target(name) = content else continue
+      prove piece_at(passages, Mark { block, piece }) == :target(name)
       if targets.has(name) { fail :duplicate_target(passage.source, name) }
       targets[name] = Mark { block, piece }
     }
@@ -159,6 +165,7 @@ fn link_references(
 ) -> List<Link> fails Problem {
   claim have_same_blocks(passages, old passages)
   claim if succeeds { are_links_of(result, old passages, targets, headings) }
+  claim fails == any passage in old passages { cites_an_unknown_name(passage, targets) }
 
   var links = List<Link>()
   for block, edit passage in passages {
@@ -211,6 +218,20 @@ pub spec fn are_targets_of(targets: Map<Text, Mark>, passages: [Passage]) -> Boo
         }
       }
     }
+}
+
+spec fn repeats_a_name(passages: [Passage]) -> Bool {
+  any mark: Mark {
+    piece_at(passages, mark) is some(:target(_)) and any other: Mark {
+      other != mark and piece_at(passages, other) == piece_at(passages, mark)
+    }
+  }
+}
+
+spec fn cites_an_unknown_name(passage: Passage, targets: Map<Text, Mark>) -> Bool {
+  passage.source is not :contents(_) and any piece in passage.block.pieces {
+    piece is :reference(reference) and not targets.has(reference.target)
+  }
 }
 
 pub spec fn are_headings_of(headings: [Heading], passages: [Passage]) -> Bool {

@@ -52,6 +52,11 @@ pub fn Setting.new(take measured: Galley, take lines: List<Line>, page_height: S
     fails Problem {
   proved require galley.is_made_of_spans(measured)
 
+  claim succeeds
+    == (galley.is_divided_by((old measured).text, old lines)
+      and every line in old lines { line.height <= page_height })
+  claim if succeeds { result.galley == old measured and result.lines == old lines }
+
   if not galley.divides(lines, measured.text) { fail :bad_lines(measured.source) }
   if lines.any(line => line.height > page_height) { fail :taller_than_page(measured.source) }
 
