@@ -18,11 +18,18 @@ pub fn paginate(rows: [Row], page_height: Size) -> List<Position> {
 
   claim is_paged(rows, result, page_height)
   claim never_turn_back(result)
+  claim every at in 1..rows.size { is_kept_if_possible(rows, result, at, page_height) }
 
   var positions = List<Position>()
   for at, row in rows {
     invariant is_paged(rows[..at], positions, page_height)
     invariant never_turn_back(positions)
+    invariant every done in 1..at { is_kept_if_possible(rows, positions, done, page_height) }
+    invariant if at > 0 {
+      has_only_its_group(rows, positions, at - 1)
+        or positions[at - 1].top + rows[at - 1].height + kept_height(rows[at..]) <= page_height
+    }
+
     invariant if at > 0 { positions[at - 1].page <= 2 * at }
 
     if at == 0 {
@@ -61,11 +68,17 @@ fn stays_on_page(rows: [Row], room: Int) -> Bool {
 fn group_fits(rows: [Row], room: Int) -> Bool {
   require not rows.is_empty(), room >= 0
 
-  claim if result { rows[0].space_before + rows[0].height <= room }
+  claim result == (rows[0].space_before + rows[0].height + kept_height(rows[1..]) <= room)
 
   var left = room
   for at, row in rows {
-    invariant left <= room and if at > 0 { rows[0].space_before + rows[0].height <= room }
+    invariant left >= 0
+      and if at == 0 {
+        left == room
+      } else {
+        left - kept_height(rows[at..])
+          == room - rows[0].space_before - rows[0].height - kept_height(rows[1..])
+      }
 
     if at > 0 and row.break_before is not :avoided { break }
     left -= row.space_before + row.height
@@ -113,4 +126,32 @@ pub spec fn never_turn_back(positions: [Position]) -> Bool {
 // Whether a position is past the foot of a line of this height that's at `above`.
 pub spec fn is_clear_of(position: Position, above: Position, height: Int) -> Bool {
   position.page > above.page or (position.page == above.page and position.top >= above.top + height)
+}
+
+// An avoided break is only taken when the page is full, and has nothing but the lines that are kept
+// together. So a group that would fit on a page is never split.
+spec fn is_kept_if_possible(rows: [Row], positions: [Position], at: Int, page_height: Int) -> Bool {
+  if not (0 < at < positions.size <= rows.size) { return false }
+  if rows[at].break_before is not :avoided or positions[at].page == positions[at - 1].page {
+    return true
+  }
+
+  bottom = positions[at - 1].top + rows[at - 1].height
+  bottom + rows[at].space_before + rows[at].height > page_height
+    and has_only_its_group(rows, positions, at - 1)
+}
+
+// Whether every row on this one's page, down to itself, is kept with the first of them.
+spec fn has_only_its_group(rows: [Row], positions: [Position], last: Int) -> Bool {
+  0 <= last < positions.size <= rows.size and every at in 1..=last {
+    positions[at - 1].page != positions[last].page or rows[at].break_before is :avoided
+  }
+}
+
+// The height of the leading rows that are each kept with the one before.
+spec fn kept_height(rows: [Row]) -> Int {
+  claim result >= 0
+
+  if rows.size == 0 or rows[0].break_before is not :avoided { return 0 }
+  rows[0].space_before + rows[0].height + kept_height(rows[1..])
 }
