@@ -78,6 +78,16 @@ pub fn lay_out<E>(
     }
   }
 
+  // The limit is on the passes that are really made, and not just on the count of them.
+  claim Pagination.new.calls.size <= options.pass_limit
+  claim if succeeds { Pagination.new.calls.size == layout_of(result).passes }
+
+  // After the first pass, a block is only set when one of its references has just changed.
+  claim before set(passage, _, _, _) {
+    Pagination.new never called
+      or (last update(passage: passage) returned changed and changed.size > 0)
+  }
+
   manuscript = Manuscript(book)
 
   // No page has this number, but it's about as wide as a real one.
@@ -87,6 +97,7 @@ pub fn lay_out<E>(
 
   loop {
     invariant 1 <= passes <= options.pass_limit
+    invariant Pagination.new.calls.size == passes - 1
     invariant are_settings_of(settings, manuscript.passages)
     decreases options.pass_limit - passes
 
@@ -126,6 +137,11 @@ pub fn lay_out<E>(
 // Gives a block's references the texts that are wanted, and returns the indexes of those that
 // changed.
 fn update(edit choices: [Choice], passage: Passage, wanted: [Text]) -> List<Size> {
+  claim every index in result {
+    passage.first_link <= index < min(passage.end_link, choices.size)
+      and choices[index].text != (old choices)[index].text
+  }
+
   var changed = List<Size>()
   for index in passage.first_link..passage.end_link {
     if choices[index].text == wanted[index] { continue }
