@@ -1,4 +1,4 @@
-import settle { Layout, Options }
+import settle { Layout, Options, Source }
 import ./books { Plan }
 import ./compositor { Spot }
 import ./proofreader
@@ -52,14 +52,18 @@ test "the pages hold every line and picture, as tall as it was measured" (sample
     == layout.blocks.flat_map(measure)
 }
 
-fn Sample.expect_plain_paging(self) {
-  layout = @settled()
+fn spots_in(layout: Layout) -> List<Spot> {
   var found = List<Spot>()
   for page, printed in layout.pages {
     found.append(printed.lines.map(line => Spot { page, top: line.top }))
   }
 
-  expect found == compositor.spots(@book(), @options(), layout.blocks, measure)
+  found
+}
+
+fn Sample.expect_plain_paging(self) {
+  layout = @settled()
+  expect spots_in(layout) == compositor.spots(@book(), @options(), layout.blocks, measure)
 }
 
 test "each line is where a plain compositor would put it" (sample: Sample) {
@@ -68,4 +72,22 @@ test "each line is where a plain compositor would put it" (sample: Sample) {
 
 test "each line of a long book is where a plain compositor would put it" {
   long_sample(u32(each(0..65))).expect_plain_paging()
+}
+
+test "a draft has the lines of its last pass, and reports the texts that were measured for it" {
+  sample = long_sample(u32(each(0..10)))
+  options = Options { ..sample.options(), pass_limit: each(1..sample.settled().passes) }
+
+  var latest = Map<Source, Galley>()
+  outcome = settle.lay_out(sample.book(), options, galley => {
+    latest[galley.source] = galley
+    measure(galley)
+  })
+
+  :unsettled(draft, unsettled) = outcome else panic("it needs more passes than this")
+  expect spots_in(draft) == compositor.spots(sample.book(), options, latest.values(), measure)
+  for listed in unsettled {
+    expect latest.get(listed.source) is some(galley)
+      and galley.text_of(listed.piece) == listed.measured
+  }
 }
