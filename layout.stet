@@ -47,6 +47,7 @@ pub fn assemble(
   claim result.passes == passes and result.front_pages == pagination.front_pages
   claim is_true_to_its_pages(result)
   claim is_well_printed(result, pagination.page_height)
+  claim printing.as_measured(printing.lines_on(result.pages)) == printing.measured_lines(settings)
   claim has_passages_of(result, manuscript)
   claim has_marks_of(result, manuscript)
   claim result.references.size == manuscript.links.size

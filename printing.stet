@@ -1,6 +1,6 @@
 // Copies the lines of each block onto the pages that they were given.
 
-import ./galley { Galley }
+import ./galley { Galley, Line }
 import ./numbering { Side }
 import ./pagination { Pagination, fits_every_line }
 import ./setting { Setting }
@@ -19,6 +19,7 @@ pub fn pages_of(settings: [Setting], pagination: Pagination) -> List<Page> {
   claim are_labeled(result, pagination.front_pages)
   claim are_legible(result, pagination.page_height)
   claim spell_out(lines_on(result), galleys)
+  claim as_measured(lines_on(result)) == measured_lines(settings)
   claim every index, page in result {
     every line in page.lines { was_given(line.block, index, pagination) }
   }
@@ -40,6 +41,7 @@ pub fn pages_of(settings: [Setting], pagination: Pagination) -> List<Page> {
   proof blank_pages_add_no_lines(pages, 0)
 
   for block, setting in settings {
+    invariant as_measured(printed) == measured_lines(settings[..block])
     invariant printed == lines_on(pages) and run_on(printed, galleys)
     invariant are_legible(pages, pagination.page_height) and are_blank_after(pages, last_page, foot)
     invariant if block == 0 {
@@ -57,6 +59,7 @@ pub fn pages_of(settings: [Setting], pagination: Pagination) -> List<Page> {
     }
 
     for at, line in setting.lines {
+      invariant as_measured(printed) == measured_lines(settings[..block]) + setting.lines[..at]
       invariant printed == lines_on(pages) and run_on(printed, galleys)
       invariant are_legible(pages, pagination.page_height)
         and are_blank_after(pages, last_page, foot)
@@ -146,6 +149,14 @@ pub spec fn are_legible(pages: [Page], page_height: Int) -> Bool {
 }
 
 pub spec fn lines_on(pages: [Page]) -> [PlacedLine] { pages.flat_map(page => page.lines) }
+
+pub spec fn as_measured(lines: [PlacedLine]) -> [Line] {
+  lines.map(line => Line { end: line.end, height: line.height })
+}
+
+pub spec fn measured_lines(settings: [Setting]) -> [Line] {
+  settings.flat_map(setting => setting.lines)
+}
 
 // Read in order, the lines give the whole text of each galley just once, and nothing else.
 pub spec fn spell_out(lines: [PlacedLine], galleys: [Galley]) -> Bool {
