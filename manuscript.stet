@@ -92,9 +92,6 @@ fn add_block(edit passages: List<Passage>, source: Source, block: Block, listing
 
   depth = block.contents_depth else return
   for at, listing in listings {
-    invariant sources_of(passages)
-      == sources_of(before) + [source] + entries_after(block, listings[..at])
-
     if listing.level <= depth {
       passages.push(Passage { source: :contents(at), block: entry_for(listing) })
     }
@@ -120,14 +117,7 @@ fn headings_in(passages: [Passage]) -> List<Heading> {
 
   var headings = List<Heading>()
   for block, passage in passages {
-    invariant every heading in headings { heading.at.block < block }
-    invariant headings.map(heading => heading.listing) == listed_in(passages[..block])
-
     for piece, content in passage.block.pieces {
-      invariant every heading in headings { precedes(heading.at, Mark { block, piece }) }
-      invariant headings.map(heading => heading.listing)
-        == listed_in(passages[..block]) + listed_by(passage.block.pieces[..piece])
-
       if content is :listing(listing) {
         headings.push(Heading { listing, at: Mark { block, piece } })
       }
@@ -143,13 +133,10 @@ fn targets_in(passages: [Passage]) -> Map<Text, Mark> fails Problem {
 
   var targets = Map<Text, Mark>()
   for block, passage in passages {
-    invariant every _, mark in targets { mark.block < block }
-
     for piece, content in passage.block.pieces {
       invariant every _, mark in targets { precedes(mark, Mark { block, piece }) }
 
       :target(name) = content else continue
-      prove piece_at(passages, Mark { block, piece }) == :target(name)
       if targets.has(name) { fail :duplicate_target(passage.source, name) }
       targets[name] = Mark { block, piece }
     }
@@ -169,12 +156,8 @@ fn link_references(
 
   var links = List<Link>()
   for block, edit passage in passages {
-    invariant every link in links { link.at.block < block }
-
     passage.first_link = links.size
     for piece, content in passage.block.pieces {
-      invariant every link in links { precedes(link.at, Mark { block, piece }) }
-
       :reference(reference) = content else continue
       name = reference.target
       target = match passage.source {

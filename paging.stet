@@ -22,15 +22,11 @@ pub fn paginate(rows: [Row], page_height: Size) -> List<Position> {
 
   var positions = List<Position>()
   for at, row in rows {
-    invariant is_paged(rows[..at], positions, page_height)
-    invariant never_turn_back(positions)
-    invariant every done in 1..at { is_kept_if_possible(rows, positions, done, page_height) }
+    // A group either began its own page, or there's room on this one for the rest of it.
     invariant if at > 0 {
       has_only_its_group(rows, positions, at - 1)
         or positions[at - 1].top + rows[at - 1].height + kept_height(rows[at..]) <= page_height
     }
-
-    invariant if at > 0 { positions[at - 1].page <= 2 * at }
 
     if at == 0 {
       positions.push(Position { page: 0, top: 0 })

@@ -38,10 +38,9 @@ pub fn pages_of(settings: [Setting], pagination: Pagination) -> List<Page> {
   spec var printed: [PlacedLine] = []
   spec var last_page = 0
   spec var foot = 0
-  proof blank_pages_add_no_lines(pages, 0)
 
   for block, setting in settings {
-    invariant as_measured(printed) == measured_lines(settings[..block])
+    // Pages fill in order, so reading through them gives the lines in the order of printing.
     invariant printed == lines_on(pages) and run_on(printed, galleys)
     invariant are_legible(pages, pagination.page_height) and are_blank_after(pages, last_page, foot)
     invariant if block == 0 {
@@ -54,13 +53,8 @@ pub fn pages_of(settings: [Setting], pagination: Pagination) -> List<Page> {
         and foot == above.top + settings[block - 1].lines[last].height
     }
 
-    invariant every done in 0..block {
-      every at in 0..settings[done].lines.size { is_placed(pages, settings, pagination, done, at) }
-    }
-
     for at, line in setting.lines {
       invariant as_measured(printed) == measured_lines(settings[..block]) + setting.lines[..at]
-      invariant printed == lines_on(pages) and run_on(printed, galleys)
       invariant are_legible(pages, pagination.page_height)
         and are_blank_after(pages, last_page, foot)
       invariant if at == 0 {

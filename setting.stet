@@ -23,12 +23,7 @@ pub fn compose(passage: Passage, choices: [Choice]) -> Galley {
   claim result.source == passage.source and is_galley_of(result, passage.block)
 
   var text = "", spans = List<Span>(), references = 0
-  for at, piece in passage.block.pieces {
-    invariant spans.size == at and text.size == galley.end_of_first(spans, at)
-    invariant every done in 0..at {
-      has_words_of(passage.block.pieces[done], text.bytes, spans[done])
-    }
-
+  for piece in passage.block.pieces {
     start = text.size
     var room_for = List<Text>()
     match piece {

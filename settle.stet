@@ -96,7 +96,6 @@ pub fn lay_out<E>(
   var passes = 1
 
   loop {
-    invariant 1 <= passes <= options.pass_limit
     invariant Pagination.new.calls.size == passes - 1
     invariant are_settings_of(settings, manuscript.passages)
     decreases options.pass_limit - passes

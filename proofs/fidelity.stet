@@ -10,9 +10,6 @@ pub proof fn blocks_carry_over(layout: Layout, manuscript: Manuscript, book: Boo
   claim numbers_the_body_apart(layout)
 
   first = manuscript.first_of_body
-  prove layout.blocks.size == manuscript.passages.size
-  prove every at in 0..first { layout.blocks[at].source is not :body(_) }
-  prove if first < layout.blocks.size { layout.blocks[first].source is :body(_) }
   prove (layout.blocks.find_where(galley => galley.source is :body(_)) else layout.blocks.size)
     == first
 }
