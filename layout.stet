@@ -4,7 +4,9 @@ import ./book { Level }
 import ./galley { Galley, Source }
 import ./manuscript { Heading, Link, Manuscript, Mark }
 import ./numbering { Side }
-import ./pagination { Pagination, first_page_of, fits_every_line, opens_body_at, sightline_of }
+import ./pagination {
+  Pagination, first_page_of, fits_every_line, last_page_of, opens_body_at, sightline_of,
+}
 import ./setting { Setting, are_settings_of, is_galley_of }
 import ./wording { Reference, Sightline }
 import ./printing { Page }
@@ -91,7 +93,7 @@ pub fn assemble(
       and printing.is_placed(pages, settings, pagination, manuscript.first_of_body, 0)
   }
 
-  Layout {
+  assembled = Layout {
     pages,
     front_pages: pagination.front_pages,
     blocks: settings.map(setting => setting.galley),
@@ -100,6 +102,16 @@ pub fn assemble(
     targets,
     passes,
   }
+
+  // Every piece can be found on its pages, so that goes for references, listings and targets.
+  prove every mark: Mark {
+    if setting.has_piece(settings, mark) {
+      begins_on(assembled, mark, first_page_of(pagination, mark, settings))
+        and ends_on(assembled, mark, last_page_of(pagination, mark, settings))
+    }
+  }
+
+  assembled
 }
 
 fn pages_of_targets(
@@ -202,6 +214,8 @@ pub spec fn is_true_to_its_pages(layout: Layout) -> Bool {
 }
 
 pub spec fn begins_on(layout: Layout, mark: Mark, page: Size) -> Bool {
+  opaque
+
   has_mark(layout, mark) and page < layout.pages.size and any line in layout.pages[page].lines {
     block = layout.blocks[mark.block]
     line.block == mark.block
@@ -210,6 +224,8 @@ pub spec fn begins_on(layout: Layout, mark: Mark, page: Size) -> Bool {
 }
 
 spec fn ends_on(layout: Layout, mark: Mark, page: Size) -> Bool {
+  opaque
+
   has_mark(layout, mark) and page < layout.pages.size and any line in layout.pages[page].lines {
     line.block == mark.block
       and galley.ends_in(layout.blocks[mark.block].spans[mark.piece], line.start, line.end)

@@ -133,13 +133,17 @@ pub fn Pagination.text_for(self, link: Link, settings: [Setting]) -> Text {
 pub spec fn sightline_of(pagination: Pagination, link: Link, settings: [Setting]) -> Sightline {
   Sightline {
     first_page: first_page_of(pagination, link.at, settings),
-    last_page: page_of_line(pagination, link.at.block, extent_at(settings, link.at).last),
+    last_page: last_page_of(pagination, link.at, settings),
     target_page: first_page_of(pagination, link.target, settings),
   }
 }
 
 pub spec fn first_page_of(pagination: Pagination, mark: Mark, settings: [Setting]) -> Size {
   page_of_line(pagination, mark.block, extent_at(settings, mark).first)
+}
+
+pub spec fn last_page_of(pagination: Pagination, mark: Mark, settings: [Setting]) -> Size {
+  page_of_line(pagination, mark.block, extent_at(settings, mark).last)
 }
 
 spec fn page_of_line(pagination: Pagination, block: Int, line: Int) -> Size {
