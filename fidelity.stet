@@ -95,6 +95,7 @@ spec fn cites_its_own_target(placed: PlacedReference, layout: Layout, book: Book
       and written_at(layout, book, placed.target) == :target(placed.reference.target)
       and layout.targets.get(placed.reference.target) == placed.sightline.target_page
     :contents(index) => layout.contents.get(index) is some(entry)
+      and placed.at.piece == 1
       and entry.at == placed.target
       and entry.page == placed.sightline.target_page
       and wording.is_bare_number(placed.reference)
