@@ -5,6 +5,10 @@
   such a result shows question marks in place of each reference that's still changing.
 - Is a reference settled if it's true, but a wording that the author prefers is true as well? It's
   taken not to be, so "on page 5" never stands where "on the facing page" was offered and is true.
+- Which page is a wording with no text on, when a page ends right after it, as it may before a
+  picture? A `Line`'s `end` can't say which side of the break it's on, so it's taken to go with what
+  follows. If it's only true from the page before, the reference never settles, against rule 4, and
+  is listed. `settle.wrap` never breaks there. To mend it, a `Line` would have to say more.
 
 ## Rules that must always hold
 1. In a settled book, every reference and contents entry names the page that its target is on.

@@ -96,25 +96,50 @@ cycles are broken. The room needn't be printed, since it only leaves its line a 
 A made-up book of 5,000 pages and 22,000 references settles in 11 passes and under two seconds.
 
 ## What's proved
-- Layout ends, as long as your measuring function does. The passes that it counts never exceed the
-  limit, and it only gives up on reaching that.
-- In a settled layout, each reference's text is its first alternative that's true in a bound book,
-  or else the label of the page that it reports for its target. That page holds the line on which
-  the target begins, and the reference's own lines are on the pages that its wording assumed. The
-  same goes for the page of each entry in `contents`. This is checked on every call, since it's the
-  test for stopping.
-- In a draft, each of the `references` is right for the pages that it reports, or else it's all
-  question marks and is listed.
-- The routine that fills pages keeps its lines in order, inside the page and without overlaps, and
-  leaves a page blank only to reach a right-hand one.
+These hold for every layout that `lay_out` returns, whether it's settled or a draft. They're the
+claims at the top of that function.
+- **It's your book.** `blocks` has each of your blocks and the contents entries that they ask for,
+  in order and in your words. `references`, `contents` and `targets` have each of your references,
+  listings and targets once, and `references` also has each printed contents entry's number. They
+  have nothing else.
+- **References lead to the right page.** Each is linked to the target of its own name, and a contents
+  entry to its own listing. The page that's given for a target or a listing holds the line on which
+  it begins, and a reference is on the pages that its wording assumed.
+- **The pages say what the blocks say.** Read in order, their lines give each block's whole text
+  once. By their `top` and `height`, no line overlaps another or runs off its page.
+- **The numbering is right.** The front matter is on pages labeled i, ii, iii, and the body starts on
+  page 1, which is a right-hand page.
+- **In a settled layout,** each reference is printed as its first alternative that's true in a bound
+  book, or else with the label of its target's page. This one is checked on every call, since it's
+  the test for stopping.
+- **In a draft,** each reference is right in the same way, or else it's printed as question marks and
+  listed. The list isn't empty, and each item has a `measured` text that's wrong for the draft's
+  pages and a `wanted` one that's right.
+- **Layout ends,** as long as your measuring function does. It paginates `passes` times, which is
+  never more than the limit, and it only gives up on reaching that.
+
+These are proved of one step, and the way that the steps are joined is only tested:
+- Assembling the pages keeps every measured line and picture, with its height.
+- Lines that are marked as kept together are split only by a page that's full and has nothing else on
+  it, and a page is left blank only to reach a right-hand one.
+- The checks on names and on measured lines refuse just what's described under `Problem` above.
+- After the first pass, the step that measures a block runs only when one of the references that the
+  block was given has just changed.
+
+The proofs don't rule out a panic, and don't say that a book will settle.
 
 ## What's only tested
-Generated books are read back from their printed lines by a proofreader that shares no logic with the
-package. That and the example tests cover the rest:
+Generated books have pictures, lines of several heights, and from 0 to 4 `fewest_lines_at_break`. A
+proofreader reads them back from their printed lines, and a plain compositor works out where each
+line belongs. Neither shares any logic with the package. They and the example tests cover the rest:
 - That cycles are broken, and that books settle within the default limit. A long enough chain of
-  references, each moving the next one's target, could need more passes.
-- That only blocks whose references changed are measured again.
-- Finding a target by its name, and gathering every reference and listing.
-- Passing blocks to the routine that fills pages, the rules that keep lines together, and copying
-  text and positions onto the pages, including a draft's question marks.
-- Where the front matter ends, how numerals are spelled, and `settle.wrap`.
+  references, each moving the next one's target, could need more passes. NOTES.md has one cycle that
+  isn't broken.
+- That a valid book is accepted, and which `Problem` an invalid one gets.
+- That a block's `start`, `space_before`, `keep_together` and `keep_with_next` are followed, along with
+  `fewest_lines_at_break`, and that a page doesn't end early for no reason.
+- That the lines on the pages, and a draft's `measured` texts, are those of your function's last call
+  for each block, and that it's never called for nothing.
+- Which line a target, a listing or an empty wording is on when it's at the same byte as a picture.
+  The proof allows the picture's line or that of the text beside it.
+- The styles of contents entries, the order of a draft's list, and `settle.wrap`.

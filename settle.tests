@@ -166,6 +166,18 @@ test "a wording with no text settles after a picture" {
   expect reference_after_picture("").text == ""
 }
 
+// See the open question in NOTES.md. With no text, the reference goes with the picture on page 2.
+test "a wording with no text, before a picture that ends its block, is listed if it can't settle" {
+  silent = Reference { ..see_map, alternatives: [Wording { when: :same_page, text: "" }] }
+  outcome = lay_out(Book { body: [target("map"), citing("Map ", silent)] }, options, galley => {
+    var lines = measure(galley)
+    if galley.source == :body(1) { lines.push(Line { end: galley.text.size, height: 1 }) }
+    lines
+  })
+
+  expect outcome is :unsettled(_, [only]) and only.source == :body(1)
+}
+
 fn heading(title: Str, level: Level) -> Block {
   Block { pieces: [:listing(Listing { title, level }), :text(title)] }
 }
