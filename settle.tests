@@ -118,6 +118,30 @@ test "a reference that's only swung by another's cycle gets no room" {
   expect finished.references[1].text == "page 4" and finished.blocks[6].spans[1].room_for.is_empty()
 }
 
+// The cycle swings the map between pages 9 and 10, which rewraps the index after it.
+test "an index whose numbers were given room is still broken into lines" {
+  number: Piece = :reference(Reference { ..see_map, before: "", after: ", " })
+  index = Block { pieces: List.filled(7, number) }
+  finished = settled(Book { body: filler(12) + book_that_cycles().body + [index] })
+  expect finished.blocks[18].spans[0].room_for == ["9, ", "10, "]
+  expect finished.pages[9..].map(printed) == ["map|10, 10, 10, 10, 10, ", "10, 10, "]
+}
+
+test "a long reference that cycles is still broken into lines" {
+  see_chart = Reference {
+    target: "map",
+    before: "see the chart of the bar on page ",
+    alternatives: [
+      Wording { when: :facing_page, text: "see the chart of the bar on the facing page" },
+    ],
+  }
+
+  finished =
+    settled(Book { body: filler(2) + [citing("", see_chart), words("filler"), target("map")] })
+  expect finished.pages[1..].map(printed)
+    == ["see the chart of the |bar on ", "page 4|filler", "map"]
+}
+
 test "a wording that would be split between pages is given up" {
   finished =
     settled(Book { body: filler(3) + [citing("The map: ", see_map_nearby), target("map")] })
