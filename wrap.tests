@@ -56,3 +56,51 @@ test "a reference's text makes no difference once it has room" (
 
   expect shapes[0] == shapes[1]
 }
+
+type Gap = space | spaces | tab | newline
+
+table text_of(gap: Gap) -> Str {
+  :space   => " "
+  :spaces  => "  "
+  :tab     => "\t"
+  :newline => "\n"
+}
+
+type Variant = Int where 0 <= it < variants.size
+
+const variants: List<Text> = ["9", "10", "p. 9", "p. 10", "é 9", "on p. 9", "opposite"]
+
+// A reference whose two texts have any number of words in common, on each side of those that
+// differ. It ends with a gap of its own, so references can follow one another as in an index.
+data Phrase { before: List<Gap>, one: Variant, other: Variant, after: List<Gap>, ending: Gap }
+
+fn Phrase.saying(self, variant: Variant) -> Text {
+  before = @before.map(gap => "voilà{text_of(gap)}").join("")
+  after = @after.map(gap => "{text_of(gap)}là").join("")
+  "{before}{variants[variant]}{after}{text_of(@ending)}"
+}
+
+fn with_room(phrases: [Phrase], pick: fn(Phrase) -> Variant) -> Galley {
+  texts = phrases.map(phrase => phrase.saying(pick(phrase)))
+  galley_of(List.filled_by(phrases.size, at => {
+    phrase = phrases[at]
+    (texts[at][..], [phrase.saying(phrase.one), phrase.saying(phrase.other)])
+  }))
+}
+
+test "room makes no line too wide, and hides no newline" (phrases: List<Phrase>) {
+  for line in wrapped(with_room(phrases, phrase => phrase.one)) {
+    expect line.trim_end().char_count() <= 10
+    expect not line.trim_suffix("\n").has('\n')
+  }
+}
+
+test "phrases with room are on the same lines whichever text they have" (phrases: List<Phrase>) {
+  galleys = [with_room(phrases, phrase => phrase.one), with_room(phrases, phrase => phrase.other)]
+  shapes = galleys.map(set => {
+    lines = wrap(set, 10, 1, text => text.char_count())
+    (lines.size, set.spans.map(span => galley.extent_of(span, lines)))
+  })
+
+  expect shapes[0] == shapes[1]
+}
