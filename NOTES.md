@@ -9,6 +9,9 @@
   picture? A `Line`'s `end` can't say which side of the break it's on, so it's taken to go with what
   follows. If it's only true from the page before, the reference never settles, against rule 4, and
   is listed. `settle.wrap` never breaks there. To mend it, a `Line` would have to say more.
+- What if the words in which a cycling reference's texts differ are wider than a line, or have a
+  newline among them? `settle.wrap` keeps them as one word, so the book settles, but that line sticks
+  out, with no warning. The alternative is to wrap them, and return a draft if the cycle goes on.
 
 ## Rules that must always hold
 1. In a settled book, every reference and contents entry names the page that its target is on.

@@ -83,7 +83,10 @@ function fails, `lay_out` passes that failure on.
 
 `settle.wrap` does this for plain paragraphs. If you break lines yourself, **treat a span whose
 `room_for` isn't empty as one unbreakable word, as wide as the widest of those texts.** That's how
-cycles are broken. The room needn't be printed, since it only leaves its line a little short.
+cycles are broken. The room needn't be printed, since it only leaves its line a little short. Do as
+`settle.wrap` does, and go on wrapping the words and spaces that all those texts begin or end with,
+while each has a word left between them. Otherwise a long reference, or a run of them such as
+"9, 10, 12, " in an index, would run off the side of the page.
 
 ## What you get
 - `:settled(layout)` has the `pages` with their labels and placed lines, the `references` with their

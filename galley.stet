@@ -17,7 +17,8 @@ Source is Shown {
 //
 // If `room_for` isn't empty, the span is a reference whose choices began to cycle. Measure it as
 // one unbreakable word that's as wide as the widest of those texts, which include its own. The
-// block's lines are then the same whichever of them is printed.
+// block's lines are then the same whichever of them is printed. Words and spaces that they all
+// begin or end with can wrap as usual, as long as each is left a word in the unbreakable part.
 pub data Span { start: Size, end: Size, room_for: List<Text> = [] }
 
 // A block with its references filled in, ready to be broken into lines. It has a span for each of
