@@ -162,6 +162,18 @@ test "a measuring function that ignores reserved room is stopped at the pass lim
     and draft.pages.all(page => not printed(page).contains("facing"))
 }
 
+test "a reference is read from the page that has its words, and not from a space before them" {
+  spaced = Reference {
+    target: "map",
+    before: " on page ",
+    alternatives: [Wording { when: :same_page, text: " below" }],
+  }
+
+  finished =
+    settled(Book { body: filler(1) + [citing("Look at the big map", spaced), target("map")] })
+  expect finished.pages.map(printed) == ["filler|Look at the big map ", "below|map"]
+}
+
 // The second block has a picture at the foot of page 1, and its text on page 2.
 fn reference_after_picture(when_on_same_page: Str) -> PlacedReference {
   nearby = Reference {
