@@ -121,6 +121,23 @@ pub spec fn spells(text: [u8], start: Int, end: Int, words: [u8]) -> Bool {
   0 <= start <= end <= text.size and text[start..end] == words
 }
 
+// A reader finds a span where its words are, so this leaves out any spaces at its ends.
+pub spec fn words_of(span: Span, text: [u8]) -> Span {
+  if not (span.start <= span.end <= text.size) { return span }
+
+  own = text[span.start..span.end]
+  Span { ..span, start: span.start + start_of_words(own), end: span.start + end_of_words(own) }
+}
+
+// A text that has nothing but spaces counts as one word.
+pub spec fn start_of_words(text: [u8]) -> Int {
+  text.find_where(byte => not byte.is_space()) else 0
+}
+
+pub spec fn end_of_words(text: [u8]) -> Int {
+  if text.find_last_where(byte => not byte.is_space()) is some(last) { last + 1 } else { text.size }
+}
+
 pub spec fn is_extent_of(span: Span, extent: Extent, lines: [Line]) -> Bool {
   extent.first <= extent.last < lines.size
     and begins_in(

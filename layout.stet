@@ -1,7 +1,7 @@
 // What the user gets back. Pages are known here by their indexes in `Layout.pages`.
 
 import ./book { Level }
-import ./galley { Galley, Source }
+import ./galley { Galley, Source, Span }
 import ./manuscript { Heading, Link, Manuscript, Mark }
 import ./numbering { Side }
 import ./pagination {
@@ -217,9 +217,9 @@ pub spec fn begins_on(layout: Layout, mark: Mark, page: Size) -> Bool {
   opaque
 
   has_mark(layout, mark) and page < layout.pages.size and any line in layout.pages[page].lines {
-    block = layout.blocks[mark.block]
+    text_size = layout.blocks[mark.block].text.size
     line.block == mark.block
-      and galley.begins_in(block.spans[mark.piece], line.start, line.end, block.text.size)
+      and galley.begins_in(words_at(layout, mark), line.start, line.end, text_size)
   }
 }
 
@@ -227,9 +227,15 @@ spec fn ends_on(layout: Layout, mark: Mark, page: Size) -> Bool {
   opaque
 
   has_mark(layout, mark) and page < layout.pages.size and any line in layout.pages[page].lines {
-    line.block == mark.block
-      and galley.ends_in(layout.blocks[mark.block].spans[mark.piece], line.start, line.end)
+    line.block == mark.block and galley.ends_in(words_at(layout, mark), line.start, line.end)
   }
+}
+
+spec fn words_at(layout: Layout, mark: Mark) -> Span {
+  require has_mark(layout, mark)
+
+  block = layout.blocks[mark.block]
+  galley.words_of(block.spans[mark.piece], block.text.bytes)
 }
 
 spec fn has_mark(layout: Layout, mark: Mark) -> Bool {

@@ -44,22 +44,25 @@ fn paragraph(edit rng: Rng, number: Size, plan: Plan) -> Block {
     if rng.below(plan.longest_paragraph) < 2 {
       near = (number + rng.between(-12, 12)).floor_mod(plan.paragraphs)
       cited = if rng.chance(0.8) { near } else { rng.below(plan.paragraphs) }
-      pieces.extend([:text("({cited} "), :reference(reference_to(cited)), :text(") ")])
+
+      // The space before a reference may belong to the text, or to each of its wordings.
+      (outer, inner) = if at % 2 == 0 { (" ", "") } else { ("", " ") }
+      pieces.extend([:text("({cited}{outer}"), :reference(reference_to(cited, inner)), :text(") ")])
     }
   }
 
   Block { pieces, keep_together: rng.chance(0.1) }
 }
 
-fn reference_to(number: Int) -> Reference {
+fn reference_to(number: Int, space: Str) -> Reference {
   Reference {
     target: "{number}",
-    before: "on page ",
+    before: "{space}on page ",
     alternatives: [
-      Wording { when: :same_page, text: "here" },
-      Wording { when: :facing_page, text: "on the facing page" },
-      Wording { when: :overleaf, text: "overleaf" },
-      Wording { when: :previous_page, text: "on the page before this one" },
+      Wording { when: :same_page, text: "{space}here" },
+      Wording { when: :facing_page, text: "{space}on the facing page" },
+      Wording { when: :overleaf, text: "{space}overleaf" },
+      Wording { when: :previous_page, text: "{space}on the page before this one" },
     ],
   }
 }
