@@ -30,7 +30,8 @@
 - A reference that's split between two pages gives the number, since no wording is true from both.
 - A target at the very end of a block is on that block's last line.
 - A target or a listing at the same byte as a picture comes before it, so it's on the picture's page.
-  A reference is on the pages that have its words.
+- A reference is on the pages that have its words. Spaces, tabs and newlines at its ends don't count,
+  and a draft prints them as they are.
 - Room is reserved when a reference returns to an earlier text, if lines have moved with one of its
   changes. It covers every text that the reference has had, and stays for the rest of that layout.
 - Lines that are kept together but are taller than a page start a new page, and split where it's full.

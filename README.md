@@ -107,7 +107,7 @@ claims at the top of that function.
   have nothing else.
 - **References lead to the right page.** Each is linked to the target of its own name, and a contents
   entry to its own listing. The page that's given for a target or a listing holds the line on which
-  it begins, and a reference is on the pages that its wording assumed.
+  it begins, and a reference's words are on the pages that its wording assumed.
 - **The pages say what the blocks say.** Read in order, their lines give each block's whole text
   once. By their `top` and `height`, no line overlaps another or runs off its page.
 - **The numbering is right.** The front matter is on pages labeled i, ii, iii, and the body starts on

@@ -56,6 +56,18 @@ pub fn start_of(lines: [Line], at: Size) -> Size {
   if at == 0 { 0 } else { lines[at - 1].end }
 }
 
+// A reader finds a span where its words are, so this leaves out any spaces at its ends.
+pub fn Galley.words_in(self, span: Span) -> Span {
+  proved require span.start <= span.end <= @text.size
+
+  claim result == words_of(span, @text.bytes)
+
+  own = @text.bytes[span.start..span.end]
+  first = own.find_where(byte => not byte.is_space()) else return span
+  last = own.find_last_where(byte => not byte.is_space()) else return span
+  Span { ..span, start: span.start + first, end: span.start + last + 1 }
+}
+
 // A span with no text, such as a target's, goes with what follows it, which may be a picture. At
 // the very end of a block, it goes with what it follows.
 pub fn extent_of(span: Span, lines: [Line]) -> Extent {
@@ -121,7 +133,7 @@ pub spec fn spells(text: [u8], start: Int, end: Int, words: [u8]) -> Bool {
   0 <= start <= end <= text.size and text[start..end] == words
 }
 
-// A reader finds a span where its words are, so this leaves out any spaces at its ends.
+// The part of a span from its first word to its last.
 pub spec fn words_of(span: Span, text: [u8]) -> Span {
   if not (span.start <= span.end <= text.size) { return span }
 

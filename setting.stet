@@ -5,7 +5,7 @@ import ./choice { Choice }
 import ./galley { Extent, Galley, Line, Span }
 import ./manuscript { Mark, Passage }
 
-// `extents` says which lines each of the block's pieces is on.
+// `extents` says which lines have the words of each of the block's pieces.
 pub type Setting {
   pub readonly galley: Galley,
   pub readonly lines: List<Line>,
@@ -14,7 +14,9 @@ pub type Setting {
   claim @lines.size > 0 and @lines[@lines.size - 1].end == @galley.text.size
   claim galley.is_made_of_spans(@galley)
   claim @extents.size == @galley.spans.size
-  claim every piece, span in @galley.spans { galley.is_extent_of(span, @extents[piece], @lines) }
+  claim every piece, span in @galley.spans {
+    galley.is_extent_of(galley.words_of(span, @galley.text.bytes), @extents[piece], @lines)
+  }
 
 pub fn compose(passage: Passage, choices: [Choice]) -> Galley {
   require choices.size == passage.block.pieces.count(piece => piece is :reference(_))
@@ -55,7 +57,7 @@ pub fn Setting.new(take measured: Galley, take lines: List<Line>, page_height: S
   if not galley.divides(lines, measured.text) { fail :bad_lines(measured.source) }
   if lines.any(line => line.height > page_height) { fail :taller_than_page(measured.source) }
 
-  extents = measured.spans.map(span => galley.extent_of(span, lines))
+  extents = measured.spans.map(span => galley.extent_of(measured.words_in(span), lines))
   Setting { galley: measured, lines, extents }
 }
 
@@ -72,7 +74,6 @@ pub fn withhold(edit settings: [Setting], marks: Set<Mark>) {
   for block, edit setting in settings { setting.mask(block, marks) }
 }
 
-// Each byte becomes one question mark, so the lines still end where they did.
 fn Setting.mask(edit self, block: Size, marks: Set<Mark>) {
   claim is_masked(self, old self, block, marks)
 
@@ -89,7 +90,7 @@ fn Setting.mask(edit self, block: Size, marks: Set<Mark>) {
     }
 
     if marks.has(Mark { block, piece }) {
-      text.add(question_marks(span.end - span.start))
+      text.add(question_marks_for(@galley, span))
     } else {
       text.add(@galley.text_of(piece))
     }
@@ -98,10 +99,24 @@ fn Setting.mask(edit self, block: Size, marks: Set<Mark>) {
   @galley.text = text
 }
 
-fn question_marks(count: Size) -> Text {
-  claim result.bytes == repeated_byte('?', count)
+// Each byte becomes one question mark, so the lines still end where they did. Spaces at either end
+// are kept, so the marks are on the same lines as the words were.
+fn question_marks_for(measured: Galley, span: Span) -> Text {
+  proved require span.start <= span.end <= measured.text.size
 
-  "?".repeat(count)
+  claim result.bytes == withheld(measured.text.bytes[span.start..span.end])
+
+  words = measured.words_in(span)
+  marks = "?".repeat(words.end - words.start)
+  measured.text[span.start..words.start] + marks + measured.text[words.end..span.end]
+}
+
+pub spec fn withheld(text: [u8]) -> [u8] {
+  opaque
+
+  start = galley.start_of_words(text)
+  end = galley.end_of_words(text)
+  text[..start] + repeated_byte('?', end - start) + text[end..]
 }
 
 pub spec fn has_piece(settings: [Setting], mark: Mark) -> Bool {
@@ -147,11 +162,8 @@ pub spec fn is_masked(after: Setting, before: Setting, block: Size, marks: Set<M
 spec fn shown(measured: Galley, mark: Mark, marks: Set<Mark>) -> [u8] {
   span = measured.spans.get(mark.piece) else return []
   if not (span.start <= span.end <= measured.text.size) { return [] }
-  if marks.has(mark) {
-    repeated_byte('?', span.end - span.start)
-  } else {
-    measured.text.bytes[span.start..span.end]
-  }
+  own = measured.text.bytes[span.start..span.end]
+  if marks.has(mark) { withheld(own) } else { own }
 }
 
 pub proof fn masking_references_keeps_the_words(

@@ -35,3 +35,12 @@ test "a piece that's withheld has a question mark for each of its bytes" {
   withhold(edit settings, Set.of([Mark { block: 1, piece: 0 }, Mark { block: 1, piece: 2 }]))
   expect settings.map(each => each.galley.text) == ["à 9, à 10.", "????, ?????."]
 }
+
+test "a piece that's withheld keeps the spaces at its ends, unless it has nothing else" {
+  block = Block { pieces: [:text("map"), :text(" p. 9\n"), :text(" "), :text(".")] }
+  set = Setting(compose(Passage { source: :body(0), block }, []), [Line { end: 11, height: 1 }], 1)
+
+  var settings: List<Setting> = [set]
+  withhold(edit settings, Set.of([Mark { block: 0, piece: 1 }, Mark { block: 0, piece: 2 }]))
+  expect settings[0].galley.text == "map ????\n?."
+}

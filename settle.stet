@@ -252,6 +252,20 @@ fn give_up(
 
   prove every index, placed in draft.references { wrong.has(index) or placed.text == wanted[index] }
   prove every at, index in wrong {
+    mark = manuscript.links[index].at
+    galley.reads((old settings)[mark.block].galley, mark.piece, unsettled[at].measured.bytes)
+  }
+
+  prove every at, index in wrong {
+    mark = manuscript.links[index].at
+    galley.reads(
+      settings[mark.block].galley,
+      mark.piece,
+      setting.withheld(unsettled[at].measured.bytes),
+    )
+  }
+
+  prove every at, index in wrong {
     reports(unsettled[at], draft.references[index], draft.front_pages)
   }
 
@@ -305,7 +319,7 @@ spec fn reports(unsettled: Unsettled, placed: PlacedReference, front_pages: Size
     and unsettled.target == placed.reference.target
     and is_right(unsettled.wanted, placed, front_pages)
     and unsettled.measured != unsettled.wanted
-    and placed.text.bytes == repeated_byte('?', unsettled.measured.size)
+    and placed.text.bytes == setting.withheld(unsettled.measured.bytes)
 }
 
 spec fn says(settings: [Setting], mark: Mark, text: Str) -> Bool {

@@ -57,7 +57,7 @@ test "a draft withholds just the references that it lists, and the rest are righ
       expect draft.passes == pass_limit and not unsettled.is_empty()
       expect proofreader.mistakes(draft.pages) == List<Text>.filled(unsettled.size, "withheld")
       expect draft.references
-          .filter(each => each.text.starts_with("?"))
+          .filter(each => each.text.trim_start().starts_with("?"))
           .map(each => (each.source, each.at.piece))
         == unsettled.map(each => (each.source, each.piece))
     }
