@@ -202,8 +202,8 @@ test "a wording with no text settles after a picture" {
   expect reference_after_picture("").text == ""
 }
 
-// See the open question in NOTES.md. With no text, the reference goes with the picture on page 2.
-test "a wording with no text, before a picture that ends its block, is listed if it can't settle" {
+// With no text and no room, the reference goes with the picture on page 2.
+test "a wording with no text settles before a picture" {
   silent = Reference { ..see_map, alternatives: [Wording { when: :same_page, text: "" }] }
   outcome = lay_out(Book { body: [target("map"), citing("Map ", silent)] }, options, galley => {
     var lines = measure(galley)
@@ -211,7 +211,39 @@ test "a wording with no text, before a picture that ends its block, is listed if
     lines
   })
 
-  expect outcome is :unsettled(_, [only]) and only.source == :body(1)
+  expect outcome is :settled(finished) and finished.pages.map(printed) == ["map|Map ", ""]
+}
+
+// The cycle swings the note between a number and no text, so it gets room. It takes a line of its
+// own, unless it has neither text nor room.
+test "a target after a line of empty room is on the page that has its words" {
+  silent = Reference {
+    ..see_map,
+    alternatives: [
+      Wording { when: :same_page, text: "" },
+      Wording { when: :facing_page, text: "" },
+    ],
+  }
+
+  var book = book_that_cycles()
+  book.body.push(Block {
+    pieces: [:reference(silent), :target("key"), :text("Key")],
+    style: "note",
+  })
+
+  book.body.push(citing("See ", Reference { target: "key" }))
+  outcome = lay_out(book, options, galley => {
+    var lines = measure(galley)
+    note = galley.spans[0]
+    if galley.style == "note" and (note.end > 0 or not note.room_for.is_empty()) {
+      lines.insert(0, Line { end: note.end, height: 1 })
+    }
+
+    lines
+  })
+
+  :settled(finished) = outcome else panic("the book didn't settle")
+  expect finished.pages[3..].map(printed) == ["map|", "Key|See page 5"]
 }
 
 fn heading(title: Str, level: Level) -> Block {
