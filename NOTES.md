@@ -5,10 +5,10 @@
   such a result shows question marks in place of each reference that's still changing.
 - Is a reference settled if it's true, but a wording that the author prefers is true as well? It's
   taken not to be, so "on page 5" never stands where "on the facing page" was offered and is true.
-- Which page is a wording with no text on, when a page ends right after it, as it may before a
-  picture? A `Line`'s `end` can't say which side of the break it's on, so it's taken to go with what
-  follows. If it's only true from the page before, the reference never settles, against rule 4, and
-  is listed. `settle.wrap` never breaks there. To mend it, a `Line` would have to say more.
+- Which page is a target on, if a wording with no text comes straight after it, and then the page
+  ends? It's taken to go with what's printed next, so the wording's room doesn't hold it still. A
+  reference right beside it that cites it may then never settle, against rule 4, and is listed.
+  `settle.wrap` never breaks there. The alternative is to cite the page that has the empty room.
 - What if the words in which a cycling reference's texts differ are wider than a line, or have a
   newline among them? `settle.wrap` keeps them as one word, so the book settles, but that line sticks
   out, with no warning. The alternative is to wrap them, and return a draft if the cycle goes on.
@@ -32,6 +32,7 @@
 - A target or a listing at the same byte as a picture comes before it, so it's on the picture's page.
 - A reference is on the pages that have its words. Spaces, tabs and newlines at its ends don't count,
   and a draft prints them as they are.
+- A wording with no text goes with what follows it, until it has room. Then it's where that room is.
 - Room is reserved when a reference returns to an earlier text, if lines have moved with one of its
   changes. It covers every text that the reference has had, and stays for the rest of that layout.
 - Lines that are kept together but are taller than a page start a new page, and split where it's full.

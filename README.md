@@ -88,6 +88,9 @@ cycles are broken. The room needn't be printed, since it only leaves its line a 
 while each has a word left between them. Otherwise a long reference, or a run of them such as
 "9, 10, 12, " in an index, would run off the side of the page.
 
+If a reference with room has no text, its block is measured twice in a row: first with one of its
+other texts, to find which line the room is on, and then as it's printed.
+
 ## What you get
 - `:settled(layout)` has the `pages` with their labels and placed lines, the `references` with their
   texts, the `contents`, the page of each of the `targets`, and the `blocks` as they were measured.
@@ -134,7 +137,8 @@ The proofs don't rule out a panic, and don't say that a book will settle.
 ## What's only tested
 Generated books have pictures, lines of several heights, and from 0 to 4 `fewest_lines_at_break`. A
 proofreader reads them back from their printed lines, and a plain compositor works out where each
-line belongs. Neither shares any logic with the package. They and the example tests cover the rest:
+line belongs. Neither shares any logic with the package. Other books have wordings with no text, and
+lines that can end anywhere. These and the example tests cover the rest:
 - That cycles are broken, and that books settle within the default limit. A long enough chain of
   references, each moving the next one's target, could need more passes. NOTES.md has one cycle that
   isn't broken.
@@ -143,6 +147,7 @@ line belongs. Neither shares any logic with the package. They and the example te
   `fewest_lines_at_break`, and that a page doesn't end early for no reason.
 - That the lines on the pages, and a draft's `measured` texts, are those of your function's last call
   for each block, and that it's never called for nothing.
-- Which line a target, a listing or an empty wording is on when it's at the same byte as a picture.
-  The proof allows the picture's line or that of the text beside it.
+- Which line a target, a listing or an empty wording is on when it's at the same byte as a line with
+  no text, such as a picture. The proof allows that line or the one with the text that follows. It
+  also allows an empty wording that has room to be on either side of a break.
 - The styles of contents entries, the order of a draft's list, and `settle.wrap`.

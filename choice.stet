@@ -19,6 +19,16 @@ pub fn Choice.room_for(self) -> List<Text> {
   if @has_room { @tried } else { [] }
 }
 
+pub fn Choice.has_empty_room(self) -> Bool { @has_room and @text.is_empty() }
+
+// The same choice, with some text in its room if that's empty.
+pub fn Choice.filled(self) -> Choice {
+  if not @has_empty_room() { return self }
+
+  text = @tried.first_where(text => not text.is_empty()) else panic("room is for two texts or more")
+  Choice { ..self, text }
+}
+
 pub fn Choice.change_to(edit self, text: Str) {
   require text != @text
 

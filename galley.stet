@@ -87,6 +87,15 @@ pub fn extent_of(span: Span, lines: [Line]) -> Extent {
   Extent { first, last: lines.partition_point(line => line.end < span.end) }
 }
 
+// Whether a span with no text could be on this line.
+pub fn could_hold(lines: [Line], at: Size, span: Span) -> Bool {
+  require at < lines.size and span.start == span.end
+
+  (start, end) = (start_of(lines, at), lines[at].end)
+  can_end_line = start == end or end == lines[lines.size - 1].end or not span.room_for.is_empty()
+  start <= span.start and (span.start < end or (span.start == end and can_end_line))
+}
+
 fn line_after(offset: Size, lines: [Line]) -> Size {
   proved require are_in_order(lines) and offset <= lines[lines.size - 1].end
 
@@ -163,10 +172,13 @@ pub spec fn is_extent_of(span: Span, extent: Extent, lines: [Line]) -> Bool {
 }
 
 // Whether a span begins in the line that has the bytes from `start` to `end`. Only an empty span
-// can begin at the line's end, and only if the line has no text, or if no text follows.
+// can begin at the line's end, and only if the line has no text, or no text follows, or the span
+// has room there.
 pub spec fn begins_in(span: Span, start: Int, end: Int, text_size: Int) -> Bool {
   start <= span.start < end
-    or (span.start == end and span.end == end and (start == end or end == text_size))
+    or (span.start == end
+      and span.end == end
+      and (start == end or end == text_size or span.room_for.size > 0))
 }
 
 pub spec fn ends_in(span: Span, start: Int, end: Int) -> Bool {

@@ -61,6 +61,19 @@ pub fn Setting.new(take measured: Galley, take lines: List<Line>, page_height: S
   Setting { galley: measured, lines, extents }
 }
 
+// Puts the pieces that have no text on the lines where another setting of the block has them,
+// wherever this one's lines allow that.
+pub fn Setting.place_like(edit self, other: Setting) {
+  claim @galley == old @galley and @lines == old @lines
+
+  for piece, span in @galley.spans {
+    line = other.extents[piece].first
+    if span.start == span.end and line < @lines.size and galley.could_hold(@lines, line, span) {
+      @extents[piece] = Extent { first: line, last: line }
+    }
+  }
+}
+
 // Whether either setting of a block would put every line and piece in the same place on the pages.
 pub fn Setting.has_shape_of(self, other: Setting) -> Bool {
   @extents == other.extents
@@ -144,7 +157,7 @@ pub spec fn is_galley_of(set: Galley, block: Block) -> Bool {
 spec fn has_words_of(piece: Piece, text: [u8], span: Span) -> Bool {
   match piece {
     :text(words) => galley.spells(text, span.start, span.end, words.bytes)
-    :target(_) | :listing(_) => span.start == span.end
+    :target(_) | :listing(_) => span.start == span.end and span.room_for.size == 0
     :reference(_) => true
   }
 }

@@ -53,7 +53,8 @@ pub type Outcome = settled(Layout) | unsettled(Layout, List<Unsettled>)
 // Paginates a book until every reference is right, or until the pass limit.
 //
 // `measure` breaks one block into lines. It's called once for each block, and after that only for a
-// block whose references have changed.
+// block whose references have changed. Its last call for a block has the text that's printed,
+// unless a draft withholds some.
 pub fn lay_out<E>(
   book: Book,
   options: Options,
@@ -159,7 +160,28 @@ fn set<E>(
 ) -> Setting fails Problem | E {
   claim if succeeds { is_setting_of(result, passage) }
 
-  composed = setting.compose(passage, choices[passage.first_link..passage.end_link])
+  own = choices[passage.first_link..passage.end_link]
+  if not own.any(choice => choice.has_empty_room()) {
+    return set_once(passage, own, options, measure)
+  }
+
+  // Lines end at bytes, so they can't show which of them has a room with no text in it. They're the
+  // same whatever the room holds, so the block is first set with some text there.
+  filled = set_once(passage, own.map(choice => choice.filled()), options, measure)
+  var emptied = set_once(passage, own, options, measure)
+  emptied.place_like(filled)
+  emptied
+}
+
+fn set_once<E>(
+  passage: Passage,
+  own_choices: [Choice],
+  options: Options,
+  measure: fn(Galley) -> List<Line> fails E,
+) -> Setting fails Problem | E {
+  claim if succeeds { is_setting_of(result, passage) }
+
+  composed = setting.compose(passage, own_choices)
   lines = measure(composed)
   Setting(composed, lines, options.page_height)
 }
