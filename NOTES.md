@@ -3,6 +3,10 @@
 ## Open questions
 - Does "“facing page” is used only when true" cover a result that didn't settle? It's taken to, so
   such a result shows question marks in place of each reference that's still changing.
+- Must a draft show a mark for every listed reference? It keeps the lines of the last pass, with a
+  question mark for each byte. So a false wording with no text is listed but can't be seen, and the
+  marks for "на странице 5" take nearly twice its width. The alternative is a fixed mark such as
+  "??", which would have to be measured, and could move the pages again.
 - Is a reference settled if it's true, but a wording that the author prefers is true as well? It's
   taken not to be, so "on page 5" never stands where "on the facing page" was offered and is true.
 - Which page is a target on, if a wording with no text comes straight after it, and then the page
@@ -12,6 +16,9 @@
 - What if the words in which a cycling reference's texts differ are wider than a line, or have a
   newline among them? `settle.wrap` keeps them as one word, so the book settles, but that line sticks
   out, with no warning. The alternative is to wrap them, and return a draft if the cycle goes on.
+- Which gives way when a heading and the figure that it's kept with are taller than a page, though
+  the figure alone would fit? They're taken as one group, so the figure is split. The alternative is
+  to leave the heading behind.
 
 ## Rules that must always hold
 1. In a settled book, every reference and contents entry names the page that its target is on.

@@ -95,7 +95,8 @@ other texts, to find which line the room is on, and then as it's printed.
 - `:settled(layout)` has the `pages` with their labels and placed lines, the `references` with their
   texts, the `contents`, the page of each of the `targets`, and the `blocks` as they were measured.
 - `:unsettled(draft, references)` means that the pass limit came first. It lists each reference that
-  was still changing, and the draft has question marks in their places.
+  was still changing, and the draft has a question mark for each byte of their words. A wording with
+  no text leaves no mark, so go by the list.
 - It fails with a `Problem` if a target is missing or named twice, if the measured lines don't cover
   their text, or if one is taller than a page.
 
@@ -118,9 +119,9 @@ claims at the top of that function.
 - **In a settled layout,** each reference is printed as its first alternative that's true in a bound
   book, or else with the label of its target's page. This one is checked on every call, since it's
   the test for stopping.
-- **In a draft,** each reference is right in the same way, or else it's printed as question marks and
-  listed. The list isn't empty, and each item has a `measured` text that's wrong for the draft's
-  pages and a `wanted` one that's right.
+- **In a draft,** each reference is right in the same way, or else it's listed, and any words that it
+  had are printed as question marks. The list isn't empty, and each item has a `measured` text that's
+  wrong for the draft's pages and a `wanted` one that's right.
 - **Layout ends,** as long as your measuring function does. It paginates `passes` times, which is
   never more than the limit, and it only gives up on reaching that.
 
@@ -132,7 +133,7 @@ These are proved of one step, and the way that the steps are joined is only test
 - After the first pass, the step that measures a block runs only when one of the references that the
   block was given has just changed.
 
-The proofs don't rule out a panic, and don't say that a book will settle.
+The proofs don't rule out a panic, and don't say that a book will settle, or how wide a line is.
 
 ## What's only tested
 Generated books have pictures, lines of several heights, and from 0 to 4 `fewest_lines_at_break`. A

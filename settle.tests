@@ -98,6 +98,22 @@ test "at the pass limit, a reference that's still wrong is listed and isn't prin
   expect lay_out(book, Options { ..options, pass_limit: 3 }, measure) is :settled(_)
 }
 
+// See the open question in NOTES.md. The long wording pushes the map onto page 2.
+test "a false wording with no text is listed, though the draft has no mark for it" {
+  silent = Reference { ..see_map, alternatives: [Wording { when: :same_page, text: "" }] }
+  long = Reference {
+    ..see_map,
+    alternatives: [Wording { when: :same_page, text: "just below, on this page" }],
+  }
+
+  book = Book { body: [citing("Map", silent), citing("", long), target("map")] }
+
+  outcome = lay_out(book, Options { ..options, page_height: 3, pass_limit: 2 }, measure)
+  :unsettled(draft, unsettled) = outcome else panic("two passes aren't enough")
+  expect unsettled[0].measured == "" and unsettled[0].wanted == "page 2"
+  expect draft.pages[0].lines[0].text == "Map"
+}
+
 // "The facing page" takes a second line, which pushes the map out of the spread. "Page 4" fits on
 // one, which brings it back.
 fn book_that_cycles() -> Book {
