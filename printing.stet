@@ -71,6 +71,7 @@ pub fn pages_of(settings: [Setting], pagination: Pagination) -> List<Page> {
           and foot == above.top + setting.lines[at - 1].height
       }
 
+      // A line stays on its page once it's there.
       invariant every done in 0..at { is_placed(pages, settings, pagination, block, done) }
 
       position = pagination.positions[block][at]
