@@ -1,0 +1,77 @@
+// Blocks that are kept together, among neighbors that ask to be kept with them.
+
+import settle { Block, Book, Galley, Layout, Line, Listing, Options, Reference }
+
+// A block's style has the heights of its first few lines, and the rest are one unit tall.
+fn measure(galley: Galley) -> List<Line> {
+  var lines = settle.wrap(galley, 30, 1, text => text.char_count())
+  for at, height in galley.style.words().list() {
+    lines[at].height = height.to_int() else panic("a style is a list of heights")
+  }
+
+  lines
+}
+
+fn settled(body: List<Block>, page_height: Size) -> Layout {
+  outcome = settle.lay_out(Book { body }, Options { page_height }, measure)
+  :settled(layout) = outcome else panic("the book didn't settle")
+  layout
+}
+
+fn printed(layout: Layout) -> List<Text> {
+  layout.pages.map(page => page.lines.map(line => line.text.trim_end()).join("|"))
+}
+
+fn words(text: Str) -> Block { Block { pieces: [:text(text)] } }
+
+const maps = Block {
+  pieces: [:listing(Listing { title: "Maps" }), :text("Maps")],
+  keep_with_next: true,
+}
+
+const plate = Block {
+  pieces: [:target("map"), :text("Picture\nCaption")],
+  style: "9",
+  keep_together: true,
+}
+
+const see_map = Block { pieces: [:text("See "), :reference(Reference { target: "map" })] }
+
+test "a heading is left behind by a plate that just fills a page" {
+  layout = settled([words("Intro"), maps, plate, see_map], 10)
+  expect printed(layout) == ["Intro|Maps", "Picture|Caption", "See page 2"]
+  expect layout.contents.map(entry => "{entry.title} {entry.label}") == ["Maps 1"]
+}
+
+test "a heading that's left behind needn't start a new page" {
+  tall_heading = settled([words("Intro"), Block { ..maps, style: "2" }, plate, see_map], 10)
+  spaced_plate = settled([words("Intro"), maps, Block { ..plate, space_before: 2 }, see_map], 10)
+  expect printed(tall_heading) == ["Intro|Maps", "Picture|Caption", "See page 2"]
+  expect printed(spaced_plate) == ["Intro|Maps", "Picture|Caption", "See page 2"]
+}
+
+test "a heading that's left behind may have a page to itself" {
+  layout = settled([words("Intro\n".repeat(10)), maps, plate, see_map], 10)
+  expect printed(layout)[1..] == ["Maps", "Picture|Caption", "See page 3"]
+}
+
+test "a heading stays with a plate that leaves room for it" {
+  layout = settled([words("Intro"), maps, Block { ..plate, style: "8" }, see_map], 10)
+  expect printed(layout) == ["Intro", "Maps|Picture|Caption", "See page 2"]
+}
+
+const tides = Block { pieces: [:text("Tides")], keep_with_next: true }
+
+fn table_of(rows: Str) -> Block { Block { ..words(rows), keep_together: true } }
+
+test "a run of tables is parted only at the one that doesn't fit" {
+  first = Block { ..table_of("a\nb"), keep_with_next: true }
+  second = Block { ..table_of("c\nd\ne"), keep_with_next: true }
+  layout = settled([words("Intro"), tides, first, second, words("Note")], 4)
+  expect printed(layout) == ["Intro|Tides|a|b", "c|d|e|Note"]
+}
+
+test "a table that's taller than a page stays with its heading, and is split" {
+  layout = settled([words("Intro"), tides, table_of("a\nb\nc\nd\ne")], 4)
+  expect printed(layout) == ["Intro", "Tides|a|b|c", "d|e"]
+}
