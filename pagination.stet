@@ -1,7 +1,7 @@
 // Puts a whole manuscript's lines on pages, following each block's rules about breaks.
 
 import ./book { Options }
-import ./galley { Extent }
+import ./galley { Extent, Line }
 import ./manuscript { Link, Manuscript, Mark }
 import ./paging { Break, Position, Row }
 import ./setting { Setting }
@@ -19,6 +19,13 @@ pub fn Pagination.new(manuscript: Manuscript, settings: [Setting], options: Opti
   claim result.page_height == options.page_height
   claim fits_every_line(result.positions, settings, options.page_height)
   claim opens_body_at(result, manuscript.first_of_body)
+
+  // A block that's kept together, and would fit on an empty page, is never split.
+  claim every block, setting in settings {
+    if is_kept_whole(manuscript, block, setting.lines, options.page_height) {
+      every position in result.positions[block] { position.page == result.positions[block][0].page }
+    }
+  }
 
   rows = rows_of(manuscript, settings, options)
   all = paging.paginate(rows, options.page_height)
@@ -199,6 +206,12 @@ pub spec fn opens_body_at(pagination: Pagination, first_of_body: Int) -> Bool {
         }
     }
   }
+}
+
+spec fn is_kept_whole(manuscript: Manuscript, block: Int, lines: [Line], page_height: Int) -> Bool {
+  0 <= block < manuscript.passages.size
+    and manuscript.passages[block].block.keep_together
+    and lines.sum(line => line.height) <= page_height
 }
 
 spec fn lines_before(settings: [Setting], block: Int) -> Int {

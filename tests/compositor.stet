@@ -1,14 +1,25 @@
 // A slow, plain way to put measured blocks on pages, written from NOTES.md. It ties lines into
 // bundles first and then places each bundle, where the package decides a line at a time.
 
-import settle { Block, Book, Galley, Line, Options, Source, Start }
+import settle { Block, Book, Galley, Layout, Line, Options, Source, Start }
 
 pub data Spot { page: Int, top: Int }
 
-type Slug { space: Size, height: Size }
+// The first line of a block that's kept together has the height of the `whole` block.
+type Slug { space: Size, height: Size, whole: Int? }
 
 // Lines that belong on one page.
 type Bundle { start: Start, slugs: List<Slug> }
+
+// Returns where each line was printed, in reading order.
+pub fn spots_in(layout: Layout) -> List<Spot> {
+  var found = List<Spot>()
+  for page, printed in layout.pages {
+    found.append(printed.lines.map(line => Spot { page, top: line.top }))
+  }
+
+  found
+}
 
 // Returns where each line belongs, in reading order.
 pub fn spots(
@@ -18,7 +29,8 @@ pub fn spots(
   measure: fn(Galley) -> List<Line>,
 ) -> List<Spot> {
   var placed = List<Spot>(), page = 0, bottom = 0
-  for bundle in bundles_of(book, options, galleys, measure) {
+  tied = bundles_of(book, options, galleys, measure)
+  for bundle in tied.flat_map(each => parts_of(each, options.page_height)) {
     fits = bottom + bundle.slugs.sum(slug => slug.space + slug.height) <= options.page_height
     for at, slug in bundle.slugs {
       var top = bottom + slug.space
@@ -56,7 +68,13 @@ fn bundles_of(
       if not is_tied or start is not :anywhere { bundles.push(Bundle { start, slugs: [] }) }
 
       space = if at == 0 { block.space_before } else { 0 }
-      bundles[bundles.size - 1].slugs.push(Slug { space, height: line.height })
+      whole: Int? = if at == 0 and block.keep_together {
+        lines.sum(each => each.height)
+      } else {
+        none
+      }
+
+      bundles[bundles.size - 1].slugs.push(Slug { space, height: line.height, whole })
 
       (above, below) = (lines[..at + 1], lines[at + 1..])
       fewest = options.fewest_lines_at_break
@@ -67,6 +85,23 @@ fn bundles_of(
   }
 
   bundles
+}
+
+// Imagines the bundle filling pages from the top of an empty one, and unties it before each block
+// that's kept together and would fit on an empty page, but not in what's left of this one.
+fn parts_of(bundle: Bundle, page_height: Size) -> List<Bundle> {
+  var parts: List<Bundle> = [Bundle { start: bundle.start, slugs: [] }], bottom = 0
+  for at, slug in bundle.slugs {
+    left = page_height - bottom - slug.space
+    is_untied = at > 0 and slug.whole is some(whole) and left < whole <= page_height
+    if is_untied { parts.push(Bundle { start: :anywhere, slugs: [] }) }
+    parts[parts.size - 1].slugs.push(slug)
+
+    is_at_top = at == 0 or is_untied or slug.height > left
+    bottom = if is_at_top { slug.height } else { bottom + slug.space + slug.height }
+  }
+
+  parts
 }
 
 fn block_at(book: Book, source: Source) -> Block {

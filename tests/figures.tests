@@ -1,6 +1,8 @@
 // Blocks that are kept together, among neighbors that ask to be kept with them.
 
+import random { Rng }
 import settle { Block, Book, Galley, Layout, Line, Listing, Options, Reference }
+import ./compositor
 
 // A block's style has the heights of its first few lines, and the rest are one unit tall.
 fn measure(galley: Galley) -> List<Line> {
@@ -74,4 +76,42 @@ test "a run of tables is parted only at the one that doesn't fit" {
 test "a table that's taller than a page stays with its heading, and is split" {
   layout = settled([words("Intro"), tides, table_of("a\nb\nc\nd\ne")], 4)
   expect printed(layout) == ["Intro", "Tides|a|b|c", "d|e"]
+}
+
+// Most of these blocks are kept together or with the next, so groups often run over several pages.
+fn crowded_block(edit rng: Rng) -> Block {
+  heights = List.filled_by(rng.between(1, 5), _ => "{rng.below(4)}")
+  Block {
+    ..words("x\n".repeat(heights.size)),
+    style: heights.join(" "),
+    start: if rng.chance(0.05) { :new_page } else { :anywhere },
+    space_before: rng.below(3),
+    keep_together: rng.chance(0.6),
+    keep_with_next: rng.chance(0.7),
+  }
+}
+
+data Crowded { book: Book, options: Options, layout: Layout }
+
+fn crowded(seed: Int) -> Crowded {
+  var rng = random.new(seed)
+  book = Book { body: List.filled_by(20, _ => crowded_block(edit rng)) }
+  options = Options { page_height: rng.between(3, 12), fewest_lines_at_break: rng.below(4) }
+  :settled(layout) = settle.lay_out(book, options, measure) else panic("the book didn't settle")
+  Crowded { book, options, layout }
+}
+
+test "a block that's kept together and fits on a page is never split, whatever its neighbors ask" {
+  Crowded { book, options, layout } = crowded(each(0..500))
+  for at, block in book.body {
+    height = measure(layout.blocks[at]).sum(line => line.height)
+    if block.keep_together and height <= options.page_height {
+      expect layout.pages.count(page => page.lines.any(line => line.block == at)) == 1
+    }
+  }
+}
+
+test "each line of a crowded book is where a plain compositor would put it" {
+  Crowded { book, options, layout } = crowded(each(0..500))
+  expect compositor.spots_in(layout) == compositor.spots(book, options, layout.blocks, measure)
 }

@@ -1,6 +1,6 @@
 import settle { Layout, Options, Source }
 import ./books { Plan }
-import ./compositor { Spot }
+import ./compositor { spots_in }
 import ./proofreader
 
 type Paragraphs = Int where 1 <= it <= 40
@@ -50,15 +50,6 @@ test "the pages hold every line and picture, as tall as it was measured" (sample
   lines = layout.pages.flat_map(page => page.lines)
   expect lines.map(line => Line { end: line.end, height: line.height })
     == layout.blocks.flat_map(measure)
-}
-
-fn spots_in(layout: Layout) -> List<Spot> {
-  var found = List<Spot>()
-  for page, printed in layout.pages {
-    found.append(printed.lines.map(line => Spot { page, top: line.top }))
-  }
-
-  found
 }
 
 fn Sample.expect_plain_paging(self) {
