@@ -16,9 +16,6 @@
 - What if the words in which a cycling reference's texts differ are wider than a line, or have a
   newline among them? `settle.wrap` keeps them as one word, so the book settles, but that line sticks
   out, with no warning. The alternative is to wrap them, and return a draft if the cycle goes on.
-- Which gives way when a heading and the figure that it's kept with are taller than a page, though
-  the figure alone would fit? They're taken as one group, so the figure is split. The alternative is
-  to leave the heading behind.
 
 ## Rules that must always hold
 1. In a settled book, every reference and contents entry names the page that its target is on.
@@ -28,6 +25,8 @@
 5. Every line is printed once, in order, and none overlaps another or runs off its page.
 6. A block is measured again only if one of its references has changed.
 7. Front matter is numbered i, ii, iii, and the body starts from 1 on a right-hand page.
+8. A block that's kept together, and would fit on an empty page, is never split between pages,
+   whatever its neighbors ask for.
 
 ## Other rules
 - A book is bound and printed on both sides, and its first page is a right-hand one.
@@ -42,7 +41,12 @@
 - A wording with no text goes with what follows it, until it has room. Then it's where that room is.
 - Room is reserved when a reference returns to an earlier text, if lines have moved with one of its
   changes. It covers every text that the reference has had, and stays for the rest of that layout.
-- Lines that are kept together but are taller than a page start a new page, and split where it's full.
+- `keep_with_next` gives way to `keep_together`. Imagine lines that are kept together filling pages
+  from the top of an empty one. Where a `keep_together` block would fit on an empty page, but not in
+  what's left of its page, the block before is no longer kept with it, and the filling goes on from
+  the top. Each part is then placed by the usual rules. A contents entry is such a block.
+- Lines that are still kept together but are taller than a page start a new page, and split where
+  it's full.
 - A block that asks for a new page gets it, even if the block before is kept with it.
 - The space before a block is dropped at the top of a page.
 - Roman numerals above 3,999 repeat m.

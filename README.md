@@ -73,6 +73,10 @@ An alternative can be for the `:same_page`, the `:facing_page`, `:overleaf`, the
 followed by the contents down to that level. Each entry is a block with its title, a tab and its
 number, in the style "contents 1", "contents 2" and so on.
 
+`keep_with_next` gives way to `keep_together`. If a heading and its figure don't fit on one page, but
+the figure alone does, the heading is left behind. Only a figure that's itself taller than a page is
+split.
+
 `Options` has the `page_height`, the `pass_limit` (50) and the `fewest_lines_at_break` (2), which
 prevents widows and orphans. Heights and widths are whole numbers of any unit.
 
@@ -127,8 +131,10 @@ claims at the top of that function.
 
 These are proved of one step, and the way that the steps are joined is only tested:
 - Assembling the pages keeps every measured line and picture, with its height.
+- Paginating never splits a `keep_together` block that would fit on an empty page.
 - Lines that are marked as kept together are split only by a page that's full and has nothing else on
-  it, and a page is left blank only to reach a right-hand one.
+  it, or just before such a block, if it couldn't share a page with the lines kept above it. A page
+  is left blank only to reach a right-hand one.
 - The checks on names and on measured lines refuse just what's described under `Problem` above.
 - After the first pass, the step that measures a block runs only when one of the references that the
   block was given has just changed.
@@ -144,8 +150,9 @@ lines that can end anywhere. These and the example tests cover the rest:
   references, each moving the next one's target, could need more passes. NOTES.md has one cycle that
   isn't broken.
 - That a valid book is accepted, and which `Problem` an invalid one gets.
-- That a block's `start`, `space_before`, `keep_together` and `keep_with_next` are followed, along with
-  `fewest_lines_at_break`, and that a page doesn't end early for no reason.
+- That a block's `start`, `space_before` and `keep_with_next` are followed, along with
+  `fewest_lines_at_break`, where a block that's taller than a page is split, and that a page doesn't
+  end early for no reason.
 - That the lines on the pages, and a draft's `measured` texts, are those of your function's last call
   for each block, and that it's never called for nothing.
 - Which line a target, a listing or an empty wording is on when it's at the same byte as a line with

@@ -15,7 +15,8 @@ pub type Piece = text(Text) | target(Text) | listing(Listing) | reference(Refere
 pub type Start = anywhere | new_page | right_page
 
 // A paragraph, a heading, a figure or anything else that's measured as one. `style` only means
-// something to the measuring function.
+// something to the measuring function. `keep_with_next` gives way where it would split a block that
+// has `keep_together` and would fit on a page.
 pub data Block {
   pieces: List<Piece>,
   style: Text = "",

@@ -1,6 +1,6 @@
 // Puts a whole manuscript's lines on pages, following each block's rules about breaks.
 
-import ./book { Options }
+import ./book { Block, Options }
 import ./galley { Extent, Line }
 import ./manuscript { Link, Manuscript, Mark }
 import ./paging { Break, Position, Row }
@@ -33,6 +33,24 @@ pub fn Pagination.new(manuscript: Manuscript, settings: [Setting], options: Opti
     paging.is_clear_of(all[row], all[row - 1], rows[row - 1].height)
   }
 
+  prove every block, setting in settings {
+    if is_kept_whole(manuscript, block, setting.lines, options.page_height) {
+      first = lines_before(settings, block)
+      every at in 0..setting.lines.size { all[first + at].page == all[first].page }
+    }
+  } by {
+    if is_kept_whole(manuscript, block, setting.lines, options.page_height) {
+      a_figure_stays_on_its_page(
+        rows,
+        all,
+        options.page_height,
+        lines_before(settings, block),
+        setting.lines,
+        setting.lines.size - 1,
+      )
+    }
+  }
+
   var positions = List<List<Position>>(), first_row = 0
   for block, setting in settings {
     invariant positions.size == block and first_row == lines_before(settings, block)
@@ -45,6 +63,16 @@ pub fn Pagination.new(manuscript: Manuscript, settings: [Setting], options: Opti
 
     positions.push(copy all[first_row..first_row + setting.lines.size])
     first_row += setting.lines.size
+  }
+
+  // The body's first row divides the rows, and so the pages, of the front matter from its own.
+  spec opening_row = lines_before(settings, manuscript.first_of_body)
+  prove if manuscript.first_of_body < settings.size {
+    every block in 0..settings.size {
+      every at in 0..settings[block].lines.size {
+        (lines_before(settings, block) + at < opening_row) == (block < manuscript.first_of_body)
+      }
+    }
   }
 
   page_count = if all.last() is some(last) { last.page + 1 } else { 0 }
@@ -63,8 +91,20 @@ fn rows_of(manuscript: Manuscript, settings: [Setting], options: Options) -> Lis
     result.get(lines_before(settings, manuscript.first_of_body))?.break_before == :right_page
   }
 
+  claim every block, setting in settings {
+    if is_kept_whole(manuscript, block, setting.lines, options.page_height) {
+      is_figure_at(result, lines_before(settings, block), setting.lines)
+    }
+  }
+
   var rows = List<Row>()
   for index, setting in settings {
+    invariant every done in 0..index {
+      if is_kept_whole(manuscript, done, settings[done].lines, options.page_height) {
+        is_figure_at(rows, lines_before(settings, done), settings[done].lines)
+      }
+    }
+
     invariant rows.size == lines_before(settings, index) and are_rows_of(rows, settings, index)
     invariant if manuscript.first_of_body < index {
       rows.get(lines_before(settings, manuscript.first_of_body))?.break_before == :right_page
@@ -83,9 +123,23 @@ fn rows_of(manuscript: Manuscript, settings: [Setting], options: Options) -> Lis
         rows[earlier.size].break_before == :right_page
       }
 
+      invariant if at > 0 and is_kept_whole(manuscript, index, setting.lines, options.page_height) {
+        rows[earlier.size].figure_height is some(height)
+          and height == setting.lines.sum(each => each.height)
+          and every done in 1..at {
+            rows[earlier.size + done]
+              == Row { height: setting.lines[done].height, break_before: :avoided }
+          }
+      }
+
       if at == 0 {
-        break_before = break_before_block(manuscript, index)
-        rows.push(Row { height: line.height, space_before: block.space_before, break_before })
+        rows.push(Row {
+          height: line.height,
+          space_before: block.space_before,
+          break_before: break_before_block(manuscript, index),
+          figure_height: figure_height(block, setting.lines, options.page_height),
+        })
+
         continue
       }
 
@@ -99,6 +153,14 @@ fn rows_of(manuscript: Manuscript, settings: [Setting], options: Options) -> Lis
   }
 
   rows
+}
+
+// The height of a block that's kept together and would fit on an empty page.
+fn figure_height(block: Block, lines: [Line], page_height: Size) -> Size? {
+  if not block.keep_together { return none }
+
+  height = lines.sum(line => i128(line.height))
+  if height <= page_height { Size(height) } else { none }
 }
 
 fn break_before_block(manuscript: Manuscript, index: Size) -> Break {
@@ -234,4 +296,37 @@ spec fn are_rows_of(rows: [Row], settings: [Setting], blocks: Int) -> Bool {
         row < rows.size and rows[row].height == settings[block].lines[at].height
       }
     }
+}
+
+// The rows from `first` on are these lines, marked as a figure.
+spec fn is_figure_at(rows: [Row], first: Int, lines: [Line]) -> Bool {
+  0 <= first < first + lines.size <= rows.size
+    and rows[first].height == lines[0].height
+    and rows[first].figure_height is some(height)
+    and height == lines.sum(line => line.height)
+    and every at in 1..lines.size {
+      rows[first + at] == Row { height: lines[at].height, break_before: :avoided }
+    }
+}
+
+// There's room for all of a figure where it begins, so each of its lines follows the one before.
+proof fn a_figure_stays_on_its_page(
+  rows: [Row],
+  all: [Position],
+  page_height: Int,
+  first: Int,
+  lines: [Line],
+  last: Int,
+) {
+  require is_figure_at(rows, first, lines), 0 <= last < lines.size
+  require paging.is_paged(rows, all, page_height),
+    paging.leave_room_for_figures(rows, all, page_height)
+  require every at in 1..rows.size { paging.is_kept_if_possible(rows, all, at, page_height) }
+
+  claim every at in 0..=last { all[first + at].page == all[first].page }
+  claim all[first + last].top + lines[last..].sum(line => line.height) <= page_height
+
+  if last > 0 {
+    a_figure_stays_on_its_page(rows, all, page_height, first, lines, last - 1)
+  }
 }

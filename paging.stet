@@ -1,5 +1,5 @@
-// Fills pages with lines. It knows a line only by its height, and by whether a page may end above
-// it.
+// Fills pages with lines. It knows a line only by its height, by whether a page may end above it,
+// and by whether it begins a figure. That's a block that's kept together and would fit on a page.
 
 import ./numbering
 
@@ -7,25 +7,41 @@ import ./numbering
 // keep together are taller than a page.
 pub type Break = avoided | allowed | new_page | right_page
 
-// The space above a row is dropped at the top of a page.
-pub data Row { height: Size, space_before: Size = 0, break_before: Break = :allowed }
+// The space above a row is dropped at the top of a page. The first row of a figure has the height
+// of all of it, and only goes where there's room for that.
+pub data Row {
+  height: Size,
+  space_before: Size = 0,
+  break_before: Break = :allowed,
+  figure_height: Size? = none,
+}
+
+pub fn Row.needed_height(self) -> Size { @figure_height else @height }
 
 pub data Position { page: Size, top: Size }
 
 // Returns the position of each row.
 pub fn paginate(rows: [Row], page_height: Size) -> List<Position> {
-  require every row in rows { row.height <= page_height }
+  require every row in rows { row.height <= row.needed_height() <= page_height }
 
   claim is_paged(rows, result, page_height)
   claim never_turn_back(result)
+  claim leave_room_for_figures(rows, result, page_height)
   claim every at in 1..rows.size { is_kept_if_possible(rows, result, at, page_height) }
+
+  // The latest row that began either a group or a page.
+  spec var first = 0
 
   var positions = List<Position>()
   for at, row in rows {
     // A group either began its own page, or there's room on this one for the rest of it.
     invariant if at > 0 {
-      has_only_its_group(rows, positions, at - 1)
-        or positions[at - 1].top + rows[at - 1].height + kept_height(rows[at..]) <= page_height
+      room = page_height - positions[at - 1].top - rows[at - 1].height
+      are_together(rows, positions, first, at - 1)
+        and ((has_only_its_group(rows, positions, at - 1) and positions[first].top == 0)
+          or kept_rows_fit(rows[at..], room, positions[first].top))
+    } else {
+      first == 0
     }
 
     if at == 0 {
@@ -36,49 +52,54 @@ pub fn paginate(rows: [Row], page_height: Size) -> List<Position> {
     above = positions[at - 1]
     bottom = above.top + rows[at - 1].height
     positions.push(
-      if stays_on_page(rows[at..], page_height - bottom) {
+      if stays_on_page(rows[at..], bottom, page_height) {
         Position { page: above.page, top: bottom + row.space_before }
       } else {
         Position { page: page_after(above.page, row.break_before), top: 0 }
       }
     )
+
+    spec first = if row.break_before is :avoided and positions[at].page == above.page {
+      first
+    } else {
+      at
+    }
   }
 
   positions
 }
 
-// Whether the first of these rows goes on a page that has this much room left.
-fn stays_on_page(rows: [Row], room: Int) -> Bool {
-  require not rows.is_empty(), room >= 0
+// Whether the first of these rows goes on a page that's filled down to `bottom`.
+fn stays_on_page(rows: [Row], bottom: Size, page_height: Size) -> Bool {
+  require not rows.is_empty()
 
-  claim if result { rows[0].space_before + rows[0].height <= room }
+  top = bottom + rows[0].space_before
+  has_room = top + rows[0].needed_height() <= page_height
 
   match rows[0].break_before {
-    :avoided => rows[0].space_before + rows[0].height <= room
-    :allowed => group_fits(rows, room)
+    :avoided => has_room
+    :allowed => has_room and rest_fits(rows[1..], page_height - top - rows[0].height, top)
     :new_page | :right_page => false
   }
 }
 
-// Whether there's room for the first of these rows, and for those that are kept with it.
-fn group_fits(rows: [Row], room: Int) -> Bool {
-  require not rows.is_empty(), room >= 0
-
-  claim result == (rows[0].space_before + rows[0].height + kept_height(rows[1..]) <= room)
+// Whether there's room for the leading rows that are each kept with the one before. Their group
+// would `gain` more by starting a new page. A figure that wouldn't fit even then is no longer kept
+// with the rows above it, so the group ends there.
+fn rest_fits(rows: [Row], room: Int, gain: Size) -> Bool {
+  claim result == kept_rows_fit(rows, room, gain)
 
   var left = room
   for at, row in rows {
-    invariant left >= 0
-      and if at == 0 {
-        left == room
-      } else {
-        left - kept_height(rows[at..])
-          == room - rows[0].space_before - rows[0].height - kept_height(rows[1..])
-      }
+    invariant kept_rows_fit(rows[at..], left, gain) == kept_rows_fit(rows, room, gain)
 
-    if at > 0 and row.break_before is not :avoided { break }
+    if row.break_before is not :avoided { break }
+    needed = row.space_before + row.needed_height()
+    if needed > left {
+      return row.figure_height is not none and needed > left + gain
+    }
+
     left -= row.space_before + row.height
-    if left < 0 { return false }
   }
 
   true
@@ -124,17 +145,42 @@ pub spec fn is_clear_of(position: Position, above: Position, height: Int) -> Boo
   position.page > above.page or (position.page == above.page and position.top >= above.top + height)
 }
 
+// A figure begins where there's room for all of it.
+pub spec fn leave_room_for_figures(rows: [Row], positions: [Position], page_height: Int) -> Bool {
+  positions.size == rows.size
+    and every at, row in rows { positions[at].top + row.needed_height() <= page_height }
+}
+
 // An avoided break is only taken when the page is full, and has nothing but the lines that are kept
-// together. So a group that would fit on a page is never split.
-spec fn is_kept_if_possible(rows: [Row], positions: [Position], at: Int, page_height: Int) -> Bool {
+// together, or else above a figure that couldn't share any page with them. So a group that would
+// fit on a page is never split.
+pub spec fn is_kept_if_possible(
+  rows: [Row],
+  positions: [Position],
+  at: Int,
+  page_height: Int,
+) -> Bool {
   if not (0 < at < positions.size <= rows.size) { return false }
   if rows[at].break_before is not :avoided or positions[at].page == positions[at - 1].page {
     return true
   }
 
-  bottom = positions[at - 1].top + rows[at - 1].height
-  bottom + rows[at].space_before + rows[at].height > page_height
-    and has_only_its_group(rows, positions, at - 1)
+  foot =
+    positions[at - 1].top + rows[at - 1].height + rows[at].space_before + rows[at].needed_height()
+  if rows[at].figure_height is none {
+    return foot > page_height and has_only_its_group(rows, positions, at - 1)
+  }
+
+  any first in 0..at {
+    are_together(rows, positions, first, at - 1) and foot - positions[first].top > page_height
+  }
+}
+
+// Whether the rows from `first` to `last` are on one page, and each is kept with the one before.
+spec fn are_together(rows: [Row], positions: [Position], first: Int, last: Int) -> Bool {
+  0 <= first <= last < positions.size <= rows.size
+    and positions[first].page == positions[last].page
+    and every at in first + 1..=last { rows[at].break_before is :avoided }
 }
 
 // Whether every row on this one's page, down to itself, is kept with the first of them.
@@ -144,10 +190,14 @@ spec fn has_only_its_group(rows: [Row], positions: [Position], last: Int) -> Boo
   }
 }
 
-// The height of the leading rows that are each kept with the one before.
-spec fn kept_height(rows: [Row]) -> Int {
-  claim result >= 0
+// What `rest_fits` finds, in a form that can be taken a row at a time.
+spec fn kept_rows_fit(rows: [Row], room: Int, gain: Int) -> Bool {
+  if rows.size == 0 or rows[0].break_before is not :avoided { return true }
 
-  if rows.size == 0 or rows[0].break_before is not :avoided { return 0 }
-  rows[0].space_before + rows[0].height + kept_height(rows[1..])
+  needed = rows[0].space_before + rows[0].needed_height()
+  if needed > room {
+    return rows[0].figure_height is not none and needed > room + gain
+  }
+
+  kept_rows_fit(rows[1..], room - rows[0].space_before - rows[0].height, gain)
 }

@@ -78,6 +78,19 @@ test "a table that's taller than a page stays with its heading, and is split" {
   expect printed(layout) == ["Intro", "Tides|a|b|c", "d|e"]
 }
 
+test "a picture with no caption leaves its heading behind only if it's kept together" {
+  picture = Block { ..table_of("Picture"), style: "4" }
+  loose = Block { ..picture, keep_together: false }
+  expect printed(settled([words("Intro"), tides, picture], 4)) == ["Intro|Tides", "Picture"]
+  expect printed(settled([words("Intro"), tides, loose], 4)) == ["Intro", "Tides", "Picture"]
+}
+
+test "a table may be taller than the largest number" {
+  tallest = 1 << 56
+  huge = Block { ..table_of("x\n".repeat(200)), style: "{tallest} ".repeat(200) }
+  expect settled([tides, Block { ..huge, space_before: tallest }], tallest).pages.size == 201
+}
+
 // Most of these blocks are kept together or with the next, so groups often run over several pages.
 fn crowded_block(edit rng: Rng) -> Block {
   heights = List.filled_by(rng.between(1, 5), _ => "{rng.below(4)}")
