@@ -104,3 +104,20 @@ test "phrases with room are on the same lines whichever text they have" (phrases
 
   expect shapes[0] == shapes[1]
 }
+
+test "a Windows line ending takes no width" {
+  expect wrapped_text("aaaaa bbbb \r\ncc") == "aaaaa bbbb \r\n|cc"
+  expect wrapped_text("aaaaa bbbb\r\ncc") == "aaaaa bbbb\r\n|cc"
+  expect wrapped_text("a\r\n\r\nb") == "a\r\n|\r\n|b"
+}
+
+test "a Windows line ending takes no width in a reference that has room" {
+  room: List<Text> = ["p. 9\r\n", "p. 10\r\n"]
+  expect wrapped(galley_of([("look ", []), (room[0], room), ("cc", [])])) == ["look p. 9\r\n", "cc"]
+}
+
+test "a carriage return by itself is part of a word" {
+  expect wrapped_text("aaaaa bbbb\rcc") == "aaaaa |bbbb\rcc"
+  expect wrapped_text("aaaaa bbbb\r") == "aaaaa |bbbb\r"
+  expect wrapped_text("aaaaa bbbb\r\r\ncc") == "aaaaa |bbbb\r\r\n|cc"
+}
