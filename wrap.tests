@@ -1,3 +1,4 @@
+import random { Rng }
 import ./galley { Span }
 
 // Each part is a span's text, and the texts that it has room for.
@@ -120,4 +121,63 @@ test "a carriage return by itself is part of a word" {
   expect wrapped_text("aaaaa bbbb\rcc") == "aaaaa |bbbb\rcc"
   expect wrapped_text("aaaaa bbbb\r") == "aaaaa |bbbb\r"
   expect wrapped_text("aaaaa bbbb\r\r\ncc") == "aaaaa |bbbb\r\r\n|cc"
+}
+
+const scraps: List<Text> = ["a", "bbb", "cccc", "d\rd", " ", " ", "\t", "\n", "\n"]
+
+fn unix_text(edit rng: Rng, most_scraps: Size) -> Text {
+  List.filled_by(rng.between(0, most_scraps), _ => scraps[rng.below(scraps.size)]).join("")
+}
+
+// Most of the text's lines end in "\r\n", and the rest as they did.
+fn windows_text(edit rng: Rng, unix: Str) -> Text {
+  unix.char_list().map(c => if c == '\n' and rng.chance(0.8) { "\r\n" } else { "{c}" }).join("")
+}
+
+fn wrapped_as_unix(set: Galley) -> List<Text> {
+  wrapped(set).map(line => line.replace("\r\n", "\n"))
+}
+
+test "text breaks at the same words with either line ending, wherever it's cut into pieces" {
+  var rng = random.new(each(0..300))
+  unix = unix_text(edit rng, 30)
+  windows = windows_text(edit rng, unix)
+  expected = wrapped(galley_of([(unix, [])]))
+  for cut in 0..=windows.size {
+    pieces = galley_of([(windows[..cut], []), ("", []), (windows[cut..], [])])
+    expect wrapped_as_unix(pieces) == expected
+  }
+}
+
+test "a reference with room breaks at the same words with either line ending" {
+  var rng = random.new(each(0..1000))
+  (before, after) = (unix_text(edit rng, 6), unix_text(edit rng, 6))
+  (head, tail) = (unix_text(edit rng, 3), unix_text(edit rng, 3))
+  unix = List.filled_by(2, _ => head + unix_text(edit rng, 3) + tail)
+  windows = unix.map(text => windows_text(edit rng, text))
+
+  expect wrapped_as_unix(galley_of([(before, []), (windows[0], windows), (after, [])]))
+    == wrapped(galley_of([(before, []), (unix[0], unix), (after, [])]))
+}
+
+test "a line ending may be divided between a reference with room and the text beside it" {
+  ends: List<Text> = ["9\r", "10\r"]
+  starts: List<Text> = ["\n9", "\n10"]
+  expect wrapped(galley_of([("aaaaaaa ", []), (ends[0], ends), ("\ncc", [])]))
+    == ["aaaaaaa 9\r\n", "cc"]
+  expect wrapped(galley_of([("aaaaa bbbb\r", []), (starts[0], starts)])) == ["aaaaa bbbb\r\n", "9"]
+}
+
+// If it did, the room wouldn't break a cycle.
+test "a reference's text makes no difference, even if it may complete a line ending" {
+  before = "a ".repeat(each(3..=5)) + each("b\r", "bb\r", "bb")
+  room: List<Text> = [each("", "\n", "9", "\n9", "9\r", "\r\n9"), each("9", "\n8", "8\r")]
+  after = each("\nc", " c")
+  shapes = room.map(text => {
+    set = galley_of([(before, []), (text, room), (after, [])])
+    lines = wrap(set, 10, 1, part => part.size)
+    (lines.size, [0, 2].map(piece => galley.extent_of(set.words_in(set.spans[piece]), lines)))
+  })
+
+  expect shapes[0] == shapes[1]
 }
