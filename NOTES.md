@@ -27,6 +27,7 @@
 7. Front matter is numbered i, ii, iii, and the body starts from 1 on a right-hand page.
 8. A block that's kept together, and would fit on an empty page, is never split between pages,
    whatever its neighbors ask for.
+9. `settle.wrap` breaks plain text at the same words whether its lines end in "\n" or "\r\n".
 
 ## Other rules
 - A book is bound and printed on both sides, and its first page is a right-hand one.
@@ -49,5 +50,7 @@
   it's full.
 - A block that asks for a new page gets it, even if the block before is kept with it.
 - The space before a block is dropped at the top of a page.
+- "\r\n" is a newline even if its bytes are in different pieces. But where the "\n" would come from a
+  reference with room, each of its texts must begin with it, so that the choice moves no lines.
 - Roman numerals above 3,999 repeat m.
 - An unsettled contents entry is reported with its title as its target.

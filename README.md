@@ -85,7 +85,10 @@ its `style`, its `source` and a span of the text for each piece. It returns at l
 each with its `height` and the byte at which it ends. A picture is a line with no text. If the
 function fails, `lay_out` passes that failure on.
 
-`settle.wrap` does this for plain paragraphs. If you break lines yourself, **treat a span whose
+`settle.wrap` does this for plain paragraphs. It takes "\r\n" as it does "\n", in text or in a
+wording, and keeps both bytes on the line that they end. A "\r" by itself is part of a word.
+
+If you break lines yourself, **treat a span whose
 `room_for` isn't empty as one unbreakable word, as wide as the widest of those texts.** That's how
 cycles are broken. The room needn't be printed, since it only leaves its line a little short. Do as
 `settle.wrap` does, and go on wrapping the words and spaces that all those texts begin or end with,

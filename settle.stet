@@ -295,7 +295,8 @@ fn give_up(
 }
 
 // A ready-made way to measure a block, given the width of any text in its font. It fills each line
-// with as many words as fit, and breaks only after spaces, tabs and newlines.
+// with as many words as fit, and breaks only after spaces, tabs and newlines. A newline is "\n" or
+// "\r\n".
 pub fn wrap(
   galley: Galley,
   line_width: Size,

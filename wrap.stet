@@ -3,7 +3,8 @@
 import ./galley { Galley, Line }
 
 // Fills each line with as many words as fit. It breaks only after spaces and tabs, and always after
-// a newline, so a word that's wider than a line sticks out. Empty text takes one line.
+// a newline, so a word that's wider than a line sticks out. Empty text takes one line. "\r\n"
+// counts as one "\n".
 pub fn wrap(
   galley: Galley,
   line_width: Size,
@@ -40,26 +41,58 @@ type Word { end: Size = 0, width: Int = 0, gap: Int = 0, ending: Ink = :visible 
 fn words_of(galley: Galley, width_of: fn(Str) -> Size) -> List<Word> {
   var words: List<Word> = [Word {}]
   for piece, span in galley.spans {
+    text = without_split_return(galley.text_of(piece), galley, piece)
     if span.room_for.is_empty() {
-      add_plain(edit words, galley.text, span.start, span.end, width_of)
+      add_plain(edit words, text, span.start, width_of)
       continue
     }
 
     // Only the words that differ need to be one unbreakable word. The rest wrap as usual.
-    text = galley.text_of(piece)
-    head = shared_start(text, span.room_for)
-    rests = span.room_for.map(other => copy other[head..])
-    tail = shared_end(text[head..], rests)
+    own = text.replace("\r\n", "\n")
+    others =
+      span.room_for.map(other => without_split_return(other, galley, piece).replace("\r\n", "\n"))
+    head = shared_start(own, others)
+    rests = others.map(other => copy other[head..])
+    tail = shared_end(own[head..], rests)
     widths = rests.map(rest => width_of(rest[..rest.size - tail]))
     room = widths.max() else panic("there's room for some text")
 
-    add_plain(edit words, galley.text, span.start, span.start + head, width_of)
-    add(edit words, :visible, room, span.end - tail)
-    add_plain(edit words, galley.text, span.end - tail, span.end, width_of)
+    (start, end) = (offset_in(text, head), offset_in(text, own.size - tail))
+    add_plain(edit words, text[..start], span.start, width_of)
+    add(edit words, :visible, room, span.start + end)
+    add_plain(edit words, text[end..], span.start + end, width_of)
   }
 
   words
 }
+
+// Drops a "\r" from the end of one of a piece's texts, if a later piece has its "\n". A reference
+// with room only counts if each of its texts has that, or else its choice could move the lines.
+fn without_split_return(text: Str, galley: Galley, piece: Size) -> Str {
+  trimmed = text.strip_suffix("\r") else return text
+  for next in piece + 1..galley.spans.size {
+    texts = galley.spans[next].room_for
+    if texts.is_empty() and galley.text_of(next).is_empty() { continue }
+
+    has_newline =
+      galley.text_of(next).starts_with("\n") and texts.all(other => other.starts_with("\n"))
+    return if has_newline { trimmed } else { text }
+  }
+
+  text
+}
+
+// Where the first `count` bytes of a text end, if each "\r\n" is counted as one.
+fn offset_in(text: Str, count: Size) -> Size {
+  var offset = 0
+  for _ in 0..count {
+    offset += if has_crlf_at(text, offset) { 2 } else { 1 }
+  }
+
+  offset
+}
+
+fn has_crlf_at(text: Str, at: Size) -> Bool { text[at] == '\r' and text.get(at + 1) == '\n' }
 
 // The size of the words and spaces that all these texts begin with. Each text is left a word of its
 // own, so that it ends on the same line as the others would.
@@ -89,21 +122,22 @@ fn shared_end(text: Str, others: [Text]) -> Size {
   size
 }
 
-// Adds the bytes of the text from `first` up to `limit`.
-fn add_plain(
-  edit words: List<Word>,
-  text: Str,
-  first: Size,
-  limit: Size,
-  width_of: fn(Str) -> Size,
-) {
-  var start = first
-  while start < limit {
+// Adds a text that begins at this offset in the galley's.
+fn add_plain(edit words: List<Word>, text: Str, offset: Size, width_of: fn(Str) -> Size) {
+  var start = 0
+  while start < text.size {
+    if has_crlf_at(text, start) { start += 1 }
+
     ink = ink_of(text[start])
     var end = start + 1
-    while end < limit and ink is not :newline and ink_of(text[end]) == ink { end += 1 }
+    while end < text.size
+        and ink is not :newline
+        and ink_of(text[end]) == ink
+        and not has_crlf_at(text, end) {
+      end += 1
+    }
 
-    add(edit words, ink, if ink is :newline { 0 } else { width_of(text[start..end]) }, end)
+    add(edit words, ink, if ink is :newline { 0 } else { width_of(text[start..end]) }, offset + end)
     start = end
   }
 }
