@@ -1,27 +1,17 @@
 # Notes
 
 ## Open questions
-- Does "“facing page” is used only when true" cover a result that didn't settle? It's taken to, so
-  such a result shows question marks in place of each reference that's still changing.
-- Must a draft show a mark for every listed reference? It keeps the lines of the last pass, with a
-  question mark for each byte. So a false wording with no text is listed but can't be seen, and the
-  marks for "на странице 5" take nearly twice its width. The alternative is a fixed mark such as
-  "??", which would have to be measured, and could move the pages again.
-- Is a reference settled if it's true, but a wording that the author prefers is true as well? It's
-  taken not to be, so "on page 5" never stands where "on the facing page" was offered and is true.
-- Which page is a target on, if a wording with no text comes straight after it, and then the page
-  ends? It's taken to go with what's printed next, so the wording's room doesn't hold it still. A
-  reference right beside it that cites it may then never settle, against rule 4, and is listed.
-  `settle.wrap` never breaks there. The alternative is to cite the page that has the empty room.
-- What if the words in which a cycling reference's texts differ are wider than a line, or have a
-  newline among them? `settle.wrap` keeps them as one word, so the book settles, but that line sticks
-  out, with no warning. The alternative is to wrap them, and return a draft if the cycle goes on.
+None.
 
 ## Rules that must always hold
 1. In a settled book, every reference and contents entry names the page that its target is on.
-2. Wording such as "on the facing page" is never printed where it's false.
+2. Wording such as "on the facing page" is never printed where it's false. That covers a draft,
+   which masks each reference that's still wrong.
 3. Layout stops within the pass limit, and lists every reference that hasn't settled.
 4. A reference that keeps moving its own target gets room for each of its wordings, and settles.
+   There's one exception, since rule 1 comes first. With a user's own line breaker, a page may end
+   on a target and then a wording with no text. A reference beside them that cites that target may
+   go on cycling, and end in a draft.
 5. Every line is printed once, in order, and none overlaps another or runs off its page.
 6. A block is measured again only if one of its references has changed.
 7. Front matter is numbered i, ii, iii, and the body starts from 1 on a right-hand page.
@@ -34,14 +24,24 @@
 - A blank page before the body belongs to the front matter. Blank pages have labels like any other.
 - The last page of the front matter faces page 1.
 - "Overleaf" only looks forward, from a right-hand page to its back.
+- A reference is settled only in its first true wording, so "on page 5" never stands where "on the
+  facing page" was offered and is true.
+- A draft keeps the lines of the last pass. It has one question mark for each byte of a listed
+  reference's words, and none for a wording with no text. Its list is what counts.
 - A reference that's split between two pages gives the number, since no wording is true from both.
 - A target at the very end of a block is on that block's last line.
+- A target straight before a wording with no text, at the end of a page, goes with what's printed
+  next, even if that wording has room.
 - A target or a listing at the same byte as a picture comes before it, so it's on the picture's page.
 - A reference is on the pages that have its words. Spaces, tabs and newlines at its ends don't count,
   and a draft prints them as they are.
 - A wording with no text goes with what follows it, until it has room. Then it's where that room is.
 - Room is reserved when a reference returns to an earlier text, if lines have moved with one of its
   changes. It covers every text that the reference has had, and stays for the rest of that layout.
+- `settle.wrap` keeps the words in which a cycling reference's texts differ as one word, even if
+  they're wider than a line or hold a newline, and the book settles. Such a newline ends no line, and
+  is measured with those words as "\n", whichever way it's written.
+- In `settle.wrap`, an indent that doesn't fit on a line with its first word keeps a line to itself.
 - `keep_with_next` gives way to `keep_together`. Imagine lines that are kept together filling pages
   from the top of an empty one. Where a `keep_together` block would fit on an empty page, but not in
   what's left of its page, the block before is no longer kept with it, and the filling goes on from

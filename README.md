@@ -109,6 +109,23 @@ other texts, to find which line the room is on, and then as it's printed.
 
 A made-up book of 5,000 pages and 22,000 references settles in 11 passes and under two seconds.
 
+## Limits
+- **A settled book with narrow columns can have a line that sticks out, with no warning.** Once a
+  reference has room, the words in which its texts differ stay one word, even if they're wider than a
+  line or hold a newline. In a column of 16 characters, "on the facing page" sticks out if it has
+  room for "page 4" too. To check their lines, find the references that have room:
+  ```stet
+  layout.references.filter(each => {
+    not layout.blocks[each.at.block].spans[each.at.piece].room_for.is_empty()
+  })
+  ```
+- **One rare cycle may end in a draft.** A target straight before a wording with no text, at the end
+  of a page, goes with what's printed next, so that it's cited on the right page. The wording's room
+  then doesn't hold it still, and a reference beside it that cites it may never settle. That takes a
+  line breaker of your own, since `settle.wrap` never breaks there.
+- **An indent can leave a blank line.** In `settle.wrap`, one that doesn't fit on a line with its
+  first word keeps a line to itself.
+
 ## What's proved
 These hold for every layout that `lay_out` returns, whether it's settled or a draft. They're the
 claims at the top of that function.
@@ -150,8 +167,8 @@ proofreader reads them back from their printed lines, and a plain compositor wor
 line belongs. Neither shares any logic with the package. Other books have wordings with no text, and
 lines that can end anywhere. These and the example tests cover the rest:
 - That cycles are broken, and that books settle within the default limit. A long enough chain of
-  references, each moving the next one's target, could need more passes. NOTES.md has one cycle that
-  isn't broken.
+  references, each moving the next one's target, could need more passes. One cycle isn't broken, as
+  Limits says.
 - That a valid book is accepted, and which `Problem` an invalid one gets.
 - That a block's `start`, `space_before` and `keep_with_next` are followed, along with
   `fewest_lines_at_break`, where a block that's taller than a page is split, and that a page doesn't

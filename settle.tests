@@ -98,7 +98,7 @@ test "at the pass limit, a reference that's still wrong is listed and isn't prin
   expect lay_out(book, Options { ..options, pass_limit: 3 }, measure) is :settled(_)
 }
 
-// See the open question in NOTES.md. The long wording pushes the map onto page 2.
+// The long wording pushes the map onto page 2.
 test "a false wording with no text is listed, though the draft has no mark for it" {
   silent = Reference { ..see_map, alternatives: [Wording { when: :same_page, text: "" }] }
   long = Reference {
@@ -156,6 +156,21 @@ test "a long reference that cycles is still broken into lines" {
     settled(Book { body: filler(2) + [citing("", see_chart), words("filler"), target("map")] })
   expect finished.pages[1..].map(printed)
     == ["see the chart of the |bar on ", "page 4|filler", "map"]
+}
+
+test "in a narrow column, a reference with room sticks out, and can be found" {
+  facing = Wording { when: :facing_page, text: "on the facing page" }
+  cited = citing("", Reference { ..see_map, alternatives: [facing] })
+  book = Book { body: filler(2) + [cited] + filler(2) + [target("map"), citing("", see_map)] }
+  outcome = lay_out(book, options, galley => wrap(galley, 16, 1, text => text.char_count()))
+  :settled(finished) = outcome else panic("the book didn't settle")
+  expect printed(finished.pages[1]) == "on the facing page|filler"
+
+  with_room = finished.references.filter(each => {
+    not finished.blocks[each.at.block].spans[each.at.piece].room_for.is_empty()
+  })
+
+  expect with_room.map(each => each.source) == [:body(2)]
 }
 
 test "a wording that would be split between pages is given up" {

@@ -28,6 +28,11 @@ test wrapped_text {
   "one\n\n  two \nten\n" => "one\n|\n|  two \n|ten\n"
 }
 
+test "an indent that doesn't fit with its first word keeps a line to itself" {
+  expect wrapped_text("  eighteen") == "  eighteen"
+  expect wrapped_text("   eighteen") == "   |eighteen"
+}
+
 test "a word can run across spans" {
   expect wrapped(galley_of([("see page ", []), ("9", []), (".", [])])) == ["see page ", "9."]
 }
@@ -36,6 +41,11 @@ test "a reference with room reserved is one word, as wide as its widest text" {
   room: List<Text> = ["p. 9", "opposite"]
   expect wrapped(galley_of([("see ", []), ("p. 9", [])])) == ["see p. 9"]
   expect wrapped(galley_of([("see ", []), ("p. 9", room)])) == ["see ", "p. 9"]
+}
+
+test "a newline among the words that differ ends no line" {
+  room: List<Text> = [each("a\nb", "a\r\nb"), "c"]
+  expect wrapped(galley_of([("look up ", []), (room[0], room)])) == ["look up ", room[0]]
 }
 
 test "any text is divided into lines" (first: Text, second: Text, is_reserved: Bool) {

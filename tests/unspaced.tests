@@ -29,3 +29,28 @@ test "each block is last measured as it's printed, even if its room was filled f
 
   expect outcome is :settled(layout) and layout.blocks == latest.values()
 }
+
+fn see_map(take alternatives: List<Wording>) -> Piece {
+  :reference(Reference { target: "map", before: " on page ", alternatives })
+}
+
+// The target is on page 2 while the last reference has text. While that has none, page 2 ends with
+// its room, and the target goes with what's printed on page 3.
+test "a target before an empty wording at the end of a page can leave a draft" {
+  silent = Wording { when: :same_page, text: "" }
+  pieces: List<Piece> = [
+    see_map([Wording { when: :next_page, text: "y" }]),
+    :text("xxxx"),
+    :target("map"),
+    see_map([silent, Wording { when: :next_page, text: "yy" }]),
+    see_map([silent, Wording { when: :overleaf, text: " yyyyyyy" }]),
+    :text("x".repeat(19)),
+  ]
+
+  (pass_limit, label) = each((49, "3"), (50, "2"))
+  options = Options { page_height: 1, fewest_lines_at_break: 1, pass_limit }
+  outcome = settle.lay_out(Book { body: [Block { pieces }] }, options, measure)
+  :unsettled(draft, unsettled) = outcome else panic("the book settled")
+  expect draft.targets.get("map") is some(page) and draft.pages[page].label == label
+  expect unsettled.any(each => each.piece == 4)
+}
