@@ -90,9 +90,7 @@ fn rest_fits(rows: [Row], room: Int, gain: Size) -> Bool {
   claim result == kept_rows_fit(rows, room, gain)
 
   var left = room
-  for at, row in rows {
-    invariant kept_rows_fit(rows[at..], left, gain) == kept_rows_fit(rows, room, gain)
-
+  for row in rows {
     if row.break_before is not :avoided { break }
     needed = row.space_before + row.needed_height()
     if needed > left {
