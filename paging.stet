@@ -73,6 +73,10 @@ pub fn paginate(rows: [Row], page_height: Size) -> List<Position> {
 fn stays_on_page(rows: [Row], bottom: Size, page_height: Size) -> Bool {
   require not rows.is_empty()
 
+  claim if result {
+    bottom + rows[0].space_before + rows[0].needed_height() <= page_height
+  }
+
   top = bottom + rows[0].space_before
   has_room = top + rows[0].needed_height() <= page_height
 
