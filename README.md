@@ -88,12 +88,12 @@ function fails, `lay_out` passes that failure on.
 `settle.wrap` does this for plain paragraphs. It takes "\r\n" as it does "\n", in text or in a
 wording, and keeps both bytes on the line that they end. A "\r" by itself is part of a word.
 
-If you break lines yourself, **treat a span whose
-`room_for` isn't empty as one unbreakable word, as wide as the widest of those texts.** That's how
-cycles are broken. The room needn't be printed, since it only leaves its line a little short. Do as
-`settle.wrap` does, and go on wrapping the words and spaces that all those texts begin or end with,
-while each has a word left between them. Otherwise a long reference, or a run of them such as
-"9, 10, 12, " in an index, would run off the side of the page.
+If you break lines yourself, **treat a span whose `room_for` isn't empty as one unbreakable word, as
+wide as the widest of those texts.** That's how cycles are broken. The room needn't be printed,
+since it only leaves its line a little short. Do as `settle.wrap` does, and go on wrapping the words
+and spaces that all those texts begin or end with, while each has a word left between them.
+Otherwise a long reference, or a run of them such as "9, 10, 12, " in an index, would run off the
+side of the page.
 
 If a reference with room has no text, its block is measured twice in a row: first with one of its
 other texts, to find which line the room is on, and then as it's printed.
