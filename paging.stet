@@ -59,6 +59,10 @@ pub fn paginate(rows: [Row], page_height: Size) -> List<Position> {
       }
     )
 
+    // If a figure has left its group behind, it's the rows from `first` that it couldn't join.
+    prove are_together(rows, positions, first, at - 1)
+    prove is_kept_if_possible(rows, positions, at, page_height)
+
     spec first = if row.break_before is :avoided and positions[at].page == above.page {
       first
     } else {
