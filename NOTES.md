@@ -4,7 +4,10 @@
 None.
 
 ## Rules that must always hold
-1. In a settled book, every reference and contents entry names the page that its target is on.
+A *figure* is a block that `floats`, and any other block is *text*.
+
+1. In a settled book, every reference and contents entry names the page that its target is on. One
+   to or from a figure is true of where that figure is printed.
 2. Wording such as "on the facing page" is never printed where it's false. That covers a draft,
    which masks each reference that's still wrong.
 3. Layout stops within the pass limit, and lists every reference that hasn't settled.
@@ -12,12 +15,16 @@ None.
    There's one exception, since rule 1 comes first. With a user's own line breaker, a page may end
    on a target and then a wording with no text. A reference beside them that cites that target may
    go on cycling, and end in a draft.
-5. Every line is printed once, in order, and none overlaps another or runs off its page.
+5. Every line is printed once, and none overlaps another or runs off its page. The text's lines are
+   in order, and so are the figures'.
 6. A block is measured again only if one of its references has changed.
 7. Front matter is numbered i, ii, iii, and the body starts from 1 on a right-hand page.
 8. A block that's kept together, and would fit on an empty page, is never split between pages,
    whatever its neighbors ask for.
 9. `settle.wrap` breaks plain text at the same words whether its lines end in "\n" or "\r\n".
+10. A figure is on one page if it would fit on one.
+11. A figure is never printed ahead of the text before it, or outside its chapter. A chapter begins
+    at each block of text that asks for a new page or a right-hand one, and at the start of the body.
 
 ## Other rules
 - A book is bound and printed on both sides, and its first page is a right-hand one.
@@ -50,6 +57,15 @@ None.
   it's full.
 - A block that asks for a new page gets it, even if the block before is kept with it.
 - The space before a block is dropped at the top of a page.
+- A figure is reached once the last line of text before it is placed, along with all lines kept with
+  that one. Where `keep_with_next` has given way, the block after it isn't one of those lines.
+- Kept lines that are taller than a page never fit beneath a figure, so they begin on the first page
+  that has none.
+- If the space beneath a figure runs off the page, nothing else goes there, even if it has no height.
+- Figures that open the front matter or the body get pages of their own, if the first text after
+  them asks for a new page or a right-hand one.
+- The contents entries that a figure asks for are text, and don't float with it.
+- A figure is only split between its lines, so one with a line that's taller than a page is refused.
 - "\r\n" is a newline even if its bytes are in different pieces. But where the "\n" would come from a
   reference with room, each of its texts must begin with it, so that the choice moves no lines.
 - Roman numerals above 3,999 repeat m.
