@@ -73,8 +73,8 @@ An alternative can be for the `:same_page`, the `:facing_page`, `:overleaf`, the
 followed by the contents down to that level. Each entry is a block with its title, a tab and its
 number, in the style "contents 1", "contents 2" and so on.
 
-`keep_with_next` gives way to `keep_together`. If a heading and its figure don't fit on one page, but
-the figure alone does, the heading is left behind. Only a figure that's itself taller than a page is
+`keep_with_next` gives way to `keep_together`. If a heading and its table don't fit on one page, but
+the table alone does, the heading is left behind. Only a table that's itself taller than a page is
 split.
 
 `Options` has the `page_height`, the `pass_limit` (50) and the `fewest_lines_at_break` (2), which

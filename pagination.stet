@@ -40,7 +40,7 @@ pub fn Pagination.new(manuscript: Manuscript, settings: [Setting], options: Opti
     }
   } by {
     if is_kept_whole(manuscript, block, setting.lines, options.page_height) {
-      a_figure_stays_on_its_page(
+      a_whole_block_stays_on_its_page(
         rows,
         all,
         options.page_height,
@@ -93,7 +93,7 @@ fn rows_of(manuscript: Manuscript, settings: [Setting], options: Options) -> Lis
 
   claim every block, setting in settings {
     if is_kept_whole(manuscript, block, setting.lines, options.page_height) {
-      is_figure_at(result, lines_before(settings, block), setting.lines)
+      is_whole_block_at(result, lines_before(settings, block), setting.lines)
     }
   }
 
@@ -101,7 +101,7 @@ fn rows_of(manuscript: Manuscript, settings: [Setting], options: Options) -> Lis
   for index, setting in settings {
     invariant every done in 0..index {
       if is_kept_whole(manuscript, done, settings[done].lines, options.page_height) {
-        is_figure_at(rows, lines_before(settings, done), settings[done].lines)
+        is_whole_block_at(rows, lines_before(settings, done), settings[done].lines)
       }
     }
 
@@ -124,7 +124,7 @@ fn rows_of(manuscript: Manuscript, settings: [Setting], options: Options) -> Lis
       }
 
       invariant if at > 0 and is_kept_whole(manuscript, index, setting.lines, options.page_height) {
-        rows[earlier.size].figure_height is some(height)
+        rows[earlier.size].whole_height is some(height)
           and height == setting.lines.sum(each => each.height)
           and every done in 1..at {
             rows[earlier.size + done]
@@ -137,7 +137,7 @@ fn rows_of(manuscript: Manuscript, settings: [Setting], options: Options) -> Lis
           height: line.height,
           space_before: block.space_before,
           break_before: break_before_block(manuscript, index),
-          figure_height: figure_height(block, setting.lines, options.page_height),
+          whole_height: whole_height(block, setting.lines, options.page_height),
         })
 
         continue
@@ -156,7 +156,7 @@ fn rows_of(manuscript: Manuscript, settings: [Setting], options: Options) -> Lis
 }
 
 // The height of a block that's kept together and would fit on an empty page.
-fn figure_height(block: Block, lines: [Line], page_height: Size) -> Size? {
+fn whole_height(block: Block, lines: [Line], page_height: Size) -> Size? {
   if not block.keep_together { return none }
 
   height = lines.sum(line => i128(line.height))
@@ -298,19 +298,19 @@ spec fn are_rows_of(rows: [Row], settings: [Setting], blocks: Int) -> Bool {
     }
 }
 
-// The rows from `first` on are these lines, marked as a figure.
-spec fn is_figure_at(rows: [Row], first: Int, lines: [Line]) -> Bool {
+// The rows from `first` on are these lines, marked as a whole block.
+spec fn is_whole_block_at(rows: [Row], first: Int, lines: [Line]) -> Bool {
   0 <= first < first + lines.size <= rows.size
     and rows[first].height == lines[0].height
-    and rows[first].figure_height is some(height)
+    and rows[first].whole_height is some(height)
     and height == lines.sum(line => line.height)
     and every at in 1..lines.size {
       rows[first + at] == Row { height: lines[at].height, break_before: :avoided }
     }
 }
 
-// There's room for all of a figure where it begins, so each of its lines follows the one before.
-proof fn a_figure_stays_on_its_page(
+// There's room for all of the block where it begins, so each of its lines follows the one before.
+proof fn a_whole_block_stays_on_its_page(
   rows: [Row],
   all: [Position],
   page_height: Int,
@@ -318,15 +318,15 @@ proof fn a_figure_stays_on_its_page(
   lines: [Line],
   last: Int,
 ) {
-  require is_figure_at(rows, first, lines), 0 <= last < lines.size
+  require is_whole_block_at(rows, first, lines), 0 <= last < lines.size
   require paging.is_paged(rows, all, page_height),
-    paging.leave_room_for_figures(rows, all, page_height)
+    paging.leave_room_for_whole_blocks(rows, all, page_height)
   require every at in 1..rows.size { paging.is_kept_if_possible(rows, all, at, page_height) }
 
   claim every at in 0..=last { all[first + at].page == all[first].page }
   claim all[first + last].top + lines[last..].sum(line => line.height) <= page_height
 
   if last > 0 {
-    a_figure_stays_on_its_page(rows, all, page_height, first, lines, last - 1)
+    a_whole_block_stays_on_its_page(rows, all, page_height, first, lines, last - 1)
   }
 }

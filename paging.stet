@@ -1,5 +1,5 @@
 // Fills pages with lines. It knows a line only by its height, by whether a page may end above it,
-// and by whether it begins a figure. That's a block that's kept together and would fit on a page.
+// and by whether it begins a whole block. That's one that's kept together and would fit on a page.
 
 import ./numbering
 
@@ -7,16 +7,16 @@ import ./numbering
 // keep together are taller than a page.
 pub type Break = avoided | allowed | new_page | right_page
 
-// The space above a row is dropped at the top of a page. The first row of a figure has the height
-// of all of it, and only goes where there's room for that.
+// The space above a row is dropped at the top of a page. The first row of a whole block has the
+// height of all of it, and only goes where there's room for that.
 pub data Row {
   height: Size,
   space_before: Size = 0,
   break_before: Break = :allowed,
-  figure_height: Size? = none,
+  whole_height: Size? = none,
 }
 
-pub fn Row.needed_height(self) -> Size { @figure_height else @height }
+pub fn Row.needed_height(self) -> Size { @whole_height else @height }
 
 pub data Position { page: Size, top: Size }
 
@@ -26,7 +26,7 @@ pub fn paginate(rows: [Row], page_height: Size) -> List<Position> {
 
   claim is_paged(rows, result, page_height)
   claim never_turn_back(result)
-  claim leave_room_for_figures(rows, result, page_height)
+  claim leave_room_for_whole_blocks(rows, result, page_height)
   claim every at in 1..rows.size { is_kept_if_possible(rows, result, at, page_height) }
 
   // The latest row that began either a group or a page.
@@ -59,7 +59,7 @@ pub fn paginate(rows: [Row], page_height: Size) -> List<Position> {
       }
     )
 
-    // If a figure has left its group behind, it's the rows from `first` that it couldn't join.
+    // If a whole block has left its group behind, it's the rows from `first` that it couldn't join.
     prove are_together(rows, positions, first, at - 1)
     prove is_kept_if_possible(rows, positions, at, page_height)
 
@@ -92,8 +92,8 @@ fn stays_on_page(rows: [Row], bottom: Size, page_height: Size) -> Bool {
 }
 
 // Whether there's room for the leading rows that are each kept with the one before. Their group
-// would `gain` more by starting a new page. A figure that wouldn't fit even then is no longer kept
-// with the rows above it, so the group ends there.
+// would `gain` more by starting a new page. A whole block that wouldn't fit even then is no longer
+// kept with the rows above it, so the group ends there.
 fn rest_fits(rows: [Row], room: Int, gain: Size) -> Bool {
   claim result == kept_rows_fit(rows, room, gain)
 
@@ -101,9 +101,7 @@ fn rest_fits(rows: [Row], room: Int, gain: Size) -> Bool {
   for row in rows {
     if row.break_before is not :avoided { break }
     needed = row.space_before + row.needed_height()
-    if needed > left {
-      return row.figure_height is not none and needed > left + gain
-    }
+    if needed > left { return row.whole_height is not none and needed > left + gain }
 
     left -= row.space_before + row.height
   }
@@ -151,15 +149,19 @@ pub spec fn is_clear_of(position: Position, above: Position, height: Int) -> Boo
   position.page > above.page or (position.page == above.page and position.top >= above.top + height)
 }
 
-// A figure begins where there's room for all of it.
-pub spec fn leave_room_for_figures(rows: [Row], positions: [Position], page_height: Int) -> Bool {
+// A whole block begins where there's room for all of it.
+pub spec fn leave_room_for_whole_blocks(
+  rows: [Row],
+  positions: [Position],
+  page_height: Int,
+) -> Bool {
   positions.size == rows.size
     and every at, row in rows { positions[at].top + row.needed_height() <= page_height }
 }
 
 // An avoided break is only taken when the page is full, and has nothing but the lines that are kept
-// together, or else above a figure that couldn't share any page with them. So a group that would
-// fit on a page is never split.
+// together, or else above a whole block that couldn't share any page with them. So a group that
+// would fit on a page is never split.
 pub spec fn is_kept_if_possible(
   rows: [Row],
   positions: [Position],
@@ -173,7 +175,7 @@ pub spec fn is_kept_if_possible(
 
   foot =
     positions[at - 1].top + rows[at - 1].height + rows[at].space_before + rows[at].needed_height()
-  if rows[at].figure_height is none {
+  if rows[at].whole_height is none {
     return foot > page_height and has_only_its_group(rows, positions, at - 1)
   }
 
@@ -202,7 +204,7 @@ spec fn kept_rows_fit(rows: [Row], room: Int, gain: Int) -> Bool {
 
   needed = rows[0].space_before + rows[0].needed_height()
   if needed > room {
-    return rows[0].figure_height is not none and needed > room + gain
+    return rows[0].whole_height is not none and needed > room + gain
   }
 
   kept_rows_fit(rows[1..], room - rows[0].space_before - rows[0].height, gain)
