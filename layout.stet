@@ -1,12 +1,11 @@
 // What the user gets back. Pages are known here by their indexes in `Layout.pages`.
 
 import ./book { Level }
+import ./chapter { fits_every_line }
 import ./galley { Galley, Source, Span }
 import ./manuscript { Heading, Link, Manuscript, Mark }
 import ./numbering { Side }
-import ./pagination {
-  Pagination, first_page_of, fits_every_line, last_page_of, opens_body_at, sightline_of,
-}
+import ./pagination { Pagination, first_page_of, last_page_of, opens_body_at, sightline_of }
 import ./setting { Setting, are_settings_of, is_galley_of }
 import ./wording { Reference, Sightline }
 import ./printing { Page }

@@ -44,6 +44,12 @@ test "a block can ask for a new page, even after one that's kept with it" {
   expect pages_of([heading, Block { ..tall(1), start: :right_page }]) == "0 2"
 }
 
+test "a left-hand page is left blank only to reach a right-hand one" {
+  on_new_page = Block { ..tall(1), start: :new_page }
+  on_right_page = Block { ..tall(1), start: :right_page }
+  expect pages_of([on_right_page, on_right_page, on_new_page, on_right_page]) == "0 2 3 4"
+}
+
 test "the space before a block comes only above its first line" {
   expect pages_of([tall(1), Block { ..tall(2), space_before: 1 }, tall(1)]) == "0 00 1"
 }

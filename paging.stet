@@ -1,11 +1,10 @@
-// Fills pages with lines. It knows a line only by its height, by whether a page may end above it,
-// and by whether it begins a whole block. That's one that's kept together and would fit on a page.
+// Fills a chapter's pages with lines. It knows a line only by its height, by whether a page may end
+// above it, and by whether it begins a whole block. That's one that's kept together and would fit
+// on a page.
 
-import ./numbering
-
-// Whether a new page begins at a line. An avoided break is still taken if the lines that it would
-// keep together are taller than a page.
-pub type Break = avoided | allowed | new_page | right_page
+// Whether a new page may begin at a line. An avoided break is still taken if the lines that it
+// would keep together are taller than a page.
+pub type Break = avoided | allowed
 
 // The space above a row is dropped at the top of a page. The first row of a whole block has the
 // height of all of it, and only goes where there's room for that.
@@ -21,10 +20,11 @@ pub fn Row.needed_height(self) -> Size { @whole_height else @height }
 pub data Position { page: Size, top: Size }
 
 // Returns the position of each row.
-pub fn paginate(rows: [Row], page_height: Size) -> List<Position> {
+pub fn paginate(rows: [Row], first_page: Size, page_height: Size) -> List<Position> {
   require every row in rows { row.height <= row.needed_height() <= page_height }
 
   claim is_paged(rows, result, page_height)
+  claim if rows.size > 0 { result[0] == Position { page: first_page, top: 0 } }
   claim never_turn_back(result)
   claim leave_room_for_whole_blocks(rows, result, page_height)
   claim every at in 1..rows.size { is_kept_if_possible(rows, result, at, page_height) }
@@ -45,7 +45,7 @@ pub fn paginate(rows: [Row], page_height: Size) -> List<Position> {
     }
 
     if at == 0 {
-      positions.push(Position { page: 0, top: 0 })
+      positions.push(Position { page: first_page, top: 0 })
       continue
     }
 
@@ -55,7 +55,7 @@ pub fn paginate(rows: [Row], page_height: Size) -> List<Position> {
       if stays_on_page(rows[at..], bottom, page_height) {
         Position { page: above.page, top: bottom + row.space_before }
       } else {
-        Position { page: page_after(above.page, row.break_before), top: 0 }
+        Position { page: above.page + 1, top: 0 }
       }
     )
 
@@ -87,7 +87,6 @@ fn stays_on_page(rows: [Row], bottom: Size, page_height: Size) -> Bool {
   match rows[0].break_before {
     :avoided => has_room
     :allowed => has_room and rest_fits(rows[1..], page_height - top - rows[0].height, top)
-    :new_page | :right_page => false
   }
 }
 
@@ -109,33 +108,21 @@ fn rest_fits(rows: [Row], room: Int, gain: Size) -> Bool {
   true
 }
 
-fn page_after(page: Size, break_before: Break) -> Size {
-  leaves_blank = break_before is :right_page and numbering.side_of(page) is :right
-  if leaves_blank { page + 2 } else { page + 1 }
-}
-
 // Every row has a position inside a page, and comes straight after the row before it.
 pub spec fn is_paged(rows: [Row], positions: [Position], page_height: Int) -> Bool {
   positions.size == rows.size
-    and (rows.size == 0 or (positions[0].page == 0 and positions[0].top == 0))
     and (every at in 0..rows.size { positions[at].top + rows[at].height <= page_height })
     and every at in 1..rows.size {
       follows(rows[at], positions[at], rows[at - 1], positions[at - 1])
     }
 }
 
-// A page is only left blank to reach a right-hand one.
+// No page is left blank.
 pub spec fn follows(row: Row, position: Position, row_above: Row, above: Position) -> Bool {
   is_below =
     position.page == above.page and position.top == above.top + row_above.height + row.space_before
 
-  is_on_next_page = position.top == 0 and position.page == above.page + 1
-
-  match row.break_before {
-    :avoided | :allowed => is_below or is_on_next_page
-    :new_page => is_on_next_page
-    :right_page => position.top == 0 and position.page == above.page / 2 * 2 + 2
-  }
+  is_below or (position.top == 0 and position.page == above.page + 1)
 }
 
 pub spec fn never_turn_back(positions: [Position]) -> Bool {

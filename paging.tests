@@ -1,9 +1,7 @@
 const free = Row { height: 1 }
 const kept = Row { height: 1, break_before: :avoided }
-const on_new_page = Row { height: 1, break_before: :new_page }
-const on_right_page = Row { height: 1, break_before: :right_page }
 
-fn pages_of(rows: [Row]) -> List<Size> { paginate(rows, 3).map(position => position.page) }
+fn pages_of(rows: [Row]) -> List<Size> { paginate(rows, 0, 3).map(position => position.page) }
 
 test "a page is filled before the next one begins" {
   expect pages_of([]).is_empty()
@@ -19,13 +17,9 @@ test "a group that's taller than a page gets a fresh one, and is split where tha
   expect pages_of([free, free, kept, kept, kept, free]) == [0, 1, 1, 1, 2, 2]
 }
 
-test "a left-hand page is left blank only to reach a right-hand one" {
-  expect pages_of([on_right_page, on_right_page, on_new_page, on_right_page]) == [0, 2, 3, 4]
-}
-
 test "the space above a row counts, except at the top of a page" {
   spaced = Row { height: 1, space_before: 1 }
-  expect paginate([spaced, spaced, spaced], 4)
+  expect paginate([spaced, spaced, spaced], 0, 4)
     == [Position { page: 0, top: 0 }, Position { page: 0, top: 2 }, Position { page: 1, top: 0 }]
 }
 
@@ -36,14 +30,13 @@ test "a page ends early only for a reason" (shapes: List<(Small, Small, Break)>)
     Row { height, space_before, break_before }
   })
 
-  positions = paginate(rows, 12)
+  positions = paginate(rows, 0, 12)
   for at in 1..rows.size {
     var end = at + 1
     while rows[at].break_before is :allowed and rows.get(end)?.break_before == :avoided { end += 1 }
 
     needed = rows[at..end].sum(row => row.space_before + row.height)
     is_full = positions[at - 1].top + rows[at - 1].height + needed > 12
-    is_forced = rows[at].break_before is :new_page | :right_page
-    expect (positions[at].page != positions[at - 1].page) == (is_full or is_forced)
+    expect (positions[at].page != positions[at - 1].page) == is_full
   }
 }

@@ -1,8 +1,9 @@
 // Copies the lines of each block onto the pages that they were given.
 
+import ./chapter { fits_every_line }
 import ./galley { Galley, Line }
 import ./numbering { Side }
-import ./pagination { Pagination, fits_every_line }
+import ./pagination { Pagination }
 import ./setting { Setting }
 
 // `text` is the bytes from `start` to `end` of the galley at `block` in `Layout.blocks`.

@@ -4,13 +4,14 @@
 pub module
 
 import ./book
+import ./chapter { fits_every_line }
 import ./choice { Choice }
 import ./fidelity
 import ./galley
 import ./layout
 import ./manuscript { Manuscript, Passage, are_links_of, piece_at }
 import ./numbering
-import ./pagination { Pagination, fits_every_line, opens_body_at, sightline_of }
+import ./pagination { Pagination, opens_body_at, sightline_of }
 import ./setting { Setting, are_settings_of, has_piece, is_setting_of }
 import ./wording
 import ./wrap as wrapping
