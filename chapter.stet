@@ -20,7 +20,8 @@ pub fn Chapter.new(
   claim keeps_blocks_whole(result.positions, passages, settings, options.page_height)
 
   rows = rows_of(passages, settings, options)
-  all = paging.paginate(rows, first_page, options.page_height)
+  placing = paging.paginate(rows, [], first_page, options.page_height)
+  all = placing.rows
   prove every row in 1..all.size {
     paging.is_clear_of(all[row], all[row - 1], rows[row - 1].height)
   }
@@ -57,7 +58,7 @@ pub fn Chapter.new(
     first_row += setting.lines.size
   }
 
-  Chapter { positions, end_page: all[all.size - 1].page + 1 }
+  Chapter { positions, end_page: placing.end_page }
 }
 
 fn rows_of(passages: [Passage], settings: [Setting], options: Options) -> List<Row> {

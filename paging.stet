@@ -1,6 +1,6 @@
-// Fills a chapter's pages with lines. It knows a line only by its height, by whether a page may end
-// above it, and by whether it begins a whole block. That's one that's kept together and would fit
-// on a page.
+// Fills a chapter's pages with rows of text, and with figures around them. It knows a row only by
+// its height, by whether a page may end above it, and by whether it begins a whole block. That's
+// one that's kept together and would fit on a page.
 
 // Whether a new page may begin at a line. An avoided break is still taken if the lines that it
 // would keep together are taller than a page.
@@ -17,82 +17,153 @@ pub data Row {
 
 pub fn Row.needed_height(self) -> Size { @whole_height else @height }
 
-pub data Position { page: Size, top: Size }
+// A figure comes after the first `rows_before` rows. One that's taller than a page runs over
+// `extra_pages` more, and its `height` is what it takes of the last.
+pub data Figure { rows_before: Size, space: Size, height: Size, extra_pages: Size = 0 }
 
-// Returns the position of each row.
-pub fn paginate(rows: [Row], first_page: Size, page_height: Size) -> List<Position> {
+pub data Position { page: Size, top: Size, is_at_foot: Bool = false }
+
+// Where each row is and each figure begins. `end_page` is the page after the last.
+pub data Placing { rows: List<Position> = [], figures: List<Position> = [], end_page: Size }
+
+pub fn paginate(rows: [Row], figures: [Figure], first_page: Size, page_height: Size) -> Placing {
   require every row in rows { row.height <= row.needed_height() <= page_height }
+  require every figure in figures {
+    figure.height <= page_height and figure.rows_before <= rows.size
+  }
 
-  claim is_paged(rows, result, page_height)
-  claim if rows.size > 0 { result[0] == Position { page: first_page, top: 0 } }
-  claim never_turn_back(result)
-  claim leave_room_for_whole_blocks(rows, result, page_height)
-  claim every at in 1..rows.size { is_kept_if_possible(rows, result, at, page_height) }
+  claim is_paged(rows, result.rows, page_height)
+  claim never_turn_back(result.rows)
+  claim leave_room_for_whole_blocks(rows, result.rows, page_height)
+  claim every at in 1..rows.size { is_kept_if_possible(rows, result.rows, at, page_height) }
 
-  // The latest row that began either a group or a page.
-  spec var first = 0
+  var placing = Placing { end_page: first_page }
+  var reached = figures.find_where(figure => figure.rows_before > 0) else figures.size
+  while placing.rows.size < rows.size or placing.figures.size < figures.size {
+    has_figures = placing.figures.size < reached
+    (page, top) =
+      put_at_top(edit placing.figures, figures[..reached], placing.end_page, page_height)
+    placing.end_page = page + 1
 
-  var positions = List<Position>()
-  for at, row in rows {
-    // A group either began its own page, or there's room on this one for the rest of it.
-    invariant if at > 0 {
-      room = page_height - positions[at - 1].top - rows[at - 1].height
-      are_together(rows, positions, first, at - 1)
-        and ((has_only_its_group(rows, positions, at - 1) and positions[first].top == 0)
-          or kept_rows_fit(rows[at..], room, positions[first].top))
-    } else {
-      first == 0
-    }
-
-    if at == 0 {
-      positions.push(Position { page: first_page, top: 0 })
+    rest = rows[placing.rows.size..]
+    if rest.is_empty() or (has_figures and not group_fits(rest, top, page_height, page_height)) {
       continue
     }
 
-    above = positions[at - 1]
-    bottom = above.top + rows[at - 1].height
-    positions.push(
-      if stays_on_page(rows[at..], bottom, page_height) {
-        Position { page: above.page, top: bottom + row.space_before }
-      } else {
-        Position { page: above.page + 1, top: 0 }
-      }
-    )
-
-    // If a whole block has left its group behind, it's the rows from `first` that it couldn't join.
-    prove are_together(rows, positions, first, at - 1)
-    prove is_kept_if_possible(rows, positions, at, page_height)
-
-    spec first = if row.break_before is :avoided and positions[at].page == above.page {
-      first
-    } else {
-      at
-    }
+    var foot = Foot { top: page_height, end: placing.figures.size, reached }
+    put_text(edit placing.rows, edit foot, rows, figures, Position { page, top }, page_height)
+    put_at_foot(edit placing.figures, figures[..foot.end], page, foot.top)
+    reached = foot.reached
   }
 
-  positions
+  placing
 }
 
-// Whether the first of these rows goes on a page that's filled down to `bottom`.
-fn stays_on_page(rows: [Row], bottom: Size, page_height: Size) -> Bool {
+// Begins a page with the figures that are waiting. Returns the page that they end on, and how far
+// down it their space goes, which may be past its foot.
+fn put_at_top(
+  edit placed: List<Position>,
+  reached: [Figure],
+  first_page: Size,
+  page_height: Size,
+) -> (Size, Int) {
+  first = placed.size
+  var page = first_page, top = 0
+  for at in first..reached.size {
+    figure = reached[at]
+    if at > first and (figure.extra_pages > 0 or top + figure.height > page_height) { break }
+
+    placed.push(Position { page, top })
+    page += figure.extra_pages
+    top += figure.height + figure.space
+  }
+
+  (page, top)
+}
+
+// The room that's been set aside at the foot of a page, from `top` down. It's for the figures that
+// haven't been placed, up to `end`. Those from there up to `reached` are waiting.
+data Foot { top: Size, end: Size, reached: Size }
+
+// Deals with the figures that come before the next row, on a page that's filled down to `bottom`.
+fn Foot.reach(edit self, figures: [Figure], next_row: Size, bottom: Size) {
+  while figures.get(@reached) is some(figure) and figure.rows_before <= next_row {
+    needed = figure.space + figure.height
+    if @end == @reached and figure.extra_pages == 0 and bottom + needed <= @top {
+      @top -= needed
+      @end += 1
+    }
+
+    @reached += 1
+  }
+}
+
+// Fills a page with rows from `start` down, setting room aside for figures as they're reached.
+fn put_text(
+  edit placed: List<Position>,
+  edit foot: Foot,
+  rows: [Row],
+  figures: [Figure],
+  start: Position,
+  page_height: Size,
+) {
+  var top = start.top
+  loop {
+    bottom = top + rows[placed.size].height
+    placed.push(Position { page: start.page, top })
+
+    rest = rows[placed.size..]
+    if not is_still_kept(rest, foot.top - bottom) { foot.reach(figures, placed.size, bottom) }
+    if rest.is_empty() or not stays_on_page(rest, bottom, foot.top, page_height) { return }
+
+    top = bottom + rest[0].space_before
+  }
+}
+
+// Stacks the figures that haven't been placed, from `top` down.
+fn put_at_foot(edit placed: List<Position>, figures: [Figure], page: Size, top: Size) {
+  var bottom = top
+  for at in placed.size..figures.size {
+    placed.push(Position { page, top: bottom + figures[at].space, is_at_foot: true })
+    bottom += figures[at].space + figures[at].height
+  }
+}
+
+// Whether the first of these rows is kept with the one above it. A whole block that has no room
+// there has left its group behind.
+fn is_still_kept(rows: [Row], room: Int) -> Bool {
+  row = rows.first() else return false
+  is_left_behind = row.whole_height is some(height) and row.space_before + height > room
+  row.break_before is :avoided and not is_left_behind
+}
+
+// Whether the first of these rows goes on a page that has room from `bottom` down to `floor`.
+fn stays_on_page(rows: [Row], bottom: Size, floor: Size, page_height: Size) -> Bool {
   require not rows.is_empty()
 
   claim if result {
-    bottom + rows[0].space_before + rows[0].needed_height() <= page_height
+    bottom + rows[0].space_before + rows[0].needed_height() <= floor
   }
 
   top = bottom + rows[0].space_before
-  has_room = top + rows[0].needed_height() <= page_height
-
   match rows[0].break_before {
-    :avoided => has_room
-    :allowed => has_room and rest_fits(rows[1..], page_height - top - rows[0].height, top)
+    :avoided => top + rows[0].needed_height() <= floor
+    :allowed => group_fits(rows, top, floor, page_height)
   }
 }
 
+// Whether the first of these rows, and those that are kept with it, fit from `top` down to `floor`.
+fn group_fits(rows: [Row], top: Int, floor: Size, page_height: Size) -> Bool {
+  require not rows.is_empty()
+
+  room = floor - top
+  rows[0].needed_height() <= room
+    and rest_fits(rows[1..], room - rows[0].height, page_height - room)
+}
+
 // Whether there's room for the leading rows that are each kept with the one before. Their group
-// would `gain` more by starting a new page. A whole block that wouldn't fit even then is no longer
-// kept with the rows above it, so the group ends there.
+// would `gain` more by starting an empty page. A whole block that wouldn't fit even then is no
+// longer kept with the rows above it, so the group ends there.
 fn rest_fits(rows: [Row], room: Int, gain: Size) -> Bool {
   claim result == kept_rows_fit(rows, room, gain)
 
@@ -117,12 +188,11 @@ pub spec fn is_paged(rows: [Row], positions: [Position], page_height: Int) -> Bo
     }
 }
 
-// No page is left blank.
 pub spec fn follows(row: Row, position: Position, row_above: Row, above: Position) -> Bool {
   is_below =
     position.page == above.page and position.top == above.top + row_above.height + row.space_before
 
-  is_below or (position.top == 0 and position.page == above.page + 1)
+  is_below or position.page > above.page
 }
 
 pub spec fn never_turn_back(positions: [Position]) -> Bool {
