@@ -25,6 +25,11 @@ pub data Block {
   keep_together: Bool = false,
   keep_with_next: Bool = false,
 
+  // A block that floats is a figure, and any other is text. A figure goes at the foot of the page
+  // where it's reached, or else at the top of a later one in its chapter, and the text flows past
+  // it. Its own `start`, `keep_together` and `keep_with_next` are ignored.
+  floats: Bool = false,
+
   // If this is set, the contents down to that level are printed after the block. Each entry becomes
   // a block with its title, a tab and its page number, in a style such as "contents 1".
   contents_depth: Level? = none,

@@ -3,7 +3,7 @@
 import ./book { Block, Options }
 import ./galley { Line }
 import ./manuscript { Passage }
-import ./paging { Position, Row }
+import ./paging { Figure, Position, Row }
 import ./setting { Setting }
 
 // `positions` has a list for each block, with the position of each of its lines. `end_page` is the
@@ -20,68 +20,92 @@ pub fn Chapter.new(
   claim keeps_blocks_whole(result.positions, passages, settings, options.page_height)
 
   rows = rows_of(passages, settings, options)
-  placing = paging.paginate(rows, [], first_page, options.page_height)
-  all = placing.rows
-  prove every row in 1..all.size {
-    paging.is_clear_of(all[row], all[row - 1], rows[row - 1].height)
-  }
+  figures = figures_of(passages, settings, options.page_height)
+  placing = paging.paginate(rows, figures, first_page, options.page_height)
 
-  prove every block, setting in settings {
-    if is_kept_whole(passages, block, setting.lines, options.page_height) {
-      first = lines_before(settings, block)
-      every at in 0..setting.lines.size { all[first + at].page == all[first].page }
-    }
-  } by {
-    if is_kept_whole(passages, block, setting.lines, options.page_height) {
-      a_whole_block_stays_on_its_page(
-        rows,
-        all,
-        options.page_height,
-        lines_before(settings, block),
-        setting.lines,
-        setting.lines.size - 1,
-      )
-    }
-  }
-
-  var positions = List<List<Position>>(), first_row = 0
+  var positions = List<List<Position>>(), next_row = 0, next_figure = 0
   for block, setting in settings {
-    invariant positions.size == block and first_row == lines_before(settings, block)
-    invariant every done in 0..block { positions[done].size == settings[done].lines.size }
-    invariant every done in 0..block {
-      every at in 0..positions[done].size {
-        all.get(lines_before(settings, done) + at) == positions[done][at]
-      }
+    if passages[block].block.floats {
+      positions.push(lines_from(placing.figures[next_figure], setting.lines, options.page_height))
+      next_figure += 1
+    } else {
+      positions.push(copy placing.rows[next_row..next_row + setting.lines.size])
+      next_row += setting.lines.size
     }
-
-    positions.push(copy all[first_row..first_row + setting.lines.size])
-    first_row += setting.lines.size
   }
 
   Chapter { positions, end_page: placing.end_page }
 }
 
+fn figures_of(passages: [Passage], settings: [Setting], page_height: Size) -> List<Figure> {
+  var figures = List<Figure>(), rows = 0
+  for index, setting in settings {
+    block = passages[index].block
+    if not block.floats {
+      rows += setting.lines.size
+      continue
+    }
+
+    last = setting.lines.size - 1
+    offset = offsets_of(setting.lines, page_height)[last]
+    figures.push(Figure {
+      rows_before: rows,
+      space: block.space_before,
+      height: offset.top + setting.lines[last].height,
+      extra_pages: offset.page,
+    })
+  }
+
+  figures
+}
+
+// Where a figure's lines are if it begins at the top of page 0. It's split where a page is full.
+fn offsets_of(lines: [Line], page_height: Size) -> List<Position> {
+  var offsets = List<Position>(), page = 0, top = 0
+  for line in lines {
+    if top + line.height > page_height {
+      page += 1
+      top = 0
+    }
+
+    offsets.push(Position { page, top })
+    top += line.height
+  }
+
+  offsets
+}
+
+// A figure that's split begins at the top of a page, so it's the same shape wherever it starts.
+fn lines_from(start: Position, lines: [Line], page_height: Size) -> List<Position> {
+  offsets_of(lines, page_height).map(offset => {
+    Position { ..start, page: start.page + offset.page, top: start.top + offset.top }
+  })
+}
+
+// The lines of the text, without those of the figures.
 fn rows_of(passages: [Passage], settings: [Setting], options: Options) -> List<Row> {
-  claim are_rows_of(result, settings, settings.size)
+  claim are_rows_of(result, passages, settings, settings.size)
   claim every block, setting in settings {
     if is_kept_whole(passages, block, setting.lines, options.page_height) {
-      is_whole_block_at(result, lines_before(settings, block), setting.lines)
+      is_whole_block_at(result, rows_before(passages, settings, block), setting.lines)
     }
   }
 
-  var rows = List<Row>()
+  var rows = List<Row>(), follows_kept_block = false
   for index, setting in settings {
     invariant every done in 0..index {
       if is_kept_whole(passages, done, settings[done].lines, options.page_height) {
-        is_whole_block_at(rows, lines_before(settings, done), settings[done].lines)
+        is_whole_block_at(rows, rows_before(passages, settings, done), settings[done].lines)
       }
     }
 
-    invariant rows.size == lines_before(settings, index) and are_rows_of(rows, settings, index)
+    invariant rows.size == rows_before(passages, settings, index)
+      and are_rows_of(rows, passages, settings, index)
 
     spec earlier = rows
     block = passages[index].block
-    follows_kept_block = index > 0 and passages[index - 1].block.keep_with_next
+    if block.floats { continue }
+
     for at, line in setting.lines {
       invariant rows.size == earlier.size + at
       invariant every row in 0..earlier.size { rows[row] == earlier[row] }
@@ -116,6 +140,8 @@ fn rows_of(passages: [Passage], settings: [Setting], options: Options) -> List<R
         break_before: if is_kept { :avoided } else { :allowed },
       })
     }
+
+    follows_kept_block = block.keep_with_next
   }
 
   rows
@@ -134,31 +160,36 @@ spec fn has_every_line(positions: [List<Position>], settings: [Setting]) -> Bool
     and every block in 0..settings.size { positions[block].size == settings[block].lines.size > 0 }
 }
 
-// Each line is inside its page, and clear of the one before it.
+// Each line is inside its page, below the one before it in its block, and clear of other blocks'.
 pub spec fn fits_every_line(
   positions: [List<Position>],
   settings: [Setting],
   page_height: Int,
 ) -> Bool {
   has_every_line(positions, settings) and every block in 0..settings.size {
-    every at in 0..positions[block].size {
-      positions[block][at].top + settings[block].lines[at].height <= page_height
-        and if at > 0 {
-          paging.is_clear_of(
-            positions[block][at],
-            positions[block][at - 1],
-            settings[block].lines[at - 1].height,
-          )
-        } else if block > 0 {
-          last = positions[block - 1].size - 1
-          paging.is_clear_of(
-            positions[block][at],
-            positions[block - 1][last],
-            settings[block - 1].lines[last].height,
-          )
-        } else {
-          true
-        }
+    is_stacked(positions[block], settings[block].lines, page_height) and every earlier in 0..block {
+      if positions[earlier][0].is_at_foot and not positions[block][0].is_at_foot {
+        is_above(positions[block], settings[block].lines, positions[earlier])
+      } else {
+        is_above(positions[earlier], settings[earlier].lines, positions[block])
+      }
+    }
+  }
+}
+
+pub spec fn is_stacked(positions: [Position], lines: [Line], page_height: Int) -> Bool {
+  positions.size == lines.size and every at, position in positions {
+    position.top + lines[at].height <= page_height and every above in 0..at {
+      paging.is_clear_of(position, positions[above], lines[above].height)
+    }
+  }
+}
+
+// On any page that they share, these lines are above the others.
+pub spec fn is_above(positions: [Position], lines: [Line], others: [Position]) -> Bool {
+  positions.size == lines.size and every at, position in positions {
+    every other in others {
+      other.page != position.page or position.top + lines[at].height <= other.top
     }
   }
 }
@@ -185,26 +216,30 @@ pub spec fn is_kept_whole(
 ) -> Bool {
   0 <= block < passages.size
     and passages[block].block.keep_together
+    and not passages[block].block.floats
     and lines.sum(line => line.height) <= page_height
 }
 
-spec fn lines_before(settings: [Setting], block: Int) -> Int {
-  claim result >= 0
-
-  if 0 < block <= settings.size {
-    lines_before(settings, block - 1) + settings[block - 1].lines.size
-  } else {
-    0
-  }
+spec fn floats(passages: [Passage], block: Int) -> Bool {
+  0 <= block < passages.size and passages[block].block.floats
 }
 
-// Each line of the first few blocks has a row of its own height.
-spec fn are_rows_of(rows: [Row], settings: [Setting], blocks: Int) -> Bool {
+spec fn rows_before(passages: [Passage], settings: [Setting], block: Int) -> Int {
+  claim result >= 0
+
+  if not (0 < block <= settings.size) { return 0 }
+
+  own = if floats(passages, block - 1) { 0 } else { settings[block - 1].lines.size }
+  rows_before(passages, settings, block - 1) + own
+}
+
+// Each line of text in the first few blocks has a row of its own height.
+spec fn are_rows_of(rows: [Row], passages: [Passage], settings: [Setting], blocks: Int) -> Bool {
   blocks <= settings.size
-    and rows.size == lines_before(settings, blocks)
+    and rows.size == rows_before(passages, settings, blocks)
     and every block in 0..blocks {
-      every at in 0..settings[block].lines.size {
-        row = lines_before(settings, block) + at
+      floats(passages, block) or every at in 0..settings[block].lines.size {
+        row = rows_before(passages, settings, block) + at
         row < rows.size and rows[row].height == settings[block].lines[at].height
       }
     }

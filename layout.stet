@@ -23,7 +23,8 @@ pub data PlacedReference {
 // The listing at `at` is on the page at index `page`, whose label is `label`.
 pub data Entry { title: Text, level: Level, at: Mark, page: Size, label: Text }
 
-// The lists are in reading order, and `references` includes the numbers in any printed contents.
+// Each page has its lines from top to bottom. The other lists are in the book's order, wherever its
+// figures have floated to. `references` includes the numbers in any printed contents, and
 // `contents` has every listing, whether or not it's printed. `targets` has the page of each target.
 pub data Layout {
   pages: List<Page>,
@@ -48,7 +49,10 @@ pub fn assemble(
   claim result.passes == passes and result.front_pages == pagination.front_pages
   claim is_true_to_its_pages(result)
   claim is_well_printed(result, pagination.page_height)
-  claim printing.as_measured(printing.lines_on(result.pages)) == printing.measured_lines(settings)
+  claim every block, setting in settings {
+    printing.as_measured(printing.lines_of(result.pages, block)) == setting.lines
+  }
+
   claim has_passages_of(result, manuscript)
   claim has_marks_of(result, manuscript)
   claim result.references.size == manuscript.links.size
@@ -129,11 +133,11 @@ fn pages_of_targets(
   pages
 }
 
-// The pages have the text of each block once, in order, and no line overlaps another or runs off.
+// The pages have the text of each block once, and no line overlaps another or runs off.
 pub spec fn is_well_printed(layout: Layout, page_height: Int) -> Bool {
   opaque
 
-  printing.spell_out(printing.lines_on(layout.pages), layout.blocks)
+  printing.spell_out(layout.pages, layout.blocks)
     and printing.are_legible(layout.pages, page_height)
 }
 

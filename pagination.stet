@@ -48,13 +48,12 @@ pub fn Pagination.new(manuscript: Manuscript, settings: [Setting], options: Opti
   Pagination { positions, front_pages, page_count, page_height: options.page_height }
 }
 
-// A chapter begins at each block that can't start just anywhere.
-fn start_of(manuscript: Manuscript, block: Size) -> Start {
-  if block == manuscript.first_of_body {
-    :right_page
-  } else {
-    manuscript.passages[block].block.start
-  }
+// A chapter begins at each block that can't start just anywhere. A figure can't ask for that.
+fn start_of(manuscript: Manuscript, index: Size) -> Start {
+  if index == manuscript.first_of_body { return :right_page }
+
+  block = manuscript.passages[index].block
+  if block.floats { :anywhere } else { block.start }
 }
 
 // The page on which a piece begins.
