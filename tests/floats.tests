@@ -122,3 +122,109 @@ test "the contents stay in the book's order, even where their numbers go backwar
     == ["i: C1 Map\t2 Tides\t1", "ii: ", "1: A1 A2 A3 A4 A5 A6 B1 B2", "2: F1 F2 F3 F4 F5"]
   expect layout.contents.map(entry => "{entry.title} {entry.label}") == ["Map 2", "Tides 1"]
 }
+
+test "a figure's own start and keeping are ignored" {
+  strict = Block {
+    ..figure("F", 1),
+    start: each(:new_page, :right_page),
+    keep_together: true,
+    keep_with_next: true,
+  }
+
+  expect pages_of([text("A", 7), strict, text("B", 2)])
+    == ["1: A1 A2 A3 A4 A5 A6 A7 . . F1", "2: B1 B2"]
+}
+
+test "a figure that just fills a page isn't split, and one line more is" {
+  expect pages_of([figure("F", 10), text("A", 1)]) == ["1: F1 F2 F3 F4 F5 F6 F7 F8 F9 F10", "2: A1"]
+  expect pages_of([figure("F", 11), text("A", 1)])[1..] == ["2: F11 . A1"]
+}
+
+test "text drops its space beneath a figure" {
+  expect pages_of([figure("F", 1), Block { ..text("A", 1), space_before: 3 }]) == ["1: F1 . A1"]
+}
+
+test "the front matter or the body may have nothing but a figure" {
+  expect printed(settled(Book { front: [figure("F", 1)] })) == ["i: F1"]
+  expect printed(settled(Book { front: [figure("F", 1)], body: [figure("G", 1)] }))
+    == ["i: F1", "ii: ", "1: G1"]
+}
+
+test "a figure that opens the body has page 1 to itself, if the text asks for a new page" {
+  expect pages_of([figure("F", 1), Block { ..text("A", 1), start: :new_page }])
+    == ["1: F1", "2: A1"]
+  expect pages_of([figure("F", 1), Block { ..text("A", 1), start: :right_page }])
+    == ["1: F1", "2: ", "3: A1"]
+}
+
+test "a blank page comes after the figures that were waiting" {
+  opening = Block { ..text("B", 1), start: :right_page }
+  expect pages_of([text("A", 9), figure("F", 6), figure("G", 6), opening])[1..]
+    == ["2: F1 F2 F3 F4 F5 F6", "3: G1 G2 G3 G4 G5 G6", "4: ", "5: B1"]
+}
+
+test "a figure is reached once its heading is left behind" {
+  heading = Block { ..text("T", 1), keep_with_next: true }
+  whole = Block { ..text("B", 10), keep_together: true }
+  expect pages_of([heading, figure("F", 2), whole])[0] == "1: T1 . . . . . . . F1 F2"
+}
+
+test "kept lines that are taller than a page begin on one with no figure" {
+  whole = Block { ..text("B", 11), keep_together: true }
+  expect pages_of([figure("F", 1), whole, figure("G", 1)])
+    == ["1: F1", "2: B1 B2 B3 B4 B5 B6 B7 B8 B9 B10", "3: B11 . . . . . . . . G1"]
+}
+
+test "the contents entries that a figure asks for don't float with it" {
+  expect pages_of([listed(text("A", 1), "Tides"), Block { ..figure("F", 1), contents_depth: 1 }])
+    == ["1: A1 Tides\t1 . . . . . . . F1"]
+}
+
+test "a reference in a figure is read from the page where it's printed" {
+  first = Block { ..figure("A", 6), floats: false }
+  layout =
+    settled(Book { body: [first, citing(figure("F", 5), "A"), citing(figure("G", 12), "F")] })
+  expect wordings(layout) == ["page 1", "page 2"]
+  expect layout.references.map(each => each.sightline.first_page) == [1, 3]
+}
+
+// "On this page" takes another line, which leaves the figure no room there. "Overleaf" doesn't.
+fn book_that_cycles() -> Book {
+  Book { body: [citing(text("x".repeat(29), 1), "F"), text("A", 4), figure("F", 4)] }
+}
+
+test "a reference that keeps moving its figure settles, and the figure is only measured once" {
+  var measured = List<Source>()
+  outcome = settle.lay_out(book_that_cycles(), options, galley => {
+    measured.push(galley.source)
+    measure(galley)
+  })
+
+  :settled(layout) = outcome else panic("the book didn't settle")
+  expect wordings(layout) == ["overleaf"] and printed(layout)[1] == "2: F1 F2 F3 F4"
+  expect layout.blocks[0].spans[2].room_for == ["on this page", "overleaf"]
+  expect measured.count(source => source == :body(2)) == 1
+}
+
+test "a draft masks a reference whose figure has floated away" {
+  outcome = settle.lay_out(book_that_cycles(), Options { ..options, pass_limit: 2 }, measure)
+  :unsettled(draft, [only]) = outcome else panic("two passes aren't enough")
+  expect only.measured == "on this page" and only.wanted == "overleaf"
+  expect wordings(draft) == ["????????????"]
+}
+
+test "a figure may be taller than the largest number, but none of its lines than a page" {
+  tallest = 1 << 56
+  huge = Block { ..figure("F", 200), space_before: tallest }
+  book = Book { body: [text("A", 1), huge, Block { ..text("B", 1), space_before: tallest }] }
+  outcome = settle.lay_out(book, Options { page_height: tallest }, galley => {
+    settle.wrap(galley, 40, tallest, words => words.size)
+  })
+
+  expect outcome is :settled(layout) and layout.pages.size == 202
+  expect settle.lay_out(
+    Book { body: [huge] },
+    Options { page_height: 0 },
+    measure,
+  ) fails :taller_than_page(:body(0))
+}
