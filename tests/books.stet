@@ -67,6 +67,14 @@ fn reference_to(number: Int, space: Str) -> Reference {
   }
 }
 
+// Makes about this share of a book's blocks float.
+pub fn with_figures(seed: Int, take book: Book, share: F64) -> Book {
+  var rng = random.new(seed)
+  for edit block in book.front { block.floats = rng.chance(share) }
+  for edit block in book.body { block.floats = rng.chance(share) }
+  book
+}
+
 // The letters aren't all as wide as each other, and a line has room for about `columns` of them.
 pub fn measure(galley: Galley, columns: Size) -> List<Line> {
   settle.wrap(

@@ -1,21 +1,28 @@
-// A slow, plain way to put measured blocks on pages, written from NOTES.md. It ties lines into
-// bundles first and then places each bundle, where the package decides a line at a time.
+// A slow, plain way to put measured blocks on pages, written from NOTES.md and README.md. It ties
+// lines into bundles first and then places each bundle, where the package decides a line at a time.
 
 import settle { Block, Book, Galley, Layout, Line, Options, Source, Start }
 
-pub data Spot { page: Int, top: Int }
+pub data Spot { block: Int, page: Int, top: Int }
 
-// The first line of a block that's kept together has the height of the `whole` block.
-type Slug { space: Size, height: Size, whole: Int? }
+// A block that floats.
+type Plate { block: Int, space: Size, heights: List<Size> }
+
+// A line of text, and the `plates` that come straight after it in the book. The first line of a
+// block that's kept together has the height of the `whole` block.
+type Slug { block: Int, space: Size, height: Size, whole: Int?, plates: List<Plate> = [] }
 
 // Lines that belong on one page.
 type Bundle { start: Start, slugs: List<Slug> }
+
+// The front matter or the body. Its `plates` have no text before them.
+type Matter { plates: List<Plate> = [], bundles: List<Bundle> = [] }
 
 // Returns where each line was printed, in reading order.
 pub fn spots_in(layout: Layout) -> List<Spot> {
   var found = List<Spot>()
   for page, printed in layout.pages {
-    found.append(printed.lines.map(line => Spot { page, top: line.top }))
+    found.append(printed.lines.map(line => Spot { block: line.block, page, top: line.top }))
   }
 
   found
@@ -28,53 +35,132 @@ pub fn spots(
   galleys: [Galley],
   measure: fn(Galley) -> List<Line>,
 ) -> List<Spot> {
-  var placed = List<Spot>(), page = 0, bottom = 0
-  tied = bundles_of(book, options, galleys, measure)
-  for bundle in tied.flat_map(each => parts_of(each, options.page_height)) {
-    fits = bottom + bundle.slugs.sum(slug => slug.space + slug.height) <= options.page_height
-    for at, slug in bundle.slugs {
-      var top = bottom + slug.space
-      if placed.is_empty() {
-        top = 0
-      } else if at == 0 and (bundle.start is not :anywhere or not fits) {
-        page += 1
-        if bundle.start is :right_page { page = page.round_up(2) }
-        top = 0
-      } else if top + slug.height > options.page_height {
-        page += 1
-        top = 0
-      }
-
-      placed.push(Spot { page, top })
-      bottom = top + slug.height
+  body = galleys.find_where(galley => galley.source is :body(_)) else galleys.size
+  var stone = Stone { page_height: options.page_height }
+  for (first, end) in [(0, body), (body, galleys.size)] {
+    matter = matter_of(book, options, galleys[..end], first, measure)
+    stone.waiting = matter.plates
+    for bundle in matter.bundles {
+      for part in parts_of(bundle, options.page_height) { stone.set(part) }
     }
+
+    stone.end_chapter(:right_page)
   }
 
-  placed
+  stone.spots
 }
 
-fn bundles_of(
+// Where the pages are made up. Nothing more goes on a page once it's no longer open.
+type Stone {
+  page_height: Size,
+  spots: List<Spot> = [],
+  page: Int = -1,
+  is_open: Bool = false,
+  bottom: Int = 0,
+  at_foot: List<Plate> = [],
+  waiting: List<Plate> = [],
+}
+
+fn Stone.set(edit self, bundle: Bundle) {
+  if bundle.start is not :anywhere { @end_chapter(bundle.start) }
+
+  height = bundle.slugs.sum(slug => slug.space + slug.height) - bundle.slugs[0].space
+  if @is_open and bundle.slugs[0].space + height <= @room() {
+    @bottom += bundle.slugs[0].space
+  } else {
+    @turn_page()
+    while not @is_empty() and height > @room() { @turn_page() }
+  }
+
+  for at, slug in bundle.slugs {
+    space = if at == 0 { 0 } else { slug.space }
+    if space + slug.height > @room() { @turn_page() } else { @bottom += space }
+    @put(slug.block, slug.height)
+  }
+
+  for plate in bundle.slugs.flat_map(slug => slug.plates) {
+    if @waiting.is_empty() and plate.space + plate.heights.sum() <= @room() {
+      @at_foot.push(plate)
+    } else {
+      @waiting.push(plate)
+    }
+  }
+}
+
+fn Stone.end_chapter(edit self, next: Start) {
+  while not @waiting.is_empty() { @turn_page() }
+  @close_page()
+  if next is :right_page and @page % 2 == 0 { @page += 1 }
+}
+
+fn Stone.turn_page(edit self) {
+  @close_page()
+  @page += 1
+  @is_open = true
+  @bottom = 0
+
+  while not @waiting.is_empty() and (@is_empty() or @waiting[0].heights.sum() <= @room()) {
+    plate = @waiting.remove(0)
+    for height in plate.heights {
+      if height > @room() {
+        @page += 1
+        @bottom = 0
+      }
+
+      @put(plate.block, height)
+    }
+
+    @bottom += plate.space
+  }
+}
+
+fn Stone.close_page(edit self) {
+  @bottom += @room()
+  for plate in replace(edit @at_foot, []) {
+    @bottom += plate.space
+    for height in plate.heights { @put(plate.block, height) }
+  }
+
+  @is_open = false
+}
+
+fn Stone.put(edit self, block: Int, height: Size) {
+  @spots.push(Spot { block, page: @page, top: @bottom })
+  @bottom += height
+}
+
+fn Stone.is_empty(self) -> Bool { @spots.last()?.page != @page }
+
+fn Stone.room(self) -> Int {
+  @page_height - @bottom - @at_foot.sum(plate => plate.space + plate.heights.sum())
+}
+
+// Ties up the galleys from `first` on.
+fn matter_of(
   book: Book,
   options: Options,
   galleys: [Galley],
+  first: Size,
   measure: fn(Galley) -> List<Line>,
-) -> List<Bundle> {
-  var bundles = List<Bundle>(), is_tied = false
-  for galley in galleys {
-    block = block_at(book, galley.source)
-    lines = measure(galley)
-    for at, line in lines {
+) -> Matter {
+  var matter = Matter {}, is_tied = false
+  for index in first..galleys.size {
+    block = block_at(book, galleys[index].source)
+    lines = measure(galleys[index])
+    heights = lines.map(line => line.height)
+    if block.floats {
+      matter.add_plate(Plate { block: index, space: block.space_before, heights })
+      continue
+    }
+
+    for at, height in heights {
       start = if at == 0 { block.start } else { Start.anywhere }
-      if not is_tied or start is not :anywhere { bundles.push(Bundle { start, slugs: [] }) }
+      if not is_tied or start is not :anywhere { matter.bundles.push(Bundle { start, slugs: [] }) }
 
       space = if at == 0 { block.space_before } else { 0 }
-      whole: Int? = if at == 0 and block.keep_together {
-        lines.sum(each => each.height)
-      } else {
-        none
-      }
-
-      bundles[bundles.size - 1].slugs.push(Slug { space, height: line.height, whole })
+      whole: Int? = if at == 0 and block.keep_together { heights.sum() } else { none }
+      edit bundle = matter.bundles[matter.bundles.size - 1]
+      bundle.slugs.push(Slug { block: index, space, height, whole })
 
       (above, below) = (lines[..at + 1], lines[at + 1..])
       fewest = options.fewest_lines_at_break
@@ -84,7 +170,14 @@ fn bundles_of(
     is_tied = block.keep_with_next
   }
 
-  bundles
+  matter
+}
+
+fn Matter.add_plate(edit self, take plate: Plate) {
+  if @bundles.is_empty() { return @plates.push(plate) }
+
+  edit slugs = @bundles[@bundles.size - 1].slugs
+  slugs[slugs.size - 1].plates.push(plate)
 }
 
 // Imagines the bundle filling pages from the top of an empty one, and unties it before each block
@@ -107,7 +200,6 @@ fn parts_of(bundle: Bundle, page_height: Size) -> List<Bundle> {
 fn block_at(book: Book, source: Source) -> Block {
   match source {
     :front(at) => book.front[at]
-    :body(0) => Block { ..book.body[0], start: :right_page }
     :body(at) => book.body[at]
     :contents(_) => Block { pieces: [], keep_together: true }
   }

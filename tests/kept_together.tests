@@ -2,6 +2,7 @@
 
 import random { Rng }
 import settle { Block, Book, Galley, Layout, Line, Listing, Options, Reference }
+import ./books
 import ./compositor
 
 // A block's style has the heights of its first few lines, and the rest are one unit tall.
@@ -127,4 +128,12 @@ test "a block that's kept together and fits on a page is never split, whatever i
 test "each line of a crowded book is where a plain compositor would put it" {
   Crowded { book, options, layout } = crowded(each(0..500))
   expect compositor.spots_in(layout) == compositor.spots(book, options, layout.blocks, measure)
+}
+
+test "each line of a crowded book with figures is where a plain compositor would put it" {
+  seed = each(0..1000)
+  Crowded { book, options, .. } = crowded(seed)
+  floating = books.with_figures(seed + 1, book, 0.3)
+  :settled(layout) = settle.lay_out(floating, options, measure) else panic("the book didn't settle")
+  expect compositor.spots_in(layout) == compositor.spots(floating, options, layout.blocks, measure)
 }

@@ -1,6 +1,6 @@
 // Reads a made-up book as a person would, from the printed lines and page labels alone.
 
-import settle { Page }
+import settle { Page, PlacedLine }
 
 // `page_at` has the page that each byte of `text` is on. Where a block has pictures just before a
 // byte, `pictures` has the page of the first of them.
@@ -9,16 +9,19 @@ type Reading { text: Text = "", page_at: List<Size> = [], pictures: Map<Size, Si
 // Returns a note on each reference or contents entry that's wrong. One that's printed as question
 // marks is noted as "withheld".
 pub fn mistakes(pages: [Page]) -> List<Text> {
-  var reading = Reading {}, block = -1
-  for index, page in pages {
-    for line in page.lines {
-      if line.block != block { reading.text.add("\n") }
-      block = line.block
+  // A figure may interrupt a paragraph, so each block is read to its end before the next.
+  var lines = List<(Size, PlacedLine)>()
+  for index, page in pages { lines.append(page.lines.map(line => (index, line))) }
+  lines.sort_by_int(((_, line)) => line.block)
 
-      if line.text.is_empty() { _ = reading.pictures.get_or_insert(reading.text.size, index) }
-      reading.text.add(line.text)
-      reading.page_at.grow_to(reading.text.size, index)
-    }
+  var reading = Reading {}, block = -1
+  for (index, line) in lines {
+    if line.block != block { reading.text.add("\n") }
+    block = line.block
+
+    if line.text.is_empty() { _ = reading.pictures.get_or_insert(reading.text.size, index) }
+    reading.text.add(line.text)
+    reading.page_at.grow_to(reading.text.size, index)
   }
 
   places = reading.places()
