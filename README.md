@@ -54,7 +54,8 @@ ii:
 2: It's now on the facing page.
 3: A map
 ```
-demo/main.stet prints a longer book a spread at a time, including a reference that cycles.
+demo/main.stet prints a longer book a spread at a time, including a reference that cycles and a
+figure that floats.
 
 ## What you supply
 A `Book` has `front` and `body` blocks. The front matter is numbered i, ii, iii, and the body starts
@@ -69,9 +70,9 @@ from 1 on a right-hand page. A `Block` is a list of pieces:
 
 An alternative can be for the `:same_page`, the `:facing_page`, `:overleaf`, the `:next_page` or the
 `:previous_page`. A block can also have a `style` for your own use, a `start` on a `:new_page` or a
-`:right_page`, `space_before`, `keep_together` and `keep_with_next`. One with a `contents_depth` is
-followed by the contents down to that level. Each entry is a block with its title, a tab and its
-number, in the style "contents 1", "contents 2" and so on.
+`:right_page`, `space_before`, `keep_together`, `keep_with_next` and `floats`. One with a
+`contents_depth` is followed by the contents down to that level. Each entry is a block with its
+title, a tab and its number, in the style "contents 1", "contents 2" and so on.
 
 `keep_with_next` gives way to `keep_together`. If a heading and its table don't fit on one page, but
 the table alone does, the heading is left behind. Only a table that's itself taller than a page is
@@ -98,9 +99,47 @@ side of the page.
 If a reference with room has no text, its block is measured twice in a row: first with one of its
 other texts, to find which line the room is on, and then as it's printed.
 
+## Floating figures
+A block that `floats` is a *figure*, and any other is *text*. Text flows past figures in the room
+that they leave, so a figure that doesn't fit leaves no hole, and may interrupt a paragraph.
+```stet
+body: [
+  Block { pieces: [:text("Six\nlines\nabout\nthe\nmap\n"), :reference(see_map)] },
+  Block {
+    pieces: [:target("map"), :text("A\nmap\nof\nfive\nlines")],
+    space_before: 1,
+    floats: true,
+  },
+  Block { pieces: [:text("And\nthe\ntext\ngoes\non\npast\nit")] },
+]
+```
+On pages of ten lines, that gives:
+```
+1: Six / lines / about / the / map / on page 2 / And / the / text / goes
+2: A / map / of / five / lines / on / past / it
+```
+- **A figure is reached** once the last line of text before it is placed, along with all lines kept
+  with that one. `keep_with_next` joins a block to the next block of text. A figure's own `start`,
+  `keep_together` and `keep_with_next` are ignored.
+- **It goes at the foot** of that page if it fits with its `space_before`, and no earlier figure is
+  waiting. Figures there are stacked in order, and the last ends at `page_height`.
+- **Otherwise it waits.** Each new page begins with the waiting figures, up to the first that doesn't
+  fit. Here a figure's `space_before` goes beneath it, and may run off the page. Text goes on below
+  without its own space, unless its next run of kept lines doesn't fit.
+- **One that's taller than a page** begins at the top of an empty one, and is split where each page
+  is full. No other figure is split.
+- **Figures stay in their chapter.** Before text that asks for a new or a right-hand page, and at the
+  end of the front matter and of the body, those that are waiting get pages with no text. A blank
+  page comes after them, if one is still needed. A figure with no text before it in the front matter,
+  or in the body, begins that part's first page.
+- **References follow the figure.** Its targets, listings and references are on the page where it's
+  printed. It isn't measured again because it moved.
+
 ## What you get
 - `:settled(layout)` has the `pages` with their labels and placed lines, the `references` with their
   texts, the `contents`, the page of each of the `targets`, and the `blocks` as they were measured.
+  A page lists its lines from top to bottom. `blocks`, `references` and `contents` are in the book's
+  order, even where a figure makes their page numbers go backward.
 - `:unsettled(draft, references)` means that the pass limit came first. It lists each reference that
   was still changing, and the draft has a question mark for each byte of their words. A wording with
   no text leaves no mark, so go by the list.

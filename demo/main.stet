@@ -14,6 +14,14 @@ const chart = """
   ~~ | Quay  | ~~~~ x Wreck ~~
   """
 
+const tide_table = """
+  +--------+--------+--------+
+  | Tide   | High   | Low    |
+  | Spring | 5.2 m  | 0.4 m  |
+  | Neap   | 4.1 m  | 1.5 m  |
+  +--------+--------+--------+
+  """
+
 fn pilot_guide() -> Book {
   Book {
     front: [
@@ -51,7 +59,19 @@ fn pilot_guide() -> Book {
       paragraph([:text("Fresh water is sold at the inn, and so is bread.")]),
       Block { ..paragraph([:target("chart"), :text(chart)]), keep_together: true },
       heading("Tides"),
-      paragraph([:target("tides"), :text("High water is an hour after Dover.")]),
+      paragraph([
+        :target("tides"),
+        :text("High water is an hour after Dover. Its height is in the table "),
+        see("table"),
+        :text("."),
+      ]),
+
+      // There's no room left for the table, so it floats to the next page and the text goes on.
+      Block { ..paragraph([:target("table"), :text(tide_table)]), floats: true },
+      paragraph([
+        :text("The flood sets north across the bar, and runs hardest in its third hour. "),
+        :text("A westerly gale can hold the water up, and a high glass can keep it down."),
+      ]),
     ],
   }
 }
