@@ -255,25 +255,3 @@ spec fn is_whole_block_at(rows: [Row], first: Int, lines: [Line]) -> Bool {
       rows[first + at] == Row { height: lines[at].height, break_before: :avoided }
     }
 }
-
-// There's room for all of the block where it begins, so each of its lines follows the one before.
-proof fn a_whole_block_stays_on_its_page(
-  rows: [Row],
-  all: [Position],
-  page_height: Int,
-  first: Int,
-  lines: [Line],
-  last: Int,
-) {
-  require is_whole_block_at(rows, first, lines), 0 <= last < lines.size
-  require paging.is_paged(rows, all, page_height),
-    paging.leave_room_for_whole_blocks(rows, all, page_height)
-  require every at in 1..rows.size { paging.is_kept_if_possible(rows, all, at, page_height) }
-
-  claim every at in 0..=last { all[first + at].page == all[first].page }
-  claim all[first + last].top + lines[last..].sum(line => line.height) <= page_height
-
-  if last > 0 {
-    a_whole_block_stays_on_its_page(rows, all, page_height, first, lines, last - 1)
-  }
-}
