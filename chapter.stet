@@ -1,9 +1,11 @@
 // Puts a chapter's lines on pages of its own, following each block's rules about breaks.
 
+part proofs/chapter
+
 import ./book { Block, Options }
 import ./galley { Line }
 import ./manuscript { Passage }
-import ./paging { Figure, Position, Row }
+import ./paging { Figure, Placing, Position, Row }
 import ./setting { Setting }
 
 // `positions` has a list for each block, with the position of each of its lines. `end_page` is the
@@ -16,7 +18,11 @@ pub fn Chapter.new(
   options: Options,
   first_page: Size,
 ) -> Chapter {
+  proved require settings.size > 0
+
   claim fits_every_line(result.positions, settings, options.page_height)
+  claim keeps_the_order(result.positions, passages)
+  claim fills(result.positions, first_page, result.end_page)
   claim keeps_blocks_whole(result.positions, passages, settings, options.page_height)
 
   rows = rows_of(passages, settings, options)
@@ -25,8 +31,16 @@ pub fn Chapter.new(
 
   var positions = List<List<Position>>(), next_row = 0, next_figure = 0
   for block, setting in settings {
+    invariant positions.size == block <= passages.size
+    invariant next_row == rows_before(passages, settings, block)
+    invariant next_figure == figures_before(passages, block)
+    invariant every done in 0..block {
+      is_from(positions[done], placing, figures, passages, settings, done, options.page_height)
+    }
+
     if passages[block].block.floats {
-      positions.push(lines_from(placing.figures[next_figure], setting.lines, options.page_height))
+      start = placing.figures[next_figure]
+      positions.push(lines_from(start, setting.lines, options.page_height))
       next_figure += 1
     } else {
       positions.push(copy placing.rows[next_row..next_row + setting.lines.size])
@@ -34,12 +48,21 @@ pub fn Chapter.new(
     }
   }
 
+  proof blocks_are_placed_as_their_rows(
+    positions, placing, rows, figures, passages, settings, first_page, options.page_height,
+  )
+
   Chapter { positions, end_page: placing.end_page }
 }
 
 fn figures_of(passages: [Passage], settings: [Setting], page_height: Size) -> List<Figure> {
+  claim are_figures_of(result, passages, settings, settings.size, page_height)
+
   var figures = List<Figure>(), rows = 0
   for index, setting in settings {
+    invariant rows == rows_before(passages, settings, index)
+    invariant are_figures_of(figures, passages, settings, index, page_height)
+
     block = passages[index].block
     if not block.floats {
       rows += setting.lines.size
@@ -61,8 +84,21 @@ fn figures_of(passages: [Passage], settings: [Setting], page_height: Size) -> Li
 
 // Where a figure's lines are if it begins at the top of page 0. It's split where a page is full.
 fn offsets_of(lines: [Line], page_height: Size) -> List<Position> {
+  require every line in lines { line.height <= page_height }
+
+  claim is_stacked(result, lines, page_height)
+  claim every at, offset in result { is_offset_of(offset, lines, at, page_height) }
+  claim lines.size == 0 or result[0].page == 0
+
   var offsets = List<Position>(), page = 0, top = 0
-  for line in lines {
+  for at, line in lines {
+    invariant page == turns_in(lines, at, page_height) and top == foot_of(lines, at, page_height)
+    invariant is_stacked(offsets, lines[..at], page_height)
+    invariant every done, offset in offsets {
+      is_offset_of(offset, lines, done, page_height)
+        and (offset.page < page or (offset.page == page and offset.top + lines[done].height <= top))
+    }
+
     if top + line.height > page_height {
       page += 1
       top = 0
@@ -77,7 +113,18 @@ fn offsets_of(lines: [Line], page_height: Size) -> List<Position> {
 
 // A figure that's split begins at the top of a page, so it's the same shape wherever it starts.
 fn lines_from(start: Position, lines: [Line], page_height: Size) -> List<Position> {
-  offsets_of(lines, page_height).map(offset => {
+  proved require lines.size > 0
+
+  claim every figure: Figure {
+    if has_shape(figure, lines, page_height) and has_room_at(figure, start, page_height) {
+      is_laid_out_as(result, lines, figure, start, page_height)
+    }
+  }
+
+  offsets = offsets_of(lines, page_height)
+  proof a_figure_skips_no_page(offsets, lines, lines.size, page_height)
+
+  offsets.map(offset => {
     Position { ..start, page: start.page + offset.page, top: start.top + offset.top }
   })
 }
@@ -155,7 +202,7 @@ fn whole_height(block: Block, lines: [Line], page_height: Size) -> Size? {
   if height <= page_height { Size(height) } else { none }
 }
 
-spec fn has_every_line(positions: [List<Position>], settings: [Setting]) -> Bool {
+pub spec fn has_every_line(positions: [List<Position>], settings: [Setting]) -> Bool {
   positions.size == settings.size
     and every block in 0..settings.size { positions[block].size == settings[block].lines.size > 0 }
 }
@@ -194,7 +241,42 @@ pub spec fn is_above(positions: [Position], lines: [Line], others: [Position]) -
   }
 }
 
-// A block that's kept together, and would fit on an empty page, is never split.
+// A block is printed after each one before it, except that text may pass a figure. A figure at the
+// foot of a page is after everything else there.
+pub spec fn keeps_the_order(positions: [List<Position>], passages: [Passage]) -> Bool {
+  every block, own in positions {
+    every earlier in 0..block {
+      (floats(passages, earlier) and not floats(passages, block))
+        or comes_after(own, positions[earlier])
+    }
+  }
+}
+
+pub spec fn comes_after(positions: [Position], earlier: [Position]) -> Bool {
+  every position in positions {
+    every other in earlier {
+      other.page < position.page
+        or (other.page == position.page and (position.is_at_foot or not other.is_at_foot))
+    }
+  }
+}
+
+// The first block begins the first of these pages. None is blank, and no line is outside them.
+pub spec fn fills(positions: [List<Position>], first_page: Int, end_page: Int) -> Bool {
+  positions.first()?.first()?.page == first_page
+    and (every own in positions {
+      every position in own { first_page <= position.page < end_page }
+    })
+    and every page in first_page..end_page { has_line_on(positions, page) }
+}
+
+pub spec fn has_line_on(positions: [List<Position>], page: Int) -> Bool {
+  any own in positions {
+    any position in own { position.page == page }
+  }
+}
+
+// A figure or a block that's kept together is never split, if it would fit on an empty page.
 pub spec fn keeps_blocks_whole(
   positions: [List<Position>],
   passages: [Passage],
@@ -202,56 +284,13 @@ pub spec fn keeps_blocks_whole(
   page_height: Int,
 ) -> Bool {
   has_every_line(positions, settings) and every block, setting in settings {
-    if is_kept_whole(passages, block, setting.lines, page_height) {
+    stays_whole = floats(passages, block) or passages.get(block)?.block.keep_together == true
+    if stays_whole and setting.lines.sum(line => line.height) <= page_height {
       every position in positions[block] { position.page == positions[block][0].page }
     }
   }
 }
 
-pub spec fn is_kept_whole(
-  passages: [Passage],
-  block: Int,
-  lines: [Line],
-  page_height: Int,
-) -> Bool {
-  0 <= block < passages.size
-    and passages[block].block.keep_together
-    and not passages[block].block.floats
-    and lines.sum(line => line.height) <= page_height
-}
-
-spec fn floats(passages: [Passage], block: Int) -> Bool {
+pub spec fn floats(passages: [Passage], block: Int) -> Bool {
   0 <= block < passages.size and passages[block].block.floats
-}
-
-spec fn rows_before(passages: [Passage], settings: [Setting], block: Int) -> Int {
-  claim result >= 0
-
-  if not (0 < block <= settings.size) { return 0 }
-
-  own = if floats(passages, block - 1) { 0 } else { settings[block - 1].lines.size }
-  rows_before(passages, settings, block - 1) + own
-}
-
-// Each line of text in the first few blocks has a row of its own height.
-spec fn are_rows_of(rows: [Row], passages: [Passage], settings: [Setting], blocks: Int) -> Bool {
-  blocks <= settings.size
-    and rows.size == rows_before(passages, settings, blocks)
-    and every block in 0..blocks {
-      floats(passages, block) or every at in 0..settings[block].lines.size {
-        row = rows_before(passages, settings, block) + at
-        row < rows.size and rows[row].height == settings[block].lines[at].height
-      }
-    }
-}
-
-// The rows from `first` on are these lines, marked as a whole block.
-spec fn is_whole_block_at(rows: [Row], first: Int, lines: [Line]) -> Bool {
-  0 <= first < first + lines.size <= rows.size
-    and rows[first].height == lines[0].height
-    and rows[first].whole_height is some(height)
-    and height == lines.sum(line => line.height)
-    and every at in 1..lines.size {
-      rows[first + at] == Row { height: lines[at].height, break_before: :avoided }
-    }
 }

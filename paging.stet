@@ -364,7 +364,7 @@ pub spec fn is_after_figure(position: Position, start: Position, figure: Figure)
 
 // Each row comes straight after the one before it, or else at the top of a page, or straight
 // beneath a figure that's there.
-spec fn wastes_no_space(placing: Placing, rows: [Row], figures: [Figure]) -> Bool {
+pub spec fn wastes_no_space(placing: Placing, rows: [Row], figures: [Figure]) -> Bool {
   placing.rows.size <= rows.size
     and placing.figures.size <= figures.size
     and every at, position in placing.rows {

@@ -3,7 +3,7 @@
 
 part of paging
 
-spec fn is_sound(
+pub spec fn is_sound(
   placing: Placing,
   rows: [Row],
   figures: [Figure],
