@@ -69,6 +69,10 @@ Problem is Shown {
   }
 }
 
+pub spec fn opens_a_chapter(block: Block) -> Bool {
+  not block.floats and block.start is not :anywhere
+}
+
 // A contents entry isn't one of the book's own blocks.
 pub spec fn block_at(book: Book, source: Source) -> Block? {
   match source {

@@ -1,9 +1,11 @@
 // Puts a whole manuscript's lines on pages, a chapter at a time.
 
+part proofs/pagination
+
 import ./book { Options, Start }
-import ./chapter { Chapter, fits_every_line }
+import ./chapter { Chapter, fits_every_line, floats, has_line_on }
 import ./galley { Extent }
-import ./manuscript { Link, Manuscript, Mark }
+import ./manuscript { Link, Manuscript, Mark, Passage }
 import ./numbering
 import ./paging { Position }
 import ./setting { Setting }
@@ -21,20 +23,34 @@ pub fn Pagination.new(manuscript: Manuscript, settings: [Setting], options: Opti
   claim result.page_height == options.page_height
   claim fits_every_line(result.positions, settings, options.page_height)
   claim opens_body_at(result, manuscript.first_of_body)
-  claim chapter.keeps_blocks_whole(
-    result.positions, manuscript.passages, settings, options.page_height,
-  )
+  claim follows_the_rules(result.positions, manuscript.passages, settings, options.page_height)
+  claim turns_pages_as_asked(result.positions, manuscript, result.page_count)
+  claim terminates
 
   var positions = List<List<Position>>(), page_count = 0
   while positions.size < settings.size {
+    invariant is_sound(positions, manuscript, settings, page_count, options.page_height)
+    invariant positions.size <= settings.size
+    decreases settings.size - positions.size
+
     first = positions.size
     var end = first + 1
-    while end < settings.size and start_of(manuscript, end) is :anywhere { end += 1 }
+    while end < settings.size and start_of(manuscript, end) is :anywhere {
+      invariant first < end <= settings.size
+      invariant every block in first + 1..end { start_at(manuscript, block) is :anywhere }
+      decreases settings.size - end
+
+      end += 1
+    }
 
     leaves_blank =
       start_of(manuscript, first) is :right_page and numbering.side_of(page_count) is :left
     first_page = if leaves_blank { page_count + 1 } else { page_count }
     placed = Chapter(manuscript.passages[first..end], settings[first..end], options, first_page)
+    proof a_chapter_keeps_it_sound(
+      positions, placed, manuscript, settings, page_count, first_page, options.page_height,
+    )
+
     page_count = placed.end_page
     positions.append(placed.positions)
   }
@@ -50,6 +66,8 @@ pub fn Pagination.new(manuscript: Manuscript, settings: [Setting], options: Opti
 
 // A chapter begins at each block that can't start just anywhere. A figure can't ask for that.
 fn start_of(manuscript: Manuscript, index: Size) -> Start {
+  claim result == start_at(manuscript, index)
+
   if index == manuscript.first_of_body { return :right_page }
 
   block = manuscript.passages[index].block
@@ -115,4 +133,59 @@ pub spec fn opens_body_at(pagination: Pagination, first_of_body: Int) -> Bool {
         }
     }
   }
+}
+
+// Text is in order and so are figures, which stay in their chapters. Neither a figure nor a block
+// that's kept together is split, if it would fit on a page.
+pub spec fn follows_the_rules(
+  positions: [List<Position>],
+  passages: [Passage],
+  settings: [Setting],
+  page_height: Int,
+) -> Bool {
+  opaque
+
+  chapter.keeps_the_order(positions, passages)
+    and chapter.keeps_blocks_whole(positions, passages, settings, page_height)
+    and every block in 0..min(positions.size, passages.size) {
+      if book.opens_a_chapter(passages[block].block) { turns_the_page_at(positions, block) }
+    }
+}
+
+// The blocks before this one are all on earlier pages than it and those after it.
+pub spec fn turns_the_page_at(positions: [List<Position>], opening: Int) -> Bool {
+  0 <= opening < positions.size and positions[opening].size > 0 and every block, own in positions {
+    every position in own {
+      (position.page < positions[opening][0].page) == (block < opening)
+    }
+  }
+}
+
+// A block that asks for a new or a right-hand page gets it. A page is only left blank to reach a
+// right-hand one.
+spec fn turns_pages_as_asked(
+  positions: [List<Position>],
+  manuscript: Manuscript,
+  page_count: Int,
+) -> Bool {
+  opaque
+
+  (every block in 0..positions.size {
+    start = start_at(manuscript, block)
+    start is :anywhere
+      or (turns_the_page_at(positions, block)
+        and (start is :new_page or positions[block][0].page % 2 == 0))
+  })
+    and every page in 0..page_count {
+      has_line_on(positions, page) or any block, own in positions {
+        start_at(manuscript, block) is :right_page and own.first()?.page == page + 1
+      }
+    }
+}
+
+spec fn start_at(manuscript: Manuscript, block: Int) -> Start {
+  if block == manuscript.first_of_body { return :right_page }
+
+  passage = manuscript.passages.get(block) else return :anywhere
+  if book.opens_a_chapter(passage.block) { passage.block.start } else { :anywhere }
 }
