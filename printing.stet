@@ -1,5 +1,7 @@
 // Copies the lines of each block onto the pages that they were given.
 
+part proofs/printing
+
 import ./chapter { fits_every_line }
 import ./galley { Galley, Line }
 import ./numbering { Side }
@@ -21,6 +23,7 @@ pub fn pages_of(settings: [Setting], pagination: Pagination) -> List<Page> {
   claim are_labeled(result, pagination.front_pages)
   claim are_legible(result, pagination.page_height)
   claim spell_out(result, galleys)
+  claim list_the_foot_last(result, pagination)
   claim every block, setting in settings { as_measured(lines_of(result, block)) == setting.lines }
   claim every index, page in result {
     every line in page.lines { was_given(line.block, index, pagination) }
@@ -36,30 +39,54 @@ pub fn pages_of(settings: [Setting], pagination: Pagination) -> List<Page> {
     lines: [],
   })
 
-  // A page's lines are listed from top to bottom. That's the book's order, except that the figures
-  // at its foot come last.
-  for block, positions in pagination.positions {
-    if not positions[0].is_at_foot { print_block(edit pages, block, settings[block], positions) }
-  }
-
-  for block, positions in pagination.positions {
-    if positions[0].is_at_foot { print_block(edit pages, block, settings[block], positions) }
-  }
-
+  // A page's lines are listed from top to bottom, so the figures at its foot come last.
+  print_blocks(edit pages, settings, pagination, at_foot: false)
+  print_blocks(edit pages, settings, pagination, at_foot: true)
   pages
 }
 
+fn print_blocks(edit pages: [Page], settings: [Setting], pagination: Pagination, at_foot: Bool) {
+  proved require fits_every_line(pagination.positions, settings, pagination.page_height)
+  proved require have_blocks_before(pages, settings, pagination, 0, at_foot)
+
+  claim have_blocks_before(pages, settings, pagination, settings.size, at_foot)
+
+  for block, positions in pagination.positions {
+    invariant have_blocks_before(pages, settings, pagination, block, at_foot)
+
+    if positions[0].is_at_foot != at_foot { continue }
+
+    spec before = pages
+    print_block(edit pages, block, settings[block], positions)
+    proof a_block_goes_below_those_before(before, pages, settings, pagination, block)
+  }
+}
+
 fn print_block(edit pages: [Page], block: Size, setting: Setting, positions: [Position]) {
+  proved require run_down(positions, setting.lines)
+  proved require every page in pages {
+    every line in page.lines { line.block != block }
+  }
+
+  claim adds_lines(old pages, pages, block, setting, positions, setting.lines.size)
+
+  proof a_block_has_no_lines_yet(pages, block)
   for at, line in setting.lines {
+    invariant adds_lines(old pages, pages, block, setting, positions, at)
+
     start = galley.start_of(setting.lines, at)
-    pages[positions[at].page].lines.push(PlacedLine {
+    placed = PlacedLine {
       block,
       start,
       end: line.end,
       text: setting.galley.text[start..line.end],
       top: positions[at].top,
       height: line.height,
-    })
+    }
+
+    spec (before, added) = (pages, placed)
+    pages[positions[at].page].lines.push(placed)
+    proof a_line_comes_last_in_its_block(before, pages, positions[at].page, added)
   }
 }
 
@@ -89,9 +116,39 @@ pub spec fn is_placed(
 }
 
 // Some line of the block was given this page.
-spec fn was_given(block: Int, page: Int, pagination: Pagination) -> Bool {
+pub spec fn was_given(block: Int, page: Int, pagination: Pagination) -> Bool {
   0 <= block < pagination.positions.size
     and any position in pagination.positions[block] { position.page == page }
+}
+
+// A page's lines are in the book's order, except that those of the figures at its foot come last.
+pub spec fn list_the_foot_last(pages: [Page], pagination: Pagination) -> Bool {
+  every page in pages {
+    every at, line in page.lines {
+      every above in 0..at {
+        not is_listed_before(
+          line.block,
+          page.lines[above].block,
+          is_at_foot(pagination, page.lines[above].block),
+          pagination,
+        )
+      }
+    }
+  }
+}
+
+// Whether a block's lines are listed before those of another, which is or isn't at the foot.
+pub spec fn is_listed_before(
+  block: Int,
+  other: Int,
+  other_is_at_foot: Bool,
+  pagination: Pagination,
+) -> Bool {
+  if is_at_foot(pagination, block) == other_is_at_foot { block < other } else { other_is_at_foot }
+}
+
+pub spec fn is_at_foot(pagination: Pagination, block: Int) -> Bool {
+  pagination.positions.get(block)?.first()?.is_at_foot == true
 }
 
 // No line runs off its page, and each is below all those that come before it there.
