@@ -241,8 +241,7 @@ pub spec fn is_above(positions: [Position], lines: [Line], others: [Position]) -
   }
 }
 
-// A block is printed after each one before it, except that text may pass a figure. A figure at the
-// foot of a page is after everything else there.
+// A block is printed after each one before it, except that text may pass a figure.
 pub spec fn keeps_the_order(positions: [List<Position>], passages: [Passage]) -> Bool {
   every block, own in positions {
     every earlier in 0..block {
@@ -252,11 +251,12 @@ pub spec fn keeps_the_order(positions: [List<Position>], passages: [Passage]) ->
   }
 }
 
+// A figure at the foot of a page is after everything else there.
 pub spec fn comes_after(positions: [Position], earlier: [Position]) -> Bool {
-  every position in positions {
+  positions.size > 0 and earlier.size > 0 and every position in positions {
     every other in earlier {
       other.page < position.page
-        or (other.page == position.page and (position.is_at_foot or not other.is_at_foot))
+        or (other.page == position.page and (positions[0].is_at_foot or not earlier[0].is_at_foot))
     }
   }
 }

@@ -2,13 +2,17 @@
 
 part proofs/fidelity
 
-import ./book { Book, Listing, Piece, block_at, listings_of, running_order }
+import ./book { Book, Listing, Piece, block_at, listings_of, opens_a_chapter, running_order }
 import ./galley { Galley, is_made_of_spans, reads }
-import ./layout { Layout, PlacedReference, begins_on, has_body_from, has_marks_of, has_passages_of }
+import ./layout {
+  Layout, PlacedReference, begins_on, follow_the_rules_of, has_body_from, has_marks_of,
+  has_passages_of,
+}
 import ./manuscript {
   Manuscript, Mark, are_headings_of, are_links_of, are_passages_of, are_targets_of,
   is_first_of_body, piece_at, precedes,
 }
+import ./printing { is_printed_before, is_whole_if_it_fits, turn_before }
 import ./setting { is_galley_of }
 import ./wording
 
@@ -39,6 +43,44 @@ pub spec fn numbers_the_body_apart(layout: Layout) -> Bool {
   )
 }
 
+// The text is in order, and so are the figures. No figure is printed ahead of the text before it.
+pub spec fn keeps_the_order(layout: Layout, book: Book) -> Bool {
+  opaque
+
+  every later, galley in layout.blocks {
+    every earlier in 0..later {
+      may_be_passed = is_figure(layout.blocks[earlier], book) and not is_figure(galley, book)
+      may_be_passed or is_printed_before(layout.pages, earlier, later)
+    }
+  }
+}
+
+// Nothing is on the pages of another chapter.
+pub spec fn keeps_chapters_apart(layout: Layout, book: Book) -> Bool {
+  opaque
+
+  every index, galley in layout.blocks {
+    if block_at(book, galley.source) is some(block) and opens_a_chapter(block) {
+      turn_before(layout.pages, index)
+    }
+  }
+}
+
+// A figure or a block that's kept together is on one page, if it would fit on one.
+pub spec fn splits_only_what_it_must(layout: Layout, book: Book, page_height: Int) -> Bool {
+  opaque
+
+  every index, galley in layout.blocks {
+    if block_at(book, galley.source) is some(block) and (block.floats or block.keep_together) {
+      is_whole_if_it_fits(layout.pages, index, page_height)
+    }
+  }
+}
+
+spec fn is_figure(galley: Galley, book: Book) -> Bool {
+  block_at(book, galley.source)?.floats == true
+}
+
 // `targets` has the name of each of the book's targets and no other, with the page that it's on.
 pub spec fn has_every_target(layout: Layout, book: Book) -> Bool {
   opaque
@@ -53,7 +95,7 @@ pub spec fn has_every_target(layout: Layout, book: Book) -> Bool {
     }
 }
 
-// `contents` has each of the book's listings once, in reading order, and nothing else.
+// `contents` has each of the book's listings once, in the book's order, and nothing else.
 pub spec fn has_every_listing(layout: Layout, book: Book) -> Bool {
   opaque
 
@@ -71,8 +113,8 @@ pub spec fn has_every_listing(layout: Layout, book: Book) -> Bool {
     }
 }
 
-// `references` has each of the book's references and each contents entry's number once, in reading
-// order, and nothing else.
+// `references` has each of the book's references and each contents entry's number once, in the
+// book's order, and nothing else.
 pub spec fn has_every_reference(layout: Layout, book: Book) -> Bool {
   opaque
 

@@ -1,11 +1,15 @@
 // What the user gets back. Pages are known here by their indexes in `Layout.pages`.
 
-import ./book { Level }
-import ./chapter { fits_every_line }
+part proofs/layout
+
+import ./book { Level, opens_a_chapter }
+import ./chapter { fits_every_line, floats }
 import ./galley { Galley, Source, Span }
-import ./manuscript { Heading, Link, Manuscript, Mark }
+import ./manuscript { Heading, Link, Manuscript, Mark, Passage }
 import ./numbering { Side }
-import ./pagination { Pagination, first_page_of, last_page_of, opens_body_at, sightline_of }
+import ./pagination {
+  Pagination, first_page_of, follows_the_rules, last_page_of, opens_body_at, sightline_of,
+}
 import ./setting { Setting, are_settings_of, is_galley_of }
 import ./wording { Reference, Sightline }
 import ./printing { Page }
@@ -45,6 +49,9 @@ pub fn assemble(
   proved require are_settings_of(settings, manuscript.passages)
   proved require fits_every_line(pagination.positions, settings, pagination.page_height)
   proved require opens_body_at(pagination, manuscript.first_of_body)
+  proved require follows_the_rules(
+    pagination.positions, manuscript.passages, settings, pagination.page_height,
+  )
 
   claim result.passes == passes and result.front_pages == pagination.front_pages
   claim is_true_to_its_pages(result)
@@ -53,6 +60,7 @@ pub fn assemble(
     printing.as_measured(printing.lines_of(result.pages, block)) == setting.lines
   }
 
+  claim follow_the_rules_of(result.pages, manuscript.passages, pagination.page_height)
   claim has_passages_of(result, manuscript)
   claim has_marks_of(result, manuscript)
   claim result.references.size == manuscript.links.size
@@ -90,6 +98,7 @@ pub fn assemble(
 
   targets = pages_of_targets(manuscript.targets, settings, pagination)
   pages = printing.pages_of(settings, pagination)
+  proof the_pages_follow_the_rules(pages, manuscript.passages, settings, pagination)
   prove if manuscript.first_of_body < settings.size {
     pagination.positions[manuscript.first_of_body][0].page == pagination.front_pages
       and pagination.front_pages % 2 == 0
@@ -139,6 +148,23 @@ pub spec fn is_well_printed(layout: Layout, page_height: Int) -> Bool {
 
   printing.spell_out(layout.pages, layout.blocks)
     and printing.are_legible(layout.pages, page_height)
+}
+
+// What `follows_the_rules` says of a pagination, as it can be seen on the pages.
+pub spec fn follow_the_rules_of(pages: [Page], passages: [Passage], page_height: Int) -> Bool {
+  opaque
+
+  every index, passage in passages {
+    block = passage.block
+    (every earlier in 0..index {
+      (floats(passages, earlier) and not block.floats)
+        or printing.is_printed_before(pages, earlier, index)
+    })
+      and (not opens_a_chapter(block) or printing.turn_before(pages, index))
+      and if block.floats or block.keep_together {
+        printing.is_whole_if_it_fits(pages, index, page_height)
+      }
+  }
 }
 
 pub spec fn has_passages_of(layout: Layout, manuscript: Manuscript) -> Bool {

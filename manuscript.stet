@@ -294,11 +294,12 @@ spec fn comes_from(passage: Passage, book: Book) -> Bool {
   block_at(book, passage.source) == passage.block or is_entry(passage, listings_of(book))
 }
 
-// A contents entry is its listing's title, a tab and a bare page number.
+// A contents entry is its listing's title, a tab and a bare page number. It's never a figure.
 spec fn is_entry(passage: Passage, listings: [Listing]) -> Bool {
   passage.source is :contents(at)
     and at < listings.size
     and passage.block.pieces is [:text(words), :reference(reference)]
     and words == listings[at].title + "\t"
     and wording.is_bare_number(reference)
+    and not passage.block.floats
 }

@@ -184,3 +184,46 @@ spec fn run_through(lines: [PlacedLine], text: [u8]) -> Bool {
       and line.start == if at == 0 { 0 } else { lines[at - 1].end }
   }
 }
+
+// A reader comes to every line of one block before any line of another.
+pub spec fn is_printed_before(pages: [Page], block: Int, other: Int) -> Bool {
+  opaque
+
+  every index, page in pages {
+    every at, line in page.lines {
+      if line.block == block {
+        (every above in 0..at { page.lines[above].block != other })
+          and every earlier in 0..index { not has_block(pages[earlier], other) }
+      }
+    }
+  }
+}
+
+// Each page has only blocks before this one, or only the others, and the first kind comes first.
+pub spec fn turn_before(pages: [Page], opening: Int) -> Bool {
+  opaque
+
+  every index, page in pages {
+    every line in page.lines {
+      line.block >= opening or every earlier in 0..=index {
+        every other in pages[earlier].lines { other.block < opening }
+      }
+    }
+  }
+}
+
+// A block is on one page, unless it's taller than that.
+pub spec fn is_whole_if_it_fits(pages: [Page], block: Int, page_height: Int) -> Bool {
+  opaque
+
+  as_measured(lines_of(pages, block)).sum(line => line.height) > page_height
+    or every index, page in pages {
+      every earlier in 0..index {
+        not (has_block(page, block) and has_block(pages[earlier], block))
+      }
+    }
+}
+
+spec fn has_block(page: Page, block: Int) -> Bool {
+  any line in page.lines { line.block == block }
+}

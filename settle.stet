@@ -11,7 +11,7 @@ import ./galley
 import ./layout
 import ./manuscript { Manuscript, Passage, are_links_of, piece_at }
 import ./numbering
-import ./pagination { Pagination, opens_body_at, sightline_of }
+import ./pagination { Pagination, follows_the_rules, opens_body_at, sightline_of }
 import ./setting { Setting, are_settings_of, has_piece, is_setting_of }
 import ./wording
 import ./wrap as wrapping
@@ -73,6 +73,12 @@ pub fn lay_out<E>(
   claim if succeeds { fidelity.has_every_listing(layout_of(result), book) }
   claim if succeeds { fidelity.has_every_reference(layout_of(result), book) }
   claim if succeeds { fidelity.numbers_the_body_apart(layout_of(result)) }
+  claim if succeeds { fidelity.keeps_the_order(layout_of(result), book) }
+  claim if succeeds { fidelity.keeps_chapters_apart(layout_of(result), book) }
+  claim if succeeds {
+    fidelity.splits_only_what_it_must(layout_of(result), book, options.page_height)
+  }
+
   claim if succeeds {
     match result {
       :settled(finished) => finished.passes <= options.pass_limit
@@ -116,6 +122,7 @@ pub fn lay_out<E>(
 
       proof fidelity.blocks_carry_over(layout_of(outcome), manuscript, book)
       proof fidelity.marks_carry_over(layout_of(outcome), manuscript, book)
+      proof fidelity.rules_carry_over(layout_of(outcome), manuscript, book, options.page_height)
       return outcome
     }
 
@@ -219,6 +226,9 @@ fn give_up(
   proved require are_settings_of(settings, manuscript.passages)
   proved require opens_body_at(pagination, manuscript.first_of_body)
   proved require fits_every_line(pagination.positions, settings, pagination.page_height)
+  proved require follows_the_rules(
+    pagination.positions, manuscript.passages, settings, pagination.page_height,
+  )
   proved require wrong.size > 0 and every index in wrong { index < manuscript.links.size }
   proved require wanted.size == manuscript.links.size
   proved require every index, link in manuscript.links {
@@ -235,6 +245,11 @@ fn give_up(
   claim result is :unsettled(draft, _) and draft.passes == passes
   claim layout.is_true_to_its_pages(layout_of(result))
   claim layout.is_well_printed(layout_of(result), pagination.page_height)
+  claim layout.follow_the_rules_of(
+    layout_of(result).pages,
+    manuscript.passages,
+    pagination.page_height,
+  )
   claim layout.has_passages_of(layout_of(result), manuscript)
   claim layout.has_marks_of(layout_of(result), manuscript)
 

@@ -14,6 +14,26 @@ pub proof fn blocks_carry_over(layout: Layout, manuscript: Manuscript, book: Boo
     == first
 }
 
+pub proof fn rules_carry_over(
+  layout: Layout,
+  manuscript: Manuscript,
+  book: Book,
+  page_height: Int,
+) {
+  require are_passages_of(manuscript.passages, book), has_passages_of(layout, manuscript)
+  require follow_the_rules_of(layout.pages, manuscript.passages, page_height)
+
+  claim keeps_the_order(layout, book)
+  claim keeps_chapters_apart(layout, book)
+  claim splits_only_what_it_must(layout, book, page_height)
+
+  prove layout.blocks.size == manuscript.passages.size
+  prove every index, galley in layout.blocks {
+    own = manuscript.passages[index].block
+    if block_at(book, galley.source) is some(block) { block == own } else { not own.floats }
+  }
+}
+
 // The manuscript's pieces are the author's, but for the two in each contents entry.
 spec fn has_same_pieces(layout: Layout, manuscript: Manuscript, book: Book) -> Bool {
   layout.blocks.size == manuscript.passages.size

@@ -36,6 +36,7 @@ spec fn are_joined(
 ) -> Bool {
   all.size == earlier.size + own.size and every block, positions in all {
     positions == (if block < earlier.size { earlier[block] } else { own[block - earlier.size] })
+      and positions.size > 0
       and every position in positions { (position.page < page) == (block < earlier.size) }
   }
 }

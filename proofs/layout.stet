@@ -1,0 +1,42 @@
+// Lines are printed where the pagination put them, so the pages keep its rules.
+
+part of layout
+
+proof fn the_pages_follow_the_rules(
+  pages: [Page],
+  passages: [Passage],
+  settings: [Setting],
+  placed: Pagination,
+) {
+  require passages.size == settings.size
+  require follows_the_rules(placed.positions, passages, settings, placed.page_height)
+  require printing.list_the_foot_last(pages, placed)
+  require every index, page in pages {
+    every line in page.lines { printing.was_given(line.block, index, placed) }
+  }
+
+  require every block, setting in settings {
+    printing.as_measured(printing.lines_of(pages, block)) == setting.lines
+  }
+
+  claim follow_the_rules_of(pages, passages, placed.page_height)
+
+  prove chapter.has_every_line(placed.positions, settings)
+  prove every block, own in placed.positions {
+    every earlier in 0..block {
+      if chapter.comes_after(own, placed.positions[earlier]) {
+        printing.is_printed_before(pages, earlier, block)
+      }
+    }
+  }
+
+  prove every block in 0..settings.size {
+    if pagination.turns_the_page_at(placed.positions, block) { printing.turn_before(pages, block) }
+  }
+
+  prove every index, passage in passages {
+    if passage.block.floats or passage.block.keep_together {
+      printing.is_whole_if_it_fits(pages, index, placed.page_height)
+    }
+  }
+}
