@@ -318,6 +318,28 @@ proof fn blocks_are_placed_as_their_rows(
     later_blocks_have_later_rows(passages, settings, earlier + 1, block)
   }
 
+  // Each of two blocks is text or a figure, and only a figure that's on one page is at a foot.
+  prove every block, own in positions {
+    every earlier in 0..block {
+      if positions[earlier][0].is_at_foot and not own[0].is_at_foot {
+        is_above(own, settings[block].lines, positions[earlier])
+      } else {
+        is_above(positions[earlier], settings[earlier].lines, own)
+      }
+    }
+  } by {
+    prove is_from(own, placing, figures, passages, settings, block, page_height)
+    prove is_from(positions[earlier], placing, figures, passages, settings, earlier, page_height)
+    prove if positions[earlier][0].is_at_foot {
+      floats(passages, earlier) and every position in positions[earlier] {
+        position.page == placing.figures[figures_before(passages, earlier)].page
+      }
+    }
+
+    cases floats(passages, earlier)
+    cases floats(passages, block)
+  }
+
   each_row_and_figure_has_a_block(
     positions, placing, figures, passages, settings, settings.size, page_height,
   )
