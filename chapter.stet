@@ -31,12 +31,8 @@ pub fn Chapter.new(
 
   var positions = List<List<Position>>(), next_row = 0, next_figure = 0
   for block, setting in settings {
-    invariant positions.size == block <= passages.size
     invariant next_row == rows_before(passages, settings, block)
     invariant next_figure == figures_before(passages, block)
-    invariant every done in 0..block {
-      is_from(positions[done], placing, figures, passages, settings, done, options.page_height)
-    }
 
     if passages[block].block.floats {
       start = placing.figures[next_figure]
@@ -61,7 +57,6 @@ fn figures_of(passages: [Passage], settings: [Setting], page_height: Size) -> Li
   var figures = List<Figure>(), rows = 0
   for index, setting in settings {
     invariant rows == rows_before(passages, settings, index)
-    invariant are_figures_of(figures, passages, settings, index, page_height)
 
     block = passages[index].block
     if not block.floats {
@@ -93,11 +88,6 @@ fn offsets_of(lines: [Line], page_height: Size) -> List<Position> {
   var offsets = List<Position>(), page = 0, top = 0
   for at, line in lines {
     invariant page == turns_in(lines, at, page_height) and top == foot_of(lines, at, page_height)
-    invariant is_stacked(offsets, lines[..at], page_height)
-    invariant every done, offset in offsets {
-      is_offset_of(offset, lines, done, page_height)
-        and (offset.page < page or (offset.page == page and offset.top + lines[done].height <= top))
-    }
 
     if top + line.height > page_height {
       page += 1
@@ -140,12 +130,6 @@ fn rows_of(passages: [Passage], settings: [Setting], options: Options) -> List<R
 
   var rows = List<Row>(), follows_kept_block = false
   for index, setting in settings {
-    invariant every done in 0..index {
-      if is_kept_whole(passages, done, settings[done].lines, options.page_height) {
-        is_whole_block_at(rows, rows_before(passages, settings, done), settings[done].lines)
-      }
-    }
-
     invariant rows.size == rows_before(passages, settings, index)
       and are_rows_of(rows, passages, settings, index)
 

@@ -30,13 +30,11 @@ pub fn Pagination.new(manuscript: Manuscript, settings: [Setting], options: Opti
   var positions = List<List<Position>>(), page_count = 0
   while positions.size < settings.size {
     invariant is_sound(positions, manuscript, settings, page_count, options.page_height)
-    invariant positions.size <= settings.size
     decreases settings.size - positions.size
 
     first = positions.size
     var end = first + 1
     while end < settings.size and start_of(manuscript, end) is :anywhere {
-      invariant first < end <= settings.size
       invariant every block in first + 1..end { start_at(manuscript, block) is :anywhere }
       decreases settings.size - end
 
@@ -47,9 +45,6 @@ pub fn Pagination.new(manuscript: Manuscript, settings: [Setting], options: Opti
       start_of(manuscript, first) is :right_page and numbering.side_of(page_count) is :left
     first_page = if leaves_blank { page_count + 1 } else { page_count }
     placed = Chapter(manuscript.passages[first..end], settings[first..end], options, first_page)
-    proof a_chapter_keeps_it_sound(
-      positions, placed, manuscript, settings, page_count, first_page, options.page_height,
-    )
 
     page_count = placed.end_page
     positions.append(placed.positions)

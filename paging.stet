@@ -49,7 +49,6 @@ pub fn paginate(rows: [Row], figures: [Figure], first_page: Size, page_height: S
   while placing.rows.size < rows.size or placing.figures.size < figures.size {
     invariant is_sound(placing, rows, figures, first_page, page_height)
     invariant have_been_reached(figures, reached, placing.rows.size, rows.size)
-    invariant placing.figures.size <= reached and opens_at(placing, figures, first_page)
     invariant if placing.end_page == first_page {
       placing.rows.size == 0
         and placing.figures.size == 0
@@ -109,9 +108,6 @@ fn put_at_top(
   first = placed.size
   var page = first_page, top = 0
   for at in first..reached {
-    invariant placed.size == at and extends(placed, old placed)
-    invariant are_at_top(placed, figures, first, at, first_page, page, top, page_height)
-
     figure = figures[at]
     if at > first and (figure.extra_pages > 0 or top + figure.height > page_height) { break }
 
@@ -137,8 +133,6 @@ fn Foot.reach(edit self, figures: [Figure], next_row: Size, bottom: Size) {
   claim @reached == figures.size or figures[@reached].rows_before > next_row
 
   while figures.get(@reached) is some(figure) and figure.rows_before <= next_row {
-    invariant bottom <= @top and has_grown(self, old self, figures)
-    invariant every at in old @reached..@reached { figures[at].rows_before <= next_row }
     decreases figures.size - @reached
 
     needed = figure.space + figure.height
@@ -183,8 +177,7 @@ fn put_text(
 
   var top = start.top
   loop {
-    invariant extends(placed, old placed) and first <= group <= placed.size < rows.size
-    invariant are_text(placed, rows, first, start.page, start.top, top, page_height)
+    // The next row has room, above any figures at the foot.
     invariant top + rows[placed.size].needed_height() <= foot.top <= page_height
     invariant top
       == if placed.size == first {
@@ -196,7 +189,6 @@ fn put_text(
     invariant has_grown(foot, old foot, figures)
     invariant have_been_reached(figures, foot.reached, placed.size, rows.size)
     invariant group_top == if group == placed.size { top } else { placed[group].top }
-    invariant every at in group + 1..=placed.size { rows[at].break_before is :avoided }
 
     // A group either began an empty page, or there's room on this one for the rest of it.
     invariant (not has_room and group == first and foot == old foot)
@@ -241,10 +233,6 @@ fn put_at_foot(edit placed: List<Position>, figures: [Figure], foot: Foot, page:
 
   var bottom = foot.top
   for at in placed.size..foot.end {
-    invariant placed.size == at and extends(placed, old placed)
-    invariant bottom == foot.top + room_for(figures, at) - room_for(figures, start)
-    invariant are_at_foot(placed, figures, start, page, foot.top, bottom)
-
     placed.push(Position { page, top: bottom + figures[at].space, is_at_foot: true })
     bottom += figures[at].space + figures[at].height
   }

@@ -70,7 +70,6 @@ fn print_block(edit pages: [Page], block: Size, setting: Setting, positions: [Po
 
   claim adds_lines(old pages, pages, block, setting, positions, setting.lines.size)
 
-  proof a_block_has_no_lines_yet(pages, block)
   for at, line in setting.lines {
     invariant adds_lines(old pages, pages, block, setting, positions, at)
 

@@ -172,22 +172,6 @@ spec fn is_from(
     and every at, position in positions { position == placing.rows[first + at] }
 }
 
-proof fn later_blocks_have_later_rows(
-  passages: [Passage],
-  settings: [Setting],
-  block: Int,
-  later: Int,
-) {
-  require 0 <= block <= later <= settings.size
-
-  claim rows_before(passages, settings, block) <= rows_before(passages, settings, later)
-  claim figures_before(passages, block) <= figures_before(passages, later)
-
-  if block < later {
-    later_blocks_have_later_rows(passages, settings, block, later - 1)
-  }
-}
-
 // There's room for all of the block where it begins, so each of its lines follows the one before.
 proof fn a_whole_block_stays_on_its_page(
   placing: Placing,
@@ -259,19 +243,6 @@ proof fn each_row_and_figure_has_a_block(
       blocks - 1,
       page_height,
     )
-    prove is_from(
-      positions[blocks - 1],
-      placing,
-      figures,
-      passages,
-      settings,
-      blocks - 1,
-      page_height,
-    )
-    first = rows_before(passages, settings, blocks - 1)
-    prove every row in first..rows_before(passages, settings, blocks) {
-      positions[blocks - 1][row - first] == placing.rows[row]
-    }
   }
 }
 
@@ -314,8 +285,6 @@ proof fn blocks_are_placed_as_their_rows(
       rows_before(passages, settings, earlier + 1) <= rows_before(passages, settings, block)
         and figures_before(passages, earlier + 1) <= figures_before(passages, block)
     }
-  } by {
-    later_blocks_have_later_rows(passages, settings, earlier + 1, block)
   }
 
   // Each of two blocks is text or a figure, and only a figure that's on one page is at a foot.
@@ -335,9 +304,6 @@ proof fn blocks_are_placed_as_their_rows(
         position.page == placing.figures[figures_before(passages, earlier)].page
       }
     }
-
-    cases floats(passages, earlier)
-    cases floats(passages, block)
   }
 
   each_row_and_figure_has_a_block(

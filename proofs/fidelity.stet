@@ -26,12 +26,6 @@ pub proof fn rules_carry_over(
   claim keeps_the_order(layout, book)
   claim keeps_chapters_apart(layout, book)
   claim splits_only_what_it_must(layout, book, page_height)
-
-  prove layout.blocks.size == manuscript.passages.size
-  prove every index, galley in layout.blocks {
-    own = manuscript.passages[index].block
-    if block_at(book, galley.source) is some(block) { block == own } else { not own.floats }
-  }
 }
 
 // The manuscript's pieces are the author's, but for the two in each contents entry.

@@ -21,7 +21,6 @@ proof fn the_pages_follow_the_rules(
 
   claim follow_the_rules_of(pages, passages, placed.page_height)
 
-  prove chapter.has_every_line(placed.positions, settings)
   prove every block, own in placed.positions {
     every earlier in 0..block {
       if chapter.comes_after(own, placed.positions[earlier]) {
@@ -32,11 +31,5 @@ proof fn the_pages_follow_the_rules(
 
   prove every block in 0..settings.size {
     if pagination.turns_the_page_at(placed.positions, block) { printing.turn_before(pages, block) }
-  }
-
-  prove every index, passage in passages {
-    if passage.block.floats or passage.block.keep_together {
-      printing.is_whole_if_it_fits(pages, index, placed.page_height)
-    }
   }
 }

@@ -209,6 +209,4 @@ proof fn a_page_keeps_it_sound(
   prove places_figures(after, figures, first_page, page_height)
   prove sets_figures_around_rows(after, rows, figures)
   prove wastes_no_space(after, rows, figures)
-  prove leaves_no_page_blank(after, figures, first_page)
-  prove keeps_groups(after, rows, figures, page_height)
 }

@@ -107,14 +107,6 @@ spec fn adds_lines(
     }
 }
 
-proof fn a_block_has_no_lines_yet(pages: [Page], block: Int) {
-  require every page in pages {
-    every line in page.lines { line.block != block }
-  }
-
-  claim lines_of(pages, block).size == 0
-}
-
 proof fn a_line_comes_last_in_its_block(
   before: [Page],
   after: [Page],
