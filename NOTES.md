@@ -24,7 +24,8 @@ A *figure* is a block that `floats`, and any other block is *text*.
 9. `settle.wrap` breaks plain text at the same words whether its lines end in "\n" or "\r\n".
 10. A figure is on one page if it would fit on one.
 11. A figure is never printed ahead of the text before it, or outside its chapter. A chapter begins
-    at each block of text that asks for a new page or a right-hand one, and at the start of the body.
+    at each block of text that asks for a new page or a right-hand one, and at the start of the
+    body.
 
 ## Other rules
 - A book is bound and printed on both sides, and its first page is a right-hand one.
@@ -61,7 +62,8 @@ A *figure* is a block that `floats`, and any other block is *text*.
   that one. Where `keep_with_next` has given way, the block after it isn't one of those lines.
 - Kept lines that are taller than a page never fit beneath a figure, so they begin on the first page
   that has none.
-- If the space beneath a figure runs off the page, nothing else goes there, even if it has no height.
+- If the space beneath a figure runs off the page, nothing else goes there, even if it has no
+  height.
 - Figures that open the front matter or the body get pages of their own, if the first text after
   them asks for a new page or a right-hand one.
 - The contents entries that a figure asks for are text, and don't float with it.

@@ -123,15 +123,15 @@ On pages of ten lines, that gives:
   `keep_together` and `keep_with_next` are ignored.
 - **It goes at the foot** of that page if it fits with its `space_before`, and no earlier figure is
   waiting. Figures there are stacked in order, and the last ends at `page_height`.
-- **Otherwise it waits.** Each new page begins with the waiting figures, up to the first that doesn't
-  fit. Here a figure's `space_before` goes beneath it, and may run off the page. Text goes on below
-  without its own space, unless its next run of kept lines doesn't fit.
+- **Otherwise it waits.** Each new page begins with the waiting figures, up to the first that
+  doesn't fit. Here a figure's `space_before` goes beneath it, and may run off the page. Text goes
+  on below without its own space, unless its next run of kept lines doesn't fit.
 - **One that's taller than a page** begins at the top of an empty one, and is split where each page
   is full. No other figure is split.
-- **Figures stay in their chapter.** Before text that asks for a new or a right-hand page, and at the
-  end of the front matter and of the body, those that are waiting get pages with no text. A blank
-  page comes after them, if one is still needed. A figure with no text before it in the front matter,
-  or in the body, begins that part's first page.
+- **Figures stay in their chapter.** Before text that asks for a new or a right-hand page, and at
+  the end of the front matter and of the body, those that are waiting get pages with no text. A
+  blank page comes after them, if one is still needed. A figure with no text before it in the front
+  matter, or in the body, begins that part's first page.
 - **References follow the figure.** Its targets, listings and references are on the page where it's
   printed. It isn't measured again because it moved.
 
@@ -146,7 +146,8 @@ On pages of ten lines, that gives:
 - It fails with a `Problem` if a target is missing or named twice, if the measured lines don't cover
   their text, or if one is taller than a page.
 
-A made-up book of 5,000 pages and 22,000 references settles in 11 passes and under two seconds.
+A made-up book of 5,000 pages and 22,000 references settles in 11 passes and under two seconds. With
+one block in ten floating, it takes 14 passes.
 
 ## Limits
 - **A settled book with narrow columns can have a line that sticks out, with no warning.** Once a
@@ -175,8 +176,14 @@ claims at the top of that function.
 - **References lead to the right page.** Each is linked to the target of its own name, and a contents
   entry to its own listing. The page that's given for a target or a listing holds the line on which
   it begins, and a reference's words are on the pages that its wording assumed.
-- **The pages say what the blocks say.** Read in order, their lines give each block's whole text
-  once. By their `top` and `height`, no line overlaps another or runs off its page.
+- **The pages say what the blocks say.** Read in order, each block's lines give its whole text once.
+  By their `top` and `height`, each line is below those listed before it on its page, and none runs
+  off the page.
+- **The text is in order, and so are the figures.** No figure is printed ahead of the text before
+  it.
+- **Figures stay in their chapter.** Everything that comes before the body, or before text that asks
+  for a new or a right-hand page, is on earlier pages than everything from there on.
+- **A figure or a `keep_together` block is on one page,** if it would fit on one.
 - **The numbering is right.** The front matter is on pages labeled i, ii, iii, and the body starts on
   page 1, which is a right-hand page.
 - **In a settled layout,** each reference is printed as its first alternative that's true in a bound
@@ -190,10 +197,10 @@ claims at the top of that function.
 
 These are proved of one step, and the way that the steps are joined is only tested:
 - Assembling the pages keeps every measured line and picture, with its height.
-- Paginating never splits a `keep_together` block that would fit on an empty page.
-- Lines that are marked as kept together are split only by a page that's full and has nothing else on
-  it, or just before such a block, if it couldn't share a page with the lines kept above it. A page
-  is left blank only to reach a right-hand one.
+- Lines that are marked as kept together are split only by a page that's full and has nothing else
+  on it, or just before a `keep_together` block that couldn't share a page with the lines kept above
+  it.
+- Text that asks for a right-hand page begins on one, and a page is left blank only to reach one.
 - The checks on names and on measured lines refuse just what's described under `Problem` above.
 - After the first pass, the step that measures a block runs only when one of the references that the
   block was given has just changed.
@@ -201,17 +208,21 @@ These are proved of one step, and the way that the steps are joined is only test
 The proofs don't rule out a panic, and don't say that a book will settle, or how wide a line is.
 
 ## What's only tested
-Generated books have pictures, lines of several heights, and from 0 to 4 `fewest_lines_at_break`. A
-proofreader reads them back from their printed lines, and a plain compositor works out where each
-line belongs. Neither shares any logic with the package. Other books have wordings with no text, and
-lines that can end anywhere. These and the example tests cover the rest:
+Generated books have figures, pictures, lines of several heights, and from 0 to 4
+`fewest_lines_at_break`. A proofreader reads them back from their printed lines, and a plain
+compositor works out where each line belongs. Neither shares any logic with the package. Other books
+have wordings with no text, and lines that can end anywhere. These and the example tests cover the
+rest:
 - That cycles are broken, and that books settle within the default limit. A long enough chain of
   references, each moving the next one's target, could need more passes. One cycle isn't broken, as
   Limits says.
 - That a valid book is accepted, and which `Problem` an invalid one gets.
-- That a block's `start`, `space_before` and `keep_with_next` are followed, along with
+- That a block's `space_before` and `keep_with_next` are followed, along with
   `fewest_lines_at_break`, where a block that's taller than a page is split, and that a page doesn't
   end early for no reason.
+- Where in its chapter a figure goes: when it's reached, whether it's at the foot of that page or
+  the top of a later one, and how figures are stacked and spaced. Also that its own `start`,
+  `keep_together` and `keep_with_next` are ignored.
 - That the lines on the pages, and a draft's `measured` texts, are those of your function's last call
   for each block, and that it's never called for nothing.
 - Which line a target, a listing or an empty wording is on when it's at the same byte as a line with
