@@ -26,12 +26,19 @@ A *figure* is a block that `floats`, and any other block is *text*.
 11. A figure is never printed ahead of the text before it, or outside its chapter. A chapter begins
     at each block of text that asks for a new page or a right-hand one, and at the start of the
     body.
+12. A `one_sided` book has no blank page, and its page numbers have no gaps. Every page is a
+    right-hand one.
 
 ## Other rules
-- A book is bound and printed on both sides, and its first page is a right-hand one.
-- A blank page before the body belongs to the front matter. Blank pages have labels like any other.
-- The last page of the front matter faces page 1.
+- A book is bound, and its first page is a right-hand one. It's printed on both sides unless it's
+  `one_sided`.
+- In a two-sided book, a blank page before the body belongs to the front matter, and blank pages
+  have labels like any other. The last page of the front matter faces page 1.
 - "Overleaf" only looks forward, from a right-hand page to its back.
+- In a `one_sided` book, what faces a page and what's overleaf are both the backs of sheets, which
+  aren't pages. So by rule 2 those wordings are never used. The next and the previous page are those
+  of the next and the previous sheet.
+- A blank page is one with no lines. A line with no text may be a picture, so its page isn't blank.
 - A reference is settled only in its first true wording, so "on page 5" never stands where "on the
   facing page" was offered and is true.
 - A draft keeps the lines of the last pass. It has one question mark for each byte of a listed
