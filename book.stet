@@ -49,6 +49,10 @@ pub data Options {
   // The fewest lines of a block that may be left at the foot of a page, or carried over to the
   // next.
   fewest_lines_at_break: Size = 2,
+
+  // Prints on the front of each sheet only. Every page is then a right-hand one, so none is left
+  // blank, and none faces another or is overleaf.
+  one_sided: Bool = false,
 }
 
 pub type Problem =

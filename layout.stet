@@ -54,7 +54,7 @@ pub fn assemble(
   )
 
   claim result.passes == passes and result.front_pages == pagination.front_pages
-  claim is_true_to_its_pages(result)
+  claim is_true_to_its_pages(result, pagination.one_sided)
   claim is_well_printed(result, pagination.page_height)
   claim every block, setting in settings {
     printing.as_measured(printing.lines_of(result.pages, block)) == setting.lines
@@ -101,7 +101,7 @@ pub fn assemble(
   proof the_pages_follow_the_rules(pages, manuscript.passages, settings, pagination)
   prove if manuscript.first_of_body < settings.size {
     pagination.positions[manuscript.first_of_body][0].page == pagination.front_pages
-      and pagination.front_pages % 2 == 0
+      and numbering.is_right_hand(pagination.front_pages, pagination.one_sided)
       and printing.is_placed(pages, settings, pagination, manuscript.first_of_body, 0)
   }
 
@@ -229,8 +229,8 @@ pub spec fn has_body_from(layout: Layout, first: Int) -> Bool {
 }
 
 // What a layout says about its references and its contents can be seen on its pages.
-pub spec fn is_true_to_its_pages(layout: Layout) -> Bool {
-  printing.are_labeled(layout.pages, layout.front_pages)
+pub spec fn is_true_to_its_pages(layout: Layout, one_sided: Bool) -> Bool {
+  printing.are_labeled(layout.pages, layout.front_pages, one_sided)
     and (every placed in layout.references {
       begins_on(layout, placed.target, placed.sightline.target_page)
         and begins_on(layout, placed.at, placed.sightline.first_page)

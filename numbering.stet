@@ -1,12 +1,13 @@
 // Page numbers as a reader sees them.
 //
 // Everywhere else a page is known by its index, which counts every page from 0, blank or not. The
-// page at index 0 is a right-hand page.
+// page at index 0 is a right-hand page. In a one-sided book they all are, since the backs of its
+// sheets aren't pages.
 
 pub type Side = left | right
 
-pub fn side_of(page: Size) -> Side {
-  if page % 2 == 0 { :right } else { :left }
+pub fn side_of(page: Size, one_sided: Bool) -> Side {
+  if one_sided or page % 2 == 0 { :right } else { :left }
 }
 
 // A page's place in the front matter or in the body. Each of those counts from 1.
@@ -50,6 +51,8 @@ fn roman(n: Int) -> Text {
   thousands = "m".repeat(n / 1000)
   "{thousands}{roman_hundreds[n / 100 % 10]}{roman_tens[n / 10 % 10]}{roman_ones[n % 10]}"
 }
+
+pub spec fn is_right_hand(page: Int, one_sided: Bool) -> Bool { one_sided or page % 2 == 0 }
 
 // The front matter is numbered i, ii, iii, and then the body 1, 2, 3.
 pub spec fn label_for(page: Int, front_pages: Int) -> [u8] {

@@ -16,7 +16,8 @@ test roman {
   4000 => "mmmm"
 }
 
-expect side_of(0) == :right and side_of(1) == :left
+expect side_of(0, one_sided: false) == :right and side_of(1, one_sided: false) == :left
+expect side_of(0, one_sided: true) == :right and side_of(1, one_sided: true) == :right
 
 table numeral_value(numeral: u8) -> Int {
   'i'  => 1

@@ -6,7 +6,7 @@ import ./book { Options, Start }
 import ./chapter { Chapter, fits_every_line, floats, has_line_on }
 import ./galley { Extent }
 import ./manuscript { Link, Manuscript, Mark, Passage }
-import ./numbering
+import ./numbering { is_right_hand }
 import ./paging { Position }
 import ./setting { Setting }
 import ./wording { Sightline }
@@ -17,19 +17,20 @@ pub data Pagination {
   front_pages: Size,
   page_count: Size,
   page_height: Size,
+  one_sided: Bool,
 }
 
 pub fn Pagination.new(manuscript: Manuscript, settings: [Setting], options: Options) -> Pagination {
-  claim result.page_height == options.page_height
+  claim result.page_height == options.page_height and result.one_sided == options.one_sided
   claim fits_every_line(result.positions, settings, options.page_height)
   claim opens_body_at(result, manuscript.first_of_body)
   claim follows_the_rules(result.positions, manuscript.passages, settings, options.page_height)
-  claim turns_pages_as_asked(result.positions, manuscript, result.page_count)
+  claim turns_pages_as_asked(result.positions, manuscript, result.page_count, options.one_sided)
   claim terminates
 
   var positions = List<List<Position>>(), page_count = 0
   while positions.size < settings.size {
-    invariant is_sound(positions, manuscript, settings, page_count, options.page_height)
+    invariant is_sound(positions, manuscript, settings, page_count, options)
     decreases settings.size - positions.size
 
     first = positions.size
@@ -41,8 +42,8 @@ pub fn Pagination.new(manuscript: Manuscript, settings: [Setting], options: Opti
       end += 1
     }
 
-    leaves_blank =
-      start_of(manuscript, first) is :right_page and numbering.side_of(page_count) is :left
+    leaves_blank = start_of(manuscript, first) is :right_page
+      and numbering.side_of(page_count, options.one_sided) is :left
     first_page = if leaves_blank { page_count + 1 } else { page_count }
     placed = Chapter(manuscript.passages[first..end], settings[first..end], options, first_page)
 
@@ -56,7 +57,13 @@ pub fn Pagination.new(manuscript: Manuscript, settings: [Setting], options: Opti
     page_count
   }
 
-  Pagination { positions, front_pages, page_count, page_height: options.page_height }
+  Pagination {
+    positions,
+    front_pages,
+    page_count,
+    page_height: options.page_height,
+    one_sided: options.one_sided,
+  }
 }
 
 // A chapter begins at each block that can't start just anywhere. A figure can't ask for that.
@@ -90,7 +97,7 @@ pub fn Pagination.sightline(self, link: Link, settings: [Setting]) -> Sightline 
 
 // The text that these pages call for.
 pub fn Pagination.text_for(self, link: Link, settings: [Setting]) -> Text {
-  link.reference.text_for(@sightline(link, settings), @front_pages)
+  link.reference.text_for(@sightline(link, settings), @front_pages, @one_sided)
 }
 
 pub spec fn sightline_of(pagination: Pagination, link: Link, settings: [Setting]) -> Sightline {
@@ -124,7 +131,8 @@ pub spec fn opens_body_at(pagination: Pagination, first_of_body: Int) -> Bool {
     every at, position in positions {
       (position.page < pagination.front_pages) == (block < first_of_body)
         and if block == first_of_body and at == 0 {
-          position.page == pagination.front_pages and position.page % 2 == 0
+          position.page == pagination.front_pages
+            and is_right_hand(position.page, pagination.one_sided)
         }
     }
   }
@@ -162,6 +170,7 @@ spec fn turns_pages_as_asked(
   positions: [List<Position>],
   manuscript: Manuscript,
   page_count: Int,
+  one_sided: Bool,
 ) -> Bool {
   opaque
 
@@ -169,7 +178,7 @@ spec fn turns_pages_as_asked(
     start = start_at(manuscript, block)
     start is :anywhere
       or (turns_the_page_at(positions, block)
-        and (start is :new_page or positions[block][0].page % 2 == 0))
+        and (start is :new_page or is_right_hand(positions[block][0].page, one_sided)))
   })
     and every page in 0..page_count {
       has_line_on(positions, page) or any block, own in positions {

@@ -20,7 +20,7 @@ pub fn pages_of(settings: [Setting], pagination: Pagination) -> List<Page> {
 
   spec galleys = settings.map(setting => setting.galley)
 
-  claim are_labeled(result, pagination.front_pages)
+  claim are_labeled(result, pagination.front_pages, pagination.one_sided)
   claim are_legible(result, pagination.page_height)
   claim spell_out(result, galleys)
   claim list_the_foot_last(result, pagination)
@@ -35,7 +35,7 @@ pub fn pages_of(settings: [Setting], pagination: Pagination) -> List<Page> {
 
   var pages = List.filled_by(pagination.page_count, page => Page {
     label: numbering.label_of(page, pagination.front_pages),
-    side: numbering.side_of(page),
+    side: numbering.side_of(page, pagination.one_sided),
     lines: [],
   })
 
@@ -89,10 +89,10 @@ fn print_block(edit pages: [Page], block: Size, setting: Setting, positions: [Po
   }
 }
 
-pub spec fn are_labeled(pages: [Page], front_pages: Size) -> Bool {
+pub spec fn are_labeled(pages: [Page], front_pages: Size, one_sided: Bool) -> Bool {
   every index, page in pages {
     page.label.bytes == numbering.label_for(index, front_pages)
-      and (page.side is :right) == (index % 2 == 0)
+      and (page.side is :right) == numbering.is_right_hand(index, one_sided)
   }
 }
 

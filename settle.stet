@@ -62,8 +62,11 @@ pub fn lay_out<E>(
   measure: fn(Galley) -> List<Line> fails E,
 ) -> Outcome fails Problem | E {
   claim terminates
-  claim if succeeds { is_honest(result) }
-  claim if succeeds { layout.is_true_to_its_pages(layout_of(result)) }
+  claim if succeeds { is_honest(result, options.one_sided) }
+  claim if succeeds {
+    layout.is_true_to_its_pages(layout_of(result), options.one_sided)
+  }
+
   claim if succeeds {
     layout.is_well_printed(layout_of(result), options.page_height)
   }
@@ -238,12 +241,13 @@ fn give_up(
         link.reference,
         sightline_of(pagination, link, settings),
         pagination.front_pages,
+        pagination.one_sided,
       )
   }
 
-  claim is_honest(result)
+  claim is_honest(result, pagination.one_sided)
   claim result is :unsettled(draft, _) and draft.passes == passes
-  claim layout.is_true_to_its_pages(layout_of(result))
+  claim layout.is_true_to_its_pages(layout_of(result), pagination.one_sided)
   claim layout.is_well_printed(layout_of(result), pagination.page_height)
   claim layout.follow_the_rules_of(
     layout_of(result).pages,
@@ -285,7 +289,7 @@ fn give_up(
 
   draft = layout.assemble(manuscript, settings, pagination, passes)
   prove every index, placed in draft.references {
-    is_right(wanted[index], placed, draft.front_pages)
+    is_right(wanted[index], placed, draft.front_pages, pagination.one_sided)
   }
 
   prove every index, placed in draft.references { wrong.has(index) or placed.text == wanted[index] }
@@ -304,7 +308,7 @@ fn give_up(
   }
 
   prove every at, index in wrong {
-    reports(unsettled[at], draft.references[index], draft.front_pages)
+    reports(unsettled[at], draft.references[index], draft.front_pages, pagination.one_sided)
   }
 
   :unsettled(draft, unsettled)
@@ -331,32 +335,37 @@ spec fn layout_of(outcome: Outcome) -> Layout {
 
 // In a settled layout every reference is right. In a draft, some are withheld and listed instead,
 // and nothing else is listed.
-spec fn is_honest(outcome: Outcome) -> Bool {
+spec fn is_honest(outcome: Outcome, one_sided: Bool) -> Bool {
   match outcome {
     :settled(finished) => every placed in finished.references {
-      is_right(placed.text, placed, finished.front_pages)
+      is_right(placed.text, placed, finished.front_pages, one_sided)
     }
     :unsettled(draft, unsettled) => unsettled.size > 0
       and (every placed in draft.references {
-        is_right(placed.text, placed, draft.front_pages)
-          or any each in unsettled { reports(each, placed, draft.front_pages) }
+        is_right(placed.text, placed, draft.front_pages, one_sided)
+          or any each in unsettled { reports(each, placed, draft.front_pages, one_sided) }
       })
       and every each in unsettled {
-        any placed in draft.references { reports(each, placed, draft.front_pages) }
+        any placed in draft.references { reports(each, placed, draft.front_pages, one_sided) }
       }
   }
 }
 
-spec fn is_right(text: Str, placed: PlacedReference, front_pages: Size) -> Bool {
-  text.bytes == wording.right_text(placed.reference, placed.sightline, front_pages)
+spec fn is_right(text: Str, placed: PlacedReference, front_pages: Size, one_sided: Bool) -> Bool {
+  text.bytes == wording.right_text(placed.reference, placed.sightline, front_pages, one_sided)
 }
 
 // The reference was measured with a text that's wrong for these pages, and is question marks now.
-spec fn reports(unsettled: Unsettled, placed: PlacedReference, front_pages: Size) -> Bool {
+spec fn reports(
+  unsettled: Unsettled,
+  placed: PlacedReference,
+  front_pages: Size,
+  one_sided: Bool,
+) -> Bool {
   unsettled.source == placed.source
     and unsettled.piece == placed.at.piece
     and unsettled.target == placed.reference.target
-    and is_right(unsettled.wanted, placed, front_pages)
+    and is_right(unsettled.wanted, placed, front_pages, one_sided)
     and unsettled.measured != unsettled.wanted
     and placed.text.bytes == setting.withheld(unsettled.measured.bytes)
 }

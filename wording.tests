@@ -26,6 +26,20 @@ test seen_from {
   3, 4 => "opposite"
 }
 
+fn seen_one_sided_from(page: Size, target_page: Size) -> Text {
+  map.text_for(Sightline { first_page: page, last_page: page, target_page }, 4, one_sided: true)
+}
+
+test seen_one_sided_from {
+  5, 5 => "here"
+  5, 6 => "on page 3"
+  6, 5 => "a page back"
+  6, 7 => "on page 4"
+  7, 6 => "a page back"
+  0, 1 => "on page ii"
+  3, 4 => "on page 1"
+}
+
 test "a reference that's split between pages gives the number" {
   expect map.text_for(Sightline { first_page: 5, last_page: 6, target_page: 6 }, 4) == "on page 3"
 }

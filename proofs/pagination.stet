@@ -8,7 +8,7 @@ spec fn is_sound(
   manuscript: Manuscript,
   settings: [Setting],
   page_count: Int,
-  page_height: Int,
+  options: Options,
 ) -> Bool {
   opaque
 
@@ -16,9 +16,9 @@ spec fn is_sound(
 
   done = settings[..positions.size]
   ends_before(positions, page_count)
-    and fits_every_line(positions, done, page_height)
-    and follows_the_rules(positions, manuscript.passages, done, page_height)
-    and turns_pages_as_asked(positions, manuscript, page_count)
+    and fits_every_line(positions, done, options.page_height)
+    and follows_the_rules(positions, manuscript.passages, done, options.page_height)
+    and turns_pages_as_asked(positions, manuscript, page_count, options.one_sided)
 }
 
 spec fn ends_before(positions: [List<Position>], page: Int) -> Bool {

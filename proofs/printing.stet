@@ -10,7 +10,7 @@ spec fn have_blocks_before(
   next: Int,
   at_foot: Bool,
 ) -> Bool {
-  are_labeled(pages, pagination.front_pages)
+  are_labeled(pages, pagination.front_pages, pagination.one_sided)
     and are_legible(pages, pagination.page_height)
     and list_the_foot_last(pages, pagination)
     and pagination.positions.size == settings.size
