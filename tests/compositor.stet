@@ -36,7 +36,7 @@ pub fn spots(
   measure: fn(Galley) -> List<Line>,
 ) -> List<Spot> {
   body = galleys.find_where(galley => galley.source is :body(_)) else galleys.size
-  var stone = Stone { page_height: options.page_height }
+  var stone = Stone { page_height: options.page_height, one_sided: options.one_sided }
   for (first, end) in [(0, body), (body, galleys.size)] {
     matter = matter_of(book, options, galleys[..end], first, measure)
     stone.waiting = matter.plates
@@ -53,6 +53,7 @@ pub fn spots(
 // Where the pages are made up. Nothing more goes on a page once it's no longer open.
 type Stone {
   page_height: Size,
+  one_sided: Bool,
   spots: List<Spot> = [],
   page: Int = -1,
   is_open: Bool = false,
@@ -90,7 +91,7 @@ fn Stone.set(edit self, bundle: Bundle) {
 fn Stone.end_chapter(edit self, next: Start) {
   while not @waiting.is_empty() { @turn_page() }
   @close_page()
-  if next is :right_page and @page % 2 == 0 { @page += 1 }
+  if next is :right_page and not @one_sided and @page % 2 == 0 { @page += 1 }
 }
 
 fn Stone.turn_page(edit self) {

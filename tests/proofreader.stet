@@ -8,7 +8,7 @@ type Reading { text: Text = "", page_at: List<Size> = [], pictures: Map<Size, Si
 
 // Returns a note on each reference or contents entry that's wrong. One that's printed as question
 // marks is noted as "withheld".
-pub fn mistakes(pages: [Page]) -> List<Text> {
+pub fn mistakes(pages: [Page], one_sided: Bool = false) -> List<Text> {
   // A figure may interrupt a paragraph, so each block is read to its end before the next.
   var lines = List<(Size, PlacedLine)>()
   for index, page in pages { lines.append(page.lines.map(line => (index, line))) }
@@ -28,7 +28,7 @@ pub fn mistakes(pages: [Page]) -> List<Text> {
   var notes = List<Text>()
   for at, byte in reading.text.bytes {
     (found, expected) = match byte {
-      '(' => reading.reference_at(at, places, pages)
+      '(' => reading.reference_at(at, places, pages, one_sided)
       '\t' => reading.entry_at(at, places, pages)
       else => continue
     }
@@ -58,7 +58,13 @@ fn Reading.places(self) -> Map<Text, Size> {
 fn Reading.place_at(self, at: Size) -> Size { @pictures.get(at) else @page_at[at] }
 
 // Returns what a reference says, and what it should say.
-fn Reading.reference_at(self, at: Size, places: Map<Text, Size>, pages: [Page]) -> (Text, Text) {
+fn Reading.reference_at(
+  self,
+  at: Size,
+  places: Map<Text, Size>,
+  pages: [Page],
+  one_sided: Bool,
+) -> (Text, Text) {
   name = @until(at + 1, ' ')
   start = at + name.size + 2
   found = @until(start, ')')
@@ -71,8 +77,8 @@ fn Reading.reference_at(self, at: Size, places: Map<Text, Size>, pages: [Page]) 
     found,
     match target - here {
       0 if not is_split => "here"
-      1 if not is_split => if is_left { "on the facing page" } else { "overleaf" }
-      -1 if not is_split => if is_left {
+      1 if not is_split and not one_sided => if is_left { "on the facing page" } else { "overleaf" }
+      -1 if not is_split => if is_left or one_sided {
         "on the page before this one"
       } else {
         "on the facing page"
