@@ -8,7 +8,8 @@ import ./galley { Galley, Source, Span }
 import ./manuscript { Heading, Link, Manuscript, Mark, Passage }
 import ./numbering { Side }
 import ./pagination {
-  Pagination, first_page_of, follows_the_rules, last_page_of, opens_body_at, sightline_of,
+  Pagination, fills_every_sheet, first_page_of, follows_the_rules, last_page_of, opens_body_at,
+  sightline_of,
 }
 import ./setting { Setting, are_settings_of, is_galley_of }
 import ./wording { Reference, Sightline }
@@ -49,6 +50,7 @@ pub fn assemble(
   proved require are_settings_of(settings, manuscript.passages)
   proved require fits_every_line(pagination.positions, settings, pagination.page_height)
   proved require opens_body_at(pagination, manuscript.first_of_body)
+  proved require fills_every_sheet(pagination)
   proved require follows_the_rules(
     pagination.positions, manuscript.passages, settings, pagination.page_height,
   )
@@ -56,6 +58,7 @@ pub fn assemble(
   claim result.passes == passes and result.front_pages == pagination.front_pages
   claim is_true_to_its_pages(result, pagination.one_sided)
   claim is_well_printed(result, pagination.page_height)
+  claim if pagination.one_sided { printing.are_all_printed_fronts(result.pages) }
   claim every block, setting in settings {
     printing.as_measured(printing.lines_of(result.pages, block)) == setting.lines
   }

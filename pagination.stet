@@ -26,6 +26,7 @@ pub fn Pagination.new(manuscript: Manuscript, settings: [Setting], options: Opti
   claim opens_body_at(result, manuscript.first_of_body)
   claim follows_the_rules(result.positions, manuscript.passages, settings, options.page_height)
   claim turns_pages_as_asked(result.positions, manuscript, result.page_count, options.one_sided)
+  claim fills_every_sheet(result)
   claim terminates
 
   var positions = List<List<Position>>(), page_count = 0
@@ -164,8 +165,15 @@ pub spec fn turns_the_page_at(positions: [List<Position>], opening: Int) -> Bool
   }
 }
 
-// A block that asks for a new or a right-hand page gets it. A page is only left blank to reach a
-// right-hand one.
+// In a one-sided book, each page has a line.
+pub spec fn fills_every_sheet(pagination: Pagination) -> Bool {
+  if pagination.one_sided {
+    every page in 0..pagination.page_count { has_line_on(pagination.positions, page) }
+  }
+}
+
+// A block that asks for a new or a right-hand page gets it. Only a left-hand page is left blank,
+// and only to reach a right-hand one.
 spec fn turns_pages_as_asked(
   positions: [List<Position>],
   manuscript: Manuscript,
@@ -181,9 +189,10 @@ spec fn turns_pages_as_asked(
         and (start is :new_page or is_right_hand(positions[block][0].page, one_sided)))
   })
     and every page in 0..page_count {
-      has_line_on(positions, page) or any block, own in positions {
-        start_at(manuscript, block) is :right_page and own.first()?.page == page + 1
-      }
+      has_line_on(positions, page)
+        or (not is_right_hand(page, one_sided) and any block, own in positions {
+          start_at(manuscript, block) is :right_page and own.first()?.page == page + 1
+        })
     }
 }
 

@@ -20,6 +20,7 @@ pub fn pages_of(settings: [Setting], pagination: Pagination) -> List<Page> {
 
   spec galleys = settings.map(setting => setting.galley)
 
+  claim result.size == pagination.page_count
   claim are_labeled(result, pagination.front_pages, pagination.one_sided)
   claim are_legible(result, pagination.page_height)
   claim spell_out(result, galleys)
@@ -94,6 +95,12 @@ pub spec fn are_labeled(pages: [Page], front_pages: Size, one_sided: Bool) -> Bo
     page.label.bytes == numbering.label_for(index, front_pages)
       and (page.side is :right) == numbering.is_right_hand(index, one_sided)
   }
+}
+
+pub spec fn are_all_printed_fronts(pages: [Page]) -> Bool {
+  opaque
+
+  every page in pages { page.side is :right and page.lines.size > 0 }
 }
 
 // A block's line is among those of the page that it was given.

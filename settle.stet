@@ -11,7 +11,9 @@ import ./galley
 import ./layout
 import ./manuscript { Manuscript, Passage, are_links_of, piece_at }
 import ./numbering
-import ./pagination { Pagination, follows_the_rules, opens_body_at, sightline_of }
+import ./pagination {
+  Pagination, fills_every_sheet, follows_the_rules, opens_body_at, sightline_of,
+}
 import ./setting { Setting, are_settings_of, has_piece, is_setting_of }
 import ./wording
 import ./wrap as wrapping
@@ -69,6 +71,10 @@ pub fn lay_out<E>(
 
   claim if succeeds {
     layout.is_well_printed(layout_of(result), options.page_height)
+  }
+
+  claim if succeeds and options.one_sided {
+    printing.are_all_printed_fronts(layout_of(result).pages)
   }
 
   claim if succeeds { fidelity.has_every_block(layout_of(result), book) }
@@ -228,6 +234,7 @@ fn give_up(
   )
   proved require are_settings_of(settings, manuscript.passages)
   proved require opens_body_at(pagination, manuscript.first_of_body)
+  proved require fills_every_sheet(pagination)
   proved require fits_every_line(pagination.positions, settings, pagination.page_height)
   proved require follows_the_rules(
     pagination.positions, manuscript.passages, settings, pagination.page_height,
@@ -249,6 +256,7 @@ fn give_up(
   claim result is :unsettled(draft, _) and draft.passes == passes
   claim layout.is_true_to_its_pages(layout_of(result), pagination.one_sided)
   claim layout.is_well_printed(layout_of(result), pagination.page_height)
+  claim if pagination.one_sided { printing.are_all_printed_fronts(layout_of(result).pages) }
   claim layout.follow_the_rules_of(
     layout_of(result).pages,
     manuscript.passages,

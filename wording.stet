@@ -129,3 +129,9 @@ pub proof fn a_relation_leads_to_one_page(
     a == b
   }
 }
+
+// Nor is one sent to the back of a sheet, where nothing is printed.
+pub proof fn no_wording_leads_to_an_empty_back(page: Size, target_page: Size) {
+  claim not is_true(:facing_page, page, target_page, one_sided: true)
+  claim not is_true(:overleaf, page, target_page, one_sided: true)
+}
