@@ -79,7 +79,8 @@ the table alone does, the heading is left behind. Only a table that's itself tal
 split.
 
 `Options` has the `page_height`, the `pass_limit` (50) and the `fewest_lines_at_break` (2), which
-prevents widows and orphans. Heights and widths are whole numbers of any unit.
+prevents widows and orphans. A book is printed on both sides of the paper unless `one_sided` is on.
+Heights and widths are whole numbers of any unit.
 
 **The measuring function** gets a `Galley`, which is a block's `text` with its references filled in,
 its `style`, its `source` and a span of the text for each piece. It returns at least one `Line`,
@@ -135,6 +136,25 @@ On pages of ten lines, that gives:
 - **References follow the figure.** Its targets, listings and references are on the page where it's
   printed. It isn't measured again because it moved.
 
+## Printing on one side
+`Options { page_height: 20, one_sided: true }` lays the same book out for the front of each sheet
+only, as for a thesis or a report. The example at the top then gives:
+```
+i: Contents / Map	3
+1: The map is on page 3.
+2: It's now on page 3.
+3: A map
+```
+- **Every page's `side` is right.** The backs aren't pages, so they aren't listed or numbered.
+- **No page is left blank.** Text that asks for a right-hand page gets the next new one. It still
+  begins a chapter, so figures that are waiting are printed before it.
+- **The body begins straight after the front matter,** and is numbered from 1. `front_pages` may be
+  odd.
+- **No page is facing or overleaf,** since both would be the back of a sheet. A reference skips those
+  alternatives, and takes a later one that's true, such as `:next_page`, or else the number.
+
+Lines and figures are placed on each page by the same rules as in a two-sided book.
+
 ## What you get
 - `:settled(layout)` has the `pages` with their labels and placed lines, the `references` with their
   texts, the `contents`, the page of each of the `targets`, and the `blocks` as they were measured.
@@ -185,10 +205,13 @@ claims at the top of that function.
   for a new or a right-hand page, is on earlier pages than everything from there on.
 - **A figure or a `keep_together` block is on one page,** if it would fit on one.
 - **The numbering is right.** The front matter is on pages labeled i, ii, iii, and the body starts on
-  page 1, which is a right-hand page.
+  page 1, which is a right-hand page. Neither skips a number.
+- **A one-sided book has no blank page.** Each has at least one of your measured lines, and is a
+  right-hand page.
 - **In a settled layout,** each reference is printed as its first alternative that's true in a bound
-  book, or else with the label of its target's page. This one is checked on every call, since it's
-  the test for stopping.
+  book, or else with the label of its target's page. In a one-sided book, that's never the one for
+  the facing page or for overleaf. This one is checked on every call, since it's the test for
+  stopping.
 - **In a draft,** each reference is right in the same way, or else it's listed, and any words that it
   had are printed as question marks. The list isn't empty, and each item has a `measured` text that's
   wrong for the draft's pages and a `wanted` one that's right.
@@ -209,10 +232,10 @@ The proofs don't rule out a panic, and don't say that a book will settle, or how
 
 ## What's only tested
 Generated books have figures, pictures, lines of several heights, and from 0 to 4
-`fewest_lines_at_break`. A proofreader reads them back from their printed lines, and a plain
-compositor works out where each line belongs. Neither shares any logic with the package. Other books
-have wordings with no text, and lines that can end anywhere. These and the example tests cover the
-rest:
+`fewest_lines_at_break`, on one side of the paper or both. A proofreader reads them back from their
+printed lines, and a plain compositor works out where each line belongs. Neither shares any logic
+with the package. Other books have wordings with no text, and lines that can end anywhere. These and
+the example tests cover the rest:
 - That cycles are broken, and that books settle within the default limit. A long enough chain of
   references, each moving the next one's target, could need more passes. One cycle isn't broken, as
   Limits says.
@@ -223,6 +246,8 @@ rest:
 - Where in its chapter a figure goes: when it's reached, whether it's at the foot of that page or
   the top of a later one, and how figures are stacked and spaced. Also that its own `start`,
   `keep_together` and `keep_with_next` are ignored.
+- That a one-sided book's pages hold the same lines as those of a two-sided book with the same
+  words, once its blank pages are taken out.
 - That the lines on the pages, and a draft's `measured` texts, are those of your function's last call
   for each block, and that it's never called for nothing.
 - Which line a target, a listing or an empty wording is on when it's at the same byte as a line with
