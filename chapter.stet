@@ -130,6 +130,7 @@ fn rows_of(passages: [Passage], settings: [Setting], options: Options) -> List<R
 
   var rows = List<Row>(), follows_kept_block = false
   for index, setting in settings {
+    // There's a row for each line of the text so far.
     invariant rows.size == rows_before(passages, settings, index)
       and are_rows_of(rows, passages, settings, index)
 

@@ -179,6 +179,8 @@ fn put_text(
   loop {
     // The next row has room, above any figures at the foot.
     invariant top + rows[placed.size].needed_height() <= foot.top <= page_height
+
+    // It goes at the start, or else below the last row and its own space.
     invariant top
       == if placed.size == first {
         start.top

@@ -297,6 +297,7 @@ proof fn blocks_are_placed_as_their_rows(
       }
     }
   } by {
+    // Each of the two blocks is where its rows or its figure were placed.
     prove is_from(own, placing, figures, passages, settings, block, page_height)
     prove is_from(positions[earlier], placing, figures, passages, settings, earlier, page_height)
     prove if positions[earlier][0].is_at_foot {
