@@ -163,8 +163,8 @@ Lines and figures are placed on each page by the same rules as in a two-sided bo
 - `:unsettled(draft, references)` means that the pass limit came first. It lists each reference that
   was still changing, and the draft has a question mark for each byte of their words. A wording with
   no text leaves no mark, so go by the list.
-- It fails with a `Problem` if a target is missing or named twice, if the measured lines don't cover
-  their text, or if one is taller than a page.
+- It fails with a `Problem` if a target is missing or named twice, if a block's measured lines don't
+  cover its text in order or they split a character, or if a line is taller than a page.
 
 A made-up book of 5,000 pages and 22,000 references settles in 11 passes and under two seconds. With
 one block in ten floating, it takes 14 passes.
@@ -194,39 +194,41 @@ claims at the top of that function.
   listings and targets once, and `references` also has each printed contents entry's number. They
   have nothing else.
 - **References lead to the right page.** Each is linked to the target of its own name, and a contents
-  entry to its own listing. The page that's given for a target or a listing holds the line on which
-  it begins, and a reference's words are on the pages that its wording assumed.
+  entry to its own listing. The page that's given for a target or a listing is the one that has that
+  place in the text. If a space comes next, the word after it may be on the next page. A reference
+  is worded for the pages that its own words are on.
 - **The pages say what the blocks say.** Read in order, each block's lines give its whole text once.
   By their `top` and `height`, each line is below those listed before it on its page, and none runs
-  off the page.
+  off the foot of the page.
 - **The text is in order, and so are the figures.** No figure is printed ahead of the text before
   it.
-- **Figures stay in their chapter.** Everything that comes before the body, or before text that asks
-  for a new or a right-hand page, is on earlier pages than everything from there on.
-- **A figure or a `keep_together` block is on one page,** if it would fit on one.
+- **Figures stay in their chapter,** and so does text. Each chapter ends on an earlier page than the
+  next begins. A chapter begins with the body, and at text that asks for a new or a right-hand page.
+- **A figure or a `keep_together` block is on one page,** if its lines would fit on one.
 - **The numbering is right.** The front matter is on pages labeled i, ii, iii, and the body starts on
   page 1, which is a right-hand page. Neither skips a number.
-- **A one-sided book has no blank page.** Each has at least one of your measured lines, and is a
-  right-hand page.
-- **In a settled layout,** each reference is printed as its first alternative that's true in a bound
-  book, or else with the label of its target's page. In a one-sided book, that's never the one for
-  the facing page or for overleaf. This one is checked on every call, since it's the test for
-  stopping.
-- **In a draft,** each reference is right in the same way, or else it's listed, and any words that it
-  had are printed as question marks. The list isn't empty, and each item has a `measured` text that's
-  wrong for the draft's pages and a `wanted` one that's right.
+- **A one-sided book has no blank page,** in that each has at least one line. But that line may have
+  no text, so **a sheet can still come out empty** if all it has is an empty block, or the room for
+  a wording with no text. Every page is a right-hand one.
+- **In a settled layout, every reference is worded truly.** It's printed as its first alternative
+  that's true, or else with the number of its target's page. No alternative is true of a reference
+  that's split between two pages, and "facing page" and "overleaf" are never true in a one-sided
+  book. This rule is checked on every call, since layout only settles once it holds.
+- **In a draft, every wrong reference is listed,** and any words that it had are printed as question
+  marks. The others are worded truly. The list isn't empty, and each item has a `measured` text
+  that's wrong for the draft's pages and a `wanted` one that's right.
 - **Layout ends,** as long as your measuring function does. It paginates `passes` times, which is
   never more than the limit, and it only gives up on reaching that.
 
-These are proved of one step, and the way that the steps are joined is only tested:
-- Assembling the pages keeps every measured line and picture, with its height.
-- Lines that are marked as kept together are split only by a page that's full and has nothing else
-  on it, or just before a `keep_together` block that couldn't share a page with the lines kept above
-  it.
+Each of these is proved of one step inside `lay_out`. That it holds from your book to the finished
+pages is only tested.
+- Every line and picture that you measured is on a page, with its height.
+- Lines that are kept together are split in just two places: where they've filled a page by
+  themselves, or before a `keep_together` block that couldn't share any page with the kept lines
+  above it.
 - Text that asks for a right-hand page begins on one, and a page is left blank only to reach one.
-- The checks on names and on measured lines refuse just what's described under `Problem` above.
-- After the first pass, the step that measures a block runs only when one of the references that the
-  block was given has just changed.
+- Names and measured lines are refused for just the faults that "What you get" lists.
+- After the first pass, a block is measured again only when one of its references has just changed.
 
 The proofs don't rule out a panic, and don't say that a book will settle, or how wide a line is.
 
