@@ -1,5 +1,103 @@
 # Reviews
 
+## 2027-01-09, of e16d580
+Two bugs, and each is a cycle that's never broken. Both end in a draft that says it's one, so neither
+prints a wrong number. Nothing panicked, and nothing was slow. The code hasn't changed since the
+review below, so its bug and its questions are still open.
+
+**Tried,** from a separate package, mostly with measuring functions that the last review didn't use:
+- Lines whose height depends on their letters (bug 1).
+- 20 million books of two or three blocks, with lines that can end anywhere, in which no reference
+  cites its own block. All but 29 settled (bug 2).
+- A breaker that hyphenates and finds the best fit for a whole paragraph. All 3,000 books settled,
+  within 8 passes.
+- A measuring function that fails at each of its calls in turn, and one that itself calls `lay_out`.
+- 10,000 books with figures and pictures, at every pass limit up to one more than they need, and with
+  every height multiplied by 1,200. Each was a draft just when the limit was too low, and the unit
+  changed nothing.
+- 10,000 two-sided books, some of them drafts, against affba92, from before `one_sided`. Their pages,
+  references, contents and targets were the same.
+- Two contents lists, titles that repeat or match a target's name, accents in a draft, and a book of
+  5,000 pages in a development build (two seconds).
+
+### Bug 1: a cycle is never broken if the wording changes its line's height
+**Input.** `page_height` is 25. A line is 12 tall, or 14 if a letter goes below the baseline. The
+breaks are `settle.wrap`'s, so room is treated just as README.md asks.
+```stet
+fn measure(galley: Galley) -> List<Line> {
+  var lines = settle.wrap(galley, 40, 12, text => text.char_count()), start = 0
+  for edit line in lines {
+    if galley.text[start..line.end].bytes.any(byte => "gjpqy".has(byte)) { line.height = 14 }
+    start = line.end
+  }
+
+  lines
+}
+
+see = Reference {
+  target: "chart",
+  before: "on page ",
+  alternatives: [Wording { when: :overleaf, text: "overleaf" }],
+}
+
+book = Book {
+  body: [
+    Block { pieces: [:text("See the chart "), :reference(see)] },
+    Block { pieces: [:target("chart"), :text("Chart")] },
+  ],
+}
+```
+**Right answer.** It settles, say with "See the chart overleaf" on page 1 and the chart on page 2.
+SPEC.md says "breaking any oscillation", and rule 4 of NOTES.md says that a reference which keeps
+moving its own target settles, with one exception that isn't this. README.md lets each line have its
+own height, asks only that room be as *wide* as its widest text, and has no such case under Limits.
+
+**What it did.** It gave a draft with "See the chart ????????", after 50 passes or 10,000. The
+reference has room, and goes on swinging between "overleaf" and "on page 1".
+
+With such a function it isn't rare. Of 300 books from tests/books.stet, each of about 200 pages that
+are 550 tall and 60 wide, 110 were drafts after 200 passes. Only their references have those letters,
+so real prose would give fewer. With taller digits instead, as from a second font, 7 were drafts. All
+of them settled once the function also made the room as *tall* as its tallest text.
+
+### Bug 2: two references on different pages can keep each other cycling
+This is very rare, and is a wider form of the cycle under README.md's Limits.
+
+**Input.** The measuring function is that of tests/unspaced.stet, whose lines are 12 wide and can end
+anywhere. The options are `page_height: 2` and `fewest_lines_at_break: 1`. Here `see(name, when)` is a
+reference to that name, with `before: "on page "` and one alternative for `when`, whose text is "".
+The body's three blocks have these pieces:
+```stet
+[:text("xxxxxxxxxx"), see("b", :overleaf), :text("xxxx")]
+[:text("xxx"), :target("a"), see("b", :next_page), :text("AAAA")]
+[:text("xxx"), :target("b"), see("a", :previous_page), :text("BBBBBBBBBBB")]
+```
+**Right answer.** It settles. Rule 4's one exception is a reference that's beside such a target *and
+cites that target*, and README.md says the same. Here each one cites a target in another block.
+
+**What it did.** It gave a draft that lists all three references, after 50 passes or 10,000.
+
+### For the owner to decide
+Each of these is allowed by README.md or NOTES.md, or isn't mentioned there, and could hurt a user.
+Lines are 1 tall and pages 10, unless it says otherwise.
+1. **Should a block with only a target name the next block?** Take one line of text, then a block
+   with only a target and `keep_with_next`, and then a chapter that asks for a right-hand page. The
+   book settles and cites page 1, though the chapter is on page 3. Before a figure of nine lines, it
+   cites page 1 for a figure on page 2. Imported text often has its anchors there. README.md says
+   that a target names "where the next piece begins", and only NOTES.md covers the end of a block.
+2. **Should `fewest_lines_at_break` hold beneath a figure, and in a tall kept block?** It's 2 here.
+   Take two lines, a figure of nine, and a paragraph of 14. Page 2 has the figure and just the
+   paragraph's ninth line. And a `keep_together` block of 11 lines leaves its last line alone on
+   page 2. README.md says that the option "prevents widows and orphans".
+3. **Should the first guess be able to get a book refused?** Each reference is first measured with
+   the number "00", which README.md doesn't mention. Take a table row that's measured as one line, as
+   tall as its text when that's wrapped at 20, on pages 1 tall. It has a target, "Row one of it, "
+   and a reference to that target, which reads "here" or "on page N". It fails with
+   `:taller_than_page`, though "Row one of it, here" is true and fits.
+4. **Should two contents lists be told apart?** With a brief list and a full one, an entry has the
+   same `source` and `style` in both. So a measuring function isn't told which list it's setting, and
+   a draft lists "entry 0 of the contents" twice.
+
 ## 2027-01-09, of ab74bd7
 One bug, and it's rare. Nothing panicked, and nothing was slow.
 
