@@ -86,6 +86,27 @@ pub spec fn block_at(book: Book, source: Source) -> Block? {
   }
 }
 
+// An anchor has only targets and listings, and is kept with a figure, the start of a chapter or
+// another anchor. `at` is a position in `order`, which is the book's running order.
+pub spec fn is_anchor(book: Book, order: [Source], at: Int) -> Bool {
+  if not (0 <= at < order.size - 1) { return false }
+
+  block = block_at(book, order[at]) else return false
+  next = block_at(book, order[at + 1]) else return false
+  begins_chapter = opens_a_chapter(next) or order[at + 1] == :body(0)
+
+  (every piece in block.pieces { piece is :target(_) | :listing(_) })
+    and block.keep_with_next
+    and not block.floats
+    and block.contents_depth is none
+    and (next.floats or begins_chapter or is_anchor(book, order, at + 1))
+}
+
+// The first block from this one on that isn't an anchor.
+pub spec fn past_anchors(book: Book, order: [Source], at: Int) -> Int {
+  if at < order.size and is_anchor(book, order, at) { past_anchors(book, order, at + 1) } else { at }
+}
+
 pub spec fn listings_of(book: Book) -> [Listing] {
   listings_among(book.front) + listings_among(book.body)
 }

@@ -2,7 +2,7 @@
 
 part proofs/fidelity
 
-import ./book { Book, Listing, Piece, block_at, listings_of, opens_a_chapter, running_order }
+import ./book { Book, Listing, Piece, block_at, is_anchor, listings_of, opens_a_chapter, past_anchors, running_order }
 import ./galley { Galley, is_made_of_spans, reads }
 import ./layout {
   Layout, PlacedReference, begins_on, follow_the_rules_of, has_body_from, has_marks_of,
@@ -12,7 +12,7 @@ import ./manuscript {
   Manuscript, Mark, are_headings_of, are_links_of, are_passages_of, are_targets_of,
   is_first_of_body, piece_at, precedes,
 }
-import ./printing { is_printed_before, is_whole_if_it_fits, turn_before }
+import ./printing { first_appears_on, is_printed_before, is_whole_if_it_fits, turn_before }
 import ./setting { is_galley_of }
 import ./wording
 
@@ -81,13 +81,24 @@ spec fn is_figure(galley: Galley, book: Book) -> Bool {
   block_at(book, galley.source)?.floats == true
 }
 
+// The page to which a target or a listing should send a reader. An anchor's is where its chapter or
+// figure begins.
+spec fn leads_to(layout: Layout, book: Book, mark: Mark, page: Size) -> Bool {
+  order = running_order(book)
+  if is_anchor(book, order, mark.block) {
+    first_appears_on(layout.pages, past_anchors(book, order, mark.block), page)
+  } else {
+    begins_on(layout, mark, page)
+  }
+}
+
 // `targets` has the name of each of the book's targets and no other, with the page that it's on.
 pub spec fn has_every_target(layout: Layout, book: Book) -> Bool {
   opaque
 
   (every mark: Mark {
     if written_at(layout, book, mark) is some(:target(name)) {
-      layout.targets.get(name) is some(page) and begins_on(layout, mark, page)
+      layout.targets.get(name) is some(page) and leads_to(layout, book, mark, page)
     }
   })
     and every name, _ in layout.targets {
@@ -104,6 +115,7 @@ pub spec fn has_every_listing(layout: Layout, book: Book) -> Bool {
       listing = Listing { title: entry.title, level: entry.level }
       listing == listings_of(book)[index]
         and written_at(layout, book, entry.at) == :listing(listing)
+        and leads_to(layout, book, entry.at, entry.page)
         and (index == 0 or precedes(layout.contents[index - 1].at, entry.at))
     })
     and every mark: Mark {

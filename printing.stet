@@ -230,6 +230,15 @@ pub spec fn is_whole_if_it_fits(pages: [Page], block: Int, page_height: Int) -> 
     }
 }
 
+// This is the first page that has any of a block's lines.
+pub spec fn first_appears_on(pages: [Page], block: Int, page: Int) -> Bool {
+  opaque
+
+  0 <= page < pages.size
+    and has_block(pages[page], block)
+    and every earlier in 0..page { not has_block(pages[earlier], block) }
+}
+
 spec fn has_block(page: Page, block: Int) -> Bool {
   any line in page.lines { line.block == block }
 }

@@ -75,6 +75,30 @@ pub fn with_figures(seed: Int, take book: Book, share: F64) -> Book {
   book
 }
 
+// Moves the target or the listing that begins each figure and chapter to an anchor before it, as in
+// imported text. Some are followed by a second anchor.
+pub fn with_anchors(book: Book) -> Book {
+  var anchored = Book {}
+  for at, block in book.front + book.body {
+    var blocks: List<Block> = [block]
+    is_opening = block.floats or block.start is not :anywhere or at == book.front.size
+    if is_opening and block.pieces[0] is :target(_) | :listing(_) {
+      if at % 3 == 0 { blocks.insert(0, anchor(:target("spare {at}"))) }
+      moved = blocks[blocks.size - 1].pieces.remove(0)
+      blocks.insert(0, anchor(moved))
+    }
+
+    // The anchors of the body's first block end the front matter.
+    if at == book.front.size { anchored.body = blocks.split_off(blocks.size - 1) }
+    edit matter = if at <= book.front.size { anchored.front } else { anchored.body }
+    matter.append(blocks)
+  }
+
+  anchored
+}
+
+fn anchor(take piece: Piece) -> Block { Block { pieces: [piece], keep_with_next: true } }
+
 // The letters aren't all as wide as each other, and a line has room for about `columns` of them.
 pub fn measure(galley: Galley, columns: Size) -> List<Line> {
   settle.wrap(

@@ -54,3 +54,16 @@ test "a block is only measured again with a new text, however its figures move" 
     measure(galley)
   })
 }
+
+test "with anchors, a proofreader finds nothing wrong, and a compositor places the same lines" {
+  Sample { book, options } = sample(each(0..300))
+  made = Sample {
+    book: books.with_anchors(book),
+    options: Options { ..options, one_sided: each(false, true) },
+  }
+
+  layout = made.settled()
+  expect proofreader.mistakes(layout.pages, made.options.one_sided) == []
+  expect compositor.spots_in(layout)
+    == compositor.spots(made.book, made.options, layout.blocks, measure)
+}
