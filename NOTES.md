@@ -7,7 +7,8 @@ None.
 A *figure* is a block that `floats`, and any other block is *text*.
 
 1. In a settled book, every reference and contents entry names the page that its target is on. One
-   to or from a figure is true of where that figure is printed.
+   to or from a figure is true of where that figure is printed. The targets and listings of an
+   *anchor*, which README.md defines, are on the page where its chapter or figure begins.
 2. Wording such as "on the facing page" is never printed where it's false. That covers a draft,
    which masks each reference that's still wrong.
 3. Layout stops within the pass limit, and lists every reference that hasn't settled.
@@ -44,7 +45,10 @@ A *figure* is a block that `floats`, and any other block is *text*.
 - A draft keeps the lines of the last pass. It has one question mark for each byte of a listed
   reference's words, and none for a wording with no text. Its list is what counts.
 - A reference that's split between two pages gives the number, since no wording is true from both.
-- A target at the very end of a block is on that block's last line.
+- A target at the very end of a block is on that block's last line, unless the block is an anchor.
+- A block with no pieces at all can be an anchor, but one with an empty `:text` can't.
+- The start of the body is the start of a chapter, so an anchor at the end of the front matter leads
+  to page 1.
 - A target straight before a wording with no text, at the end of a page, goes with what's printed
   next, even if that wording has room.
 - A target or a listing at the same byte as a picture comes before it, so it's on the picture's page.

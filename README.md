@@ -74,6 +74,11 @@ An alternative can be for the `:same_page`, the `:facing_page`, `:overleaf`, the
 `contents_depth` is followed by the contents down to that level. Each entry is a block with its
 title, a tab and its number, in the style "contents 1", "contents 2" and so on.
 
+Imported text often has a target in a block of its own. A block is an *anchor* if it has only targets
+and listings, has `keep_with_next`, neither floats nor asks for contents, and comes straight before a
+figure, the start of a chapter or another anchor. **Its targets and listings are on the page where
+the next block that isn't an anchor begins.** Its own empty line is placed like any other.
+
 `keep_with_next` gives way to `keep_together`. If a heading and its table don't fit on one page, but
 the table alone does, the heading is left behind. Only a table that's itself taller than a page is
 split.
@@ -170,6 +175,9 @@ A made-up book of 5,000 pages and 22,000 references settles in 11 passes and und
 one block in ten floating, it takes 14 passes.
 
 ## Limits
+- **A block with no text keeps its targets, unless it's an anchor,** since it may be a picture. So
+  without `keep_with_next`, a target in a block of its own is cited on that block's page, which may
+  be before its chapter or figure. The same goes for one that a `keep_together` block leaves behind.
 - **A settled book with narrow columns can have a line that sticks out, with no warning.** Once a
   reference has room, the words in which its texts differ stay one word, even if they're wider than a
   line or hold a newline. In a column of 16 characters, "on the facing page" sticks out if it has
@@ -183,6 +191,7 @@ one block in ten floating, it takes 14 passes.
   of a page, goes with what's printed next, so that it's cited on the right page. The wording's room
   then doesn't hold it still, and a reference beside it that cites it may never settle. That takes a
   line breaker of your own, since `settle.wrap` never breaks there.
+- **A target before a space stays with that space,** so the word after it may be on the next page.
 - **An indent can leave a blank line.** In `settle.wrap`, one that doesn't fit on a line with its
   first word keeps a line to itself.
 
@@ -195,8 +204,8 @@ claims at the top of that function.
   have nothing else.
 - **References lead to the right page.** Each is linked to the target of its own name, and a contents
   entry to its own listing. The page that's given for a target or a listing is the one that has that
-  place in the text. If a space comes next, the word after it may be on the next page. A reference
-  is worded for the pages that its own words are on.
+  place in the text. For one in an anchor, it's the first page of the next block that isn't an
+  anchor. A reference is worded for the pages that its own words are on.
 - **The pages say what the blocks say.** Read in order, each block's lines give its whole text once.
   By their `top` and `height`, each line is below those listed before it on its page, and none runs
   off the foot of the page.
@@ -233,7 +242,7 @@ pages is only tested.
 The proofs don't rule out a panic, and don't say that a book will settle, or how wide a line is.
 
 ## What's only tested
-Generated books have figures, pictures, lines of several heights, and from 0 to 4
+Generated books have figures, anchors, pictures, lines of several heights, and from 0 to 4
 `fewest_lines_at_break`, on one side of the paper or both. A proofreader reads them back from their
 printed lines, and a plain compositor works out where each line belongs. Neither shares any logic
 with the package. Other books have wordings with no text, and lines that can end anywhere. These and

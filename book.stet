@@ -9,7 +9,8 @@ pub type Level = Int where it >= 1
 pub data Listing { title: Text, level: Level = 1 }
 
 // A target gives a name to the place where the next piece begins, and a listing puts that place in
-// the contents. Neither prints anything there.
+// the contents. Neither prints anything there. A block that has nothing else, and is kept with a
+// figure or the start of a chapter, is an anchor. Its targets and listings are where that begins.
 pub type Piece = text(Text) | target(Text) | listing(Listing) | reference(Reference)
 
 pub type Start = anywhere | new_page | right_page
@@ -104,7 +105,11 @@ pub spec fn is_anchor(book: Book, order: [Source], at: Int) -> Bool {
 
 // The first block from this one on that isn't an anchor.
 pub spec fn past_anchors(book: Book, order: [Source], at: Int) -> Int {
-  if at < order.size and is_anchor(book, order, at) { past_anchors(book, order, at + 1) } else { at }
+  if at < order.size and is_anchor(book, order, at) {
+    past_anchors(book, order, at + 1)
+  } else {
+    at
+  }
 }
 
 pub spec fn listings_of(book: Book) -> [Listing] {

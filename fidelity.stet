@@ -2,14 +2,17 @@
 
 part proofs/fidelity
 
-import ./book { Book, Listing, Piece, block_at, is_anchor, listings_of, opens_a_chapter, past_anchors, running_order }
+import ./book {
+  Book, Listing, Piece, block_at, is_anchor, listings_of, opens_a_chapter, past_anchors,
+  running_order,
+}
 import ./galley { Galley, is_made_of_spans, reads }
 import ./layout {
   Layout, PlacedReference, begins_on, follow_the_rules_of, has_body_from, has_marks_of,
   has_passages_of,
 }
 import ./manuscript {
-  Manuscript, Mark, are_headings_of, are_links_of, are_passages_of, are_targets_of,
+  Manuscript, Mark, are_headings_of, are_leads_of, are_links_of, are_passages_of, are_targets_of,
   is_first_of_body, piece_at, precedes,
 }
 import ./printing { first_appears_on, is_printed_before, is_whole_if_it_fits, turn_before }

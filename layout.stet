@@ -5,11 +5,11 @@ part proofs/layout
 import ./book { Level, opens_a_chapter }
 import ./chapter { fits_every_line, floats }
 import ./galley { Galley, Source, Span }
-import ./manuscript { Heading, Link, Manuscript, Mark, Passage }
+import ./manuscript { Link, Manuscript, Mark, Passage }
 import ./numbering { Side }
 import ./pagination {
-  Pagination, fills_every_sheet, first_page_of, follows_the_rules, last_page_of, opens_body_at,
-  sightline_of,
+  Pagination, can_cite, cited_page_of, fills_every_sheet, first_page_of, follows_the_rules,
+  last_page_of, opens_body_at, sightline_of,
 }
 import ./setting { Setting, are_settings_of, is_galley_of }
 import ./wording { Reference, Sightline }
@@ -25,7 +25,7 @@ pub data PlacedReference {
   sightline: Sightline,
 }
 
-// The listing at `at` is on the page at index `page`, whose label is `label`.
+// The listing at `at` leads to the page at index `page`, whose label is `label`.
 pub data Entry { title: Text, level: Level, at: Mark, page: Size, label: Text }
 
 // Each page has its lines from top to bottom. The other lists are in the book's order, wherever its
@@ -50,6 +50,7 @@ pub fn assemble(
   proved require are_settings_of(settings, manuscript.passages)
   proved require fits_every_line(pagination.positions, settings, pagination.page_height)
   proved require opens_body_at(pagination, manuscript.first_of_body)
+  proved require pagination.leads_to == manuscript.leads_to
   proved require fills_every_sheet(pagination)
   proved require follows_the_rules(
     pagination.positions, manuscript.passages, settings, pagination.page_height,
@@ -88,7 +89,7 @@ pub fn assemble(
   })
 
   contents = manuscript.headings.map(heading => {
-    page = pagination.page_of(heading.at, settings)
+    page = pagination.page_to_cite(heading.at, settings)
     label = numbering.label_of(page, pagination.front_pages)
     Entry {
       title: heading.listing.title,
@@ -118,11 +119,22 @@ pub fn assemble(
     passes,
   }
 
+  // An anchor's targets are cited where a block begins.
+  prove every block in 0..settings.size {
+    printing.first_appears_on(assembled.pages, block, pagination.positions[block][0].page)
+  }
+
   // Every piece can be found on its pages, so that goes for references, listings and targets.
   prove every mark: Mark {
     if setting.has_piece(settings, mark) {
       begins_on(assembled, mark, first_page_of(pagination, mark, settings))
         and ends_on(assembled, mark, last_page_of(pagination, mark, settings))
+    }
+  }
+
+  prove every mark: Mark {
+    if can_cite(pagination, mark, settings) {
+      is_cited_on(assembled, manuscript.leads_to, mark, cited_page_of(pagination, mark, settings))
     }
   }
 
@@ -136,12 +148,12 @@ fn pages_of_targets(
 ) -> Map<Text, Size> {
   claim every name, _ in result { targets.has(name) }
   claim every name, mark in targets {
-    setting.has_piece(settings, mark)
-      and result.get(name) == first_page_of(pagination, mark, settings)
+    can_cite(pagination, mark, settings)
+      and result.get(name) == cited_page_of(pagination, mark, settings)
   }
 
   var pages = Map<Text, Size>()
-  for name, mark in targets { pages[name] = pagination.page_of(mark, settings) }
+  for name, mark in targets { pages[name] = pagination.page_to_cite(mark, settings) }
   pages
 }
 
@@ -186,23 +198,33 @@ pub spec fn has_passages_of(layout: Layout, manuscript: Manuscript) -> Bool {
 pub spec fn has_marks_of(layout: Layout, manuscript: Manuscript) -> Bool {
   opaque
 
-  has_targets(layout, manuscript.targets)
-    and has_headings(layout, manuscript.headings)
+  has_targets(layout, manuscript)
+    and has_headings(layout, manuscript)
     and has_links_of(layout, manuscript)
 }
 
-spec fn has_targets(layout: Layout, targets: Map<Text, Mark>) -> Bool {
+spec fn has_targets(layout: Layout, manuscript: Manuscript) -> Bool {
+  targets = manuscript.targets
   (every name, _ in layout.targets { targets.has(name) }) and every name, mark in targets {
-    layout.targets.get(name) is some(page) and begins_on(layout, mark, page)
+    layout.targets.get(name) is some(page) and is_cited_on(layout, manuscript.leads_to, mark, page)
   }
 }
 
-spec fn has_headings(layout: Layout, headings: [Heading]) -> Bool {
+pub spec fn is_cited_on(layout: Layout, leads_to: [Size?], mark: Mark, page: Size) -> Bool {
+  mark.block < leads_to.size and match leads_to[mark.block] {
+    some(block) => printing.first_appears_on(layout.pages, block, page)
+    none => begins_on(layout, mark, page)
+  }
+}
+
+spec fn has_headings(layout: Layout, manuscript: Manuscript) -> Bool {
+  headings = manuscript.headings
   layout.contents.size == headings.size and every index, entry in layout.contents {
     heading = headings[index]
     entry.at == heading.at
       and entry.title == heading.listing.title
       and entry.level == heading.listing.level
+      and is_cited_on(layout, manuscript.leads_to, entry.at, entry.page)
   }
 }
 
@@ -231,17 +253,17 @@ pub spec fn has_body_from(layout: Layout, first: Int) -> Bool {
     }
 }
 
-// What a layout says about its references and its contents can be seen on its pages.
+// What a layout says about its references and its contents can be seen on its pages. Which page a
+// target or a listing leads to depends on the book, so that's left to `fidelity`.
 pub spec fn is_true_to_its_pages(layout: Layout, one_sided: Bool) -> Bool {
   printing.are_labeled(layout.pages, layout.front_pages, one_sided)
     and (every placed in layout.references {
-      begins_on(layout, placed.target, placed.sightline.target_page)
-        and begins_on(layout, placed.at, placed.sightline.first_page)
+      begins_on(layout, placed.at, placed.sightline.first_page)
         and ends_on(layout, placed.at, placed.sightline.last_page)
         and galley.reads(layout.blocks[placed.at.block], placed.at.piece, placed.text.bytes)
     })
     and every entry in layout.contents {
-      begins_on(layout, entry.at, entry.page) and entry.label == layout.pages[entry.page].label
+      entry.page < layout.pages.size and entry.label == layout.pages[entry.page].label
     }
 }
 

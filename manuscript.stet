@@ -3,7 +3,7 @@
 
 import ./book {
   Block, Book, Listing, Piece, Problem, block_at, body_order, entries_after, front_order, listed_by,
-  listings_among, listings_of, running_order,
+  listings_among, listings_of, opens_a_chapter, running_order,
 }
 import ./galley { Source }
 import ./wording { Reference }
@@ -18,9 +18,11 @@ pub data Heading { listing: Listing, at: Mark }
 // The block's own links are those from `first_link` up to `end_link`.
 pub data Passage { source: Source, block: Block, first_link: Size = 0, end_link: Size = 0 }
 
+// `leads_to` has an item for each block. An anchor's is the next block that isn't one.
 pub data Manuscript {
   passages: List<Passage>,
   first_of_body: Size,
+  leads_to: List<Size?>,
   targets: Map<Text, Mark>,
   headings: List<Heading>,
   links: List<Link>,
@@ -29,6 +31,10 @@ pub data Manuscript {
 pub fn Manuscript.new(book: Book) -> Manuscript fails Problem {
   claim if succeeds { are_passages_of(result.passages, book) }
   claim if succeeds { is_first_of_body(result.first_of_body, result.passages) }
+  claim if succeeds {
+    are_leads_of(result.leads_to, result.passages, result.first_of_body)
+  }
+
   claim if succeeds {
     result.headings.map(heading => heading.listing) == listings_of(book)
   }
@@ -67,7 +73,34 @@ pub fn Manuscript.new(book: Book) -> Manuscript fails Problem {
   targets = targets_in(passages)
   headings = headings_in(passages)
   links = link_references(edit passages, targets, headings)
-  Manuscript { passages, first_of_body, targets, headings, links }
+  leads_to = follow_anchors(passages, first_of_body)
+  Manuscript { passages, first_of_body, leads_to, targets, headings, links }
+}
+
+// Whether a block is an anchor depends on the one after it, so this works from the end.
+fn follow_anchors(passages: [Passage], first_of_body: Size) -> List<Size?> {
+  claim are_leads_of(result, passages, first_of_body)
+
+  var leads_to = List<Size?>.filled(passages.size, none)
+  for next in reverse 1..passages.size {
+    if not could_be_anchor(passages[next - 1].block) { continue }
+
+    block = passages[next].block
+    if leads_to[next] is some(further) {
+      leads_to[next - 1] = further
+    } else if block.floats or block.start is not :anywhere or next == first_of_body {
+      leads_to[next - 1] = next
+    }
+  }
+
+  leads_to
+}
+
+fn could_be_anchor(block: Block) -> Bool {
+  block.keep_with_next
+    and not block.floats
+    and block.contents_depth is none
+    and block.pieces.all(piece => piece is :target(_) | :listing(_))
 }
 
 fn listings_in(blocks: [Block]) -> List<Listing> {
@@ -284,6 +317,25 @@ pub spec fn is_first_of_body(first: Int, passages: [Passage]) -> Bool {
   }
 }
 
+// A block that could be an anchor leads where the next one does, or else to that one if it's a
+// figure or begins a chapter.
+pub spec fn are_leads_of(leads_to: [Size?], passages: [Passage], first_of_body: Int) -> Bool {
+  leads_to.size == passages.size and every at, lead in leads_to {
+    next = at + 1
+    if next == passages.size or not could_be_anchor(passages[at].block) {
+      lead is none
+    } else if leads_to[next] is some(further) {
+      lead == further
+    } else if passages[next].block.floats
+        or opens_a_chapter(passages[next].block)
+        or next == first_of_body {
+      lead is some(block) and block == next
+    } else {
+      lead is none
+    }
+  }
+}
+
 pub spec fn sources_of(passages: [Passage]) -> [Source] { passages.map(passage => passage.source) }
 
 spec fn listed_in(passages: [Passage]) -> [Listing] {
@@ -294,7 +346,8 @@ spec fn comes_from(passage: Passage, book: Book) -> Bool {
   block_at(book, passage.source) == passage.block or is_entry(passage, listings_of(book))
 }
 
-// A contents entry is its listing's title, a tab and a bare page number. It's never a figure.
+// A contents entry is its listing's title, a tab and a bare page number. It's never a figure, and
+// never begins a chapter.
 spec fn is_entry(passage: Passage, listings: [Listing]) -> Bool {
   passage.source is :contents(at)
     and at < listings.size
@@ -302,4 +355,5 @@ spec fn is_entry(passage: Passage, listings: [Listing]) -> Bool {
     and words == listings[at].title + "\t"
     and wording.is_bare_number(reference)
     and not passage.block.floats
+    and passage.block.start is :anywhere
 }

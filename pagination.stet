@@ -11,9 +11,11 @@ import ./paging { Position }
 import ./setting { Setting }
 import ./wording { Sightline }
 
-// `positions` has a list for each block, with the position of each of its lines.
+// `positions` has a list for each block, with the position of each of its lines. `leads_to` is the
+// manuscript's.
 pub data Pagination {
   positions: List<List<Position>>,
+  leads_to: List<Size?>,
   front_pages: Size,
   page_count: Size,
   page_height: Size,
@@ -22,6 +24,7 @@ pub data Pagination {
 
 pub fn Pagination.new(manuscript: Manuscript, settings: [Setting], options: Options) -> Pagination {
   claim result.page_height == options.page_height and result.one_sided == options.one_sided
+  claim result.leads_to == manuscript.leads_to
   claim fits_every_line(result.positions, settings, options.page_height)
   claim opens_body_at(result, manuscript.first_of_body)
   claim follows_the_rules(result.positions, manuscript.passages, settings, options.page_height)
@@ -60,6 +63,7 @@ pub fn Pagination.new(manuscript: Manuscript, settings: [Setting], options: Opti
 
   Pagination {
     positions,
+    leads_to: manuscript.leads_to,
     front_pages,
     page_count,
     page_height: options.page_height,
@@ -78,10 +82,21 @@ fn start_of(manuscript: Manuscript, index: Size) -> Start {
 }
 
 // The page on which a piece begins.
-pub fn Pagination.page_of(self, mark: Mark, settings: [Setting]) -> Size {
+fn Pagination.page_of(self, mark: Mark, settings: [Setting]) -> Size {
   claim result == first_page_of(self, mark, settings)
 
   @positions[mark.block][settings[mark.block].extents[mark.piece].first].page
+}
+
+// The page that's given for a target or a listing.
+pub fn Pagination.page_to_cite(self, mark: Mark, settings: [Setting]) -> Size {
+  claim can_cite(self, mark, settings) and result == cited_page_of(self, mark, settings)
+
+  if @leads_to[mark.block] is some(block) {
+    @positions[block][0].page
+  } else {
+    @page_of(mark, settings)
+  }
 }
 
 pub fn Pagination.sightline(self, link: Link, settings: [Setting]) -> Sightline {
@@ -92,7 +107,7 @@ pub fn Pagination.sightline(self, link: Link, settings: [Setting]) -> Sightline 
   Sightline {
     first_page: @page_of(link.at, settings),
     last_page: @positions[link.at.block][last_line].page,
-    target_page: @page_of(link.target, settings),
+    target_page: @page_to_cite(link.target, settings),
   }
 }
 
@@ -105,8 +120,23 @@ pub spec fn sightline_of(pagination: Pagination, link: Link, settings: [Setting]
   Sightline {
     first_page: first_page_of(pagination, link.at, settings),
     last_page: last_page_of(pagination, link.at, settings),
-    target_page: first_page_of(pagination, link.target, settings),
+    target_page: cited_page_of(pagination, link.target, settings),
   }
+}
+
+pub spec fn can_cite(pagination: Pagination, mark: Mark, settings: [Setting]) -> Bool {
+  mark.block < pagination.leads_to.size and match pagination.leads_to[mark.block] {
+    some(block) => block < pagination.positions.size
+    none => setting.has_piece(settings, mark)
+  }
+}
+
+pub spec fn cited_page_of(pagination: Pagination, mark: Mark, settings: [Setting]) -> Size {
+  if mark.block < pagination.leads_to.size and pagination.leads_to[mark.block] is some(block) {
+    return page_of_line(pagination, block, 0)
+  }
+
+  first_page_of(pagination, mark, settings)
 }
 
 pub spec fn first_page_of(pagination: Pagination, mark: Mark, settings: [Setting]) -> Size {

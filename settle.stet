@@ -234,6 +234,7 @@ fn give_up(
   )
   proved require are_settings_of(settings, manuscript.passages)
   proved require opens_body_at(pagination, manuscript.first_of_body)
+  proved require pagination.leads_to == manuscript.leads_to
   proved require fills_every_sheet(pagination)
   proved require fits_every_line(pagination.positions, settings, pagination.page_height)
   proved require follows_the_rules(

@@ -47,9 +47,25 @@ spec fn has_same_pieces(layout: Layout, manuscript: Manuscript, book: Book) -> B
     }
 }
 
+proof fn anchors_carry_over(manuscript: Manuscript, book: Book, at: Int) {
+  require are_passages_of(manuscript.passages, book)
+  require is_first_of_body(manuscript.first_of_body, manuscript.passages)
+  require are_leads_of(manuscript.leads_to, manuscript.passages, manuscript.first_of_body)
+  require 0 <= at < manuscript.passages.size
+
+  spec order = running_order(book)
+
+  claim is_anchor(book, order, at) == (manuscript.leads_to[at] is not none)
+  claim past_anchors(book, order, at) == (manuscript.leads_to[at] else at)
+
+  if at + 1 < manuscript.passages.size { anchors_carry_over(manuscript, book, at + 1) }
+}
+
 pub proof fn marks_carry_over(layout: Layout, manuscript: Manuscript, book: Book) {
   require are_passages_of(manuscript.passages, book), has_passages_of(layout, manuscript)
   require has_marks_of(layout, manuscript)
+  require is_first_of_body(manuscript.first_of_body, manuscript.passages)
+  require are_leads_of(manuscript.leads_to, manuscript.passages, manuscript.first_of_body)
   require are_targets_of(manuscript.targets, manuscript.passages)
   require are_headings_of(manuscript.headings, manuscript.passages)
   require manuscript.headings.map(heading => heading.listing) == listings_of(book)
@@ -60,6 +76,13 @@ pub proof fn marks_carry_over(layout: Layout, manuscript: Manuscript, book: Book
   claim has_every_target(layout, book)
   claim has_every_listing(layout, book)
   claim has_every_reference(layout, book)
+
+  prove every at, lead in manuscript.leads_to {
+    is_anchor(book, running_order(book), at) == (lead is not none)
+      and past_anchors(book, running_order(book), at) == (lead else at)
+  } by {
+    anchors_carry_over(manuscript, book, at)
+  }
 
   prove has_same_pieces(layout, manuscript, book)
   prove every name, mark in manuscript.targets { written_at(layout, book, mark) == :target(name) }
