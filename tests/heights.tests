@@ -1,19 +1,33 @@
 // References whose wordings differ in height.
 
 import settle { Block, Book, Galley, Layout, Line, Options, Reference, Wording }
+import ./books { Plan }
 import ./plain { printed }
+import ./proofreader
 
-// A line is 12 tall, and 2 more if a letter goes below the baseline.
-fn with_descenders(galley: Galley) -> List<Line> {
+// A line is 12 tall, 2 more if it has one of the `deep` letters, and 3 more for a `high` one.
+data Font { deep: Text, high: Text = "" }
+
+fn Font.measure(self, galley: Galley) -> List<Line> {
   var lines = plain.measure(galley), start = 0
   for edit line in lines {
-    has_descender = galley.text[start..line.end].bytes.any(byte => "gjpqy".has(byte))
-    line.height = if has_descender { 14 } else { 12 }
+    letters = galley.text[start..line.end].bytes
+    line.height = 12
+    if letters.any(letter => @deep.has(letter)) { line.height += 2 }
+    if letters.any(letter => @high.has(letter)) { line.height += 3 }
     start = line.end
   }
 
   lines
 }
+
+fn Font.settled(self, book: Book, page_height: Size) -> Layout {
+  outcome = settle.lay_out(book, Options { page_height }, galley => @measure(galley))
+  :settled(layout) = outcome else panic("the book didn't settle")
+  layout
+}
+
+const descenders = Font { deep: "gjpqy" }
 
 fn heights_in(layout: Layout) -> List<Size> {
   layout.pages.flat_map(page => page.lines.map(line => line.height))
@@ -30,8 +44,66 @@ const chart = Block { pieces: [:target("chart"), :text("Chart")] }
 // "On page 1" pushes the chart overleaf, and "overleaf" brings it back.
 test "a reference settles though its wording changes its line's height" {
   book = Book { body: [Block { pieces: [:text("See the chart "), :reference(see_chart)] }, chart] }
-  outcome = settle.lay_out(book, Options { page_height: 25 }, with_descenders)
-  :settled(layout) = outcome else panic("the book didn't settle")
+  layout = descenders.settled(book, 25)
   expect printed(layout) == ["See the chart overleaf", "Chart"]
   expect heights_in(layout) == [14, 12]
+}
+
+const fonts: List<Font> = [
+  descenders,
+  Font { deep: "1357" },
+  Font { deep: "gjpqy", high: "fl" },
+  Font { deep: "147", high: "r258" },
+]
+
+fn made_up(seed: Int, font: Font) -> Layout {
+  plan = Plan { paragraphs: 60, longest_paragraph: 3 + seed % 12, has_chapters: seed % 2 == 0 }
+  font.settled(books.with_figures(seed, books.make(seed, plan), 0.1), 25 + seed % 47)
+}
+
+test "a book settles whichever letters are tall, and a proofreader finds nothing wrong" {
+  expect proofreader.mistakes(made_up(each(0..150), fonts[each(0..fonts.size)]).pages) == []
+}
+
+fn with_text(take galley: Galley, piece: Size, words: Str) -> Galley {
+  (start, end) = (galley.spans[piece].start, galley.spans[piece].end)
+  galley.text = galley.text[..start] + words + galley.text[end..]
+  galley.spans[piece].end = start + words.size
+  for edit later in galley.spans[piece + 1..] {
+    later.start += words.size - (end - start)
+    later.end += words.size - (end - start)
+  }
+
+  galley
+}
+
+// The tallest that each line of a block is, as it's printed or with another text in any one room.
+fn Font.tallest(self, galley: Galley) -> List<Size> {
+  var heights = @measure(galley).map(line => line.height)
+  for piece, span in galley.spans {
+    for words in span.room_for {
+      for at, line in @measure(with_text(galley, piece, words)) {
+        heights[at] = max(heights[at], line.height)
+      }
+    }
+  }
+
+  heights
+}
+
+test "a line is as tall as the tallest text of each of its rooms makes it" {
+  font = fonts[each(0..fonts.size)]
+  layout = made_up(each(0..60), font)
+  lines = layout.pages.flat_map(page => page.lines)
+  for block, galley in layout.blocks {
+    heights = lines.filter(line => line.block == block).map(line => line.height)
+    expected = font.tallest(galley)
+
+    // A deep letter in one room and a high one in another can add up to more than either.
+    if font.high != "" and galley.spans.count(span => span.room_for.size > 0) > 1 {
+      expect every at, height in heights { height >= expected[at] }
+    } else {
+      expect heights == expected
+    }
+  }
 }
