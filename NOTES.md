@@ -12,7 +12,8 @@ A *figure* is a block that `floats`, and any other block is *text*.
 2. Wording such as "on the facing page" is never printed where it's false. That covers a draft,
    which masks each reference that's still wrong.
 3. Layout stops within the pass limit, and lists every reference that hasn't settled.
-4. A reference that keeps moving its own target gets room for each of its wordings, and settles.
+4. A reference that keeps moving its own target gets room for each of its wordings, and settles,
+   whether they differ in width or in height.
    There's one exception, since rule 1 comes first. With a user's own line breaker, a page may end
    on a target and then a wording with no text. A reference beside them that cites that target may
    go on cycling, and end in a draft.
@@ -57,6 +58,11 @@ A *figure* is a block that `floats`, and any other block is *text*.
 - A wording with no text goes with what follows it, until it has room. Then it's where that room is.
 - Room is reserved when a reference returns to an earlier text, if lines have moved with one of its
   changes. It covers every text that the reference has had, and stays for the rest of that layout.
+- Where rooms share a line, each one's texts are tried with the others held still. If some texts are
+  printed together that make the line taller yet, it stays that tall while only its block's rooms
+  change their texts.
+- If a room's other text would make its line taller than a page, it doesn't count toward that line's
+  height.
 - `settle.wrap` keeps the words in which a cycling reference's texts differ as one word, even if
   they're wider than a line or hold a newline, and the book settles. Such a newline ends no line, and
   is measured with those words as "\n", whichever way it's written.

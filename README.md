@@ -102,8 +102,10 @@ and spaces that all those texts begin or end with, while each has a word left be
 Otherwise a long reference, or a run of them such as "9, 10, 12, " in an index, would run off the
 side of the page.
 
-If a reference with room has no text, its block is measured twice in a row: first with one of its
-other texts, to find which line the room is on, and then as it's printed.
+**A line with room is as tall as it would be with the tallest of that room's texts,** and your
+function needn't see to that. When a reference changes in a block that has room, the block is
+measured several times in a row: first with some text in each room, to find which lines they're on,
+then with their other texts, and last as it's printed. Rooms on different lines are tried together.
 
 ## Floating figures
 A block that `floats` is a *figure*, and any other is *text*. Text flows past figures in the room
@@ -192,6 +194,8 @@ one block in ten floating, it takes 14 passes.
   then doesn't hold it still, and a reference beside it that cites it may never settle. That takes a
   line breaker of your own, since `settle.wrap` never breaks there.
 - **A target before a space stays with that space,** so the word after it may be on the next page.
+- **A long catalog can need more than the default 50 passes,** if each reference moves the next
+  one's target. One of 20,000 entries with no chapters took 54. Raise `pass_limit` if you get a draft.
 - **An indent can leave a blank line.** In `settle.wrap`, one that doesn't fit on a line with its
   first word keeps a line to itself.
 
@@ -231,7 +235,8 @@ claims at the top of that function.
 
 Each of these is proved of one step inside `lay_out`. That it holds from your book to the finished
 pages is only tested.
-- Every line and picture that you measured is on a page, with its height.
+- Every line and picture that you measured is on a page, with its height. Making a line taller for
+  its room never moves its end, shrinks it or makes it taller than a page.
 - Lines that are kept together are split in just two places: where they've filled a page by
   themselves, or before a `keep_together` block that couldn't share any page with the kept lines
   above it.
@@ -245,11 +250,11 @@ The proofs don't rule out a panic, and don't say that a book will settle, or how
 Generated books have figures, anchors, pictures, lines of several heights, and from 0 to 4
 `fewest_lines_at_break`, on one side of the paper or both. A proofreader reads them back from their
 printed lines, and a plain compositor works out where each line belongs. Neither shares any logic
-with the package. Other books have wordings with no text, and lines that can end anywhere. These and
-the example tests cover the rest:
-- That cycles are broken, and that books settle within the default limit. A long enough chain of
-  references, each moving the next one's target, could need more passes. One cycle isn't broken, as
-  Limits says.
+with the package. Other books have wordings with no text, and lines that can end anywhere or are as
+tall as their letters. These and the example tests cover the rest:
+- That cycles are broken, whether their wordings differ in width or in height, and that books settle
+  within the default limit. Limits has the exceptions.
+- How tall a line with room is.
 - That a valid book is accepted, and which `Problem` an invalid one gets.
 - That a block's `space_before` and `keep_with_next` are followed, along with
   `fewest_lines_at_break`, where a block that's taller than a page is split, and that a page doesn't
@@ -260,7 +265,8 @@ the example tests cover the rest:
 - That a one-sided book's pages hold the same lines as those of a two-sided book with the same
   words, once its blank pages are taken out.
 - That the lines on the pages, and a draft's `measured` texts, are those of your function's last call
-  for each block, and that it's never called for nothing.
+  for each block, apart from the heights that room adds. Also that it's never called twice running
+  with the same text, unless a room is empty.
 - Which line a target, a listing or an empty wording is on when it's at the same byte as a line with
   no text, such as a picture. The proof allows that line or the one with the text that follows. It
   also allows an empty wording that has room to be on either side of a break.

@@ -1,15 +1,15 @@
 // A reference's text from pass to pass, and when to reserve room for it.
 //
 // Room is reserved once a reference goes back to a text that it has had before, and is never given
-// up. From then on only a wider text can move any lines, so this reference can't keep a cycle
-// going.
+// up. From then on only a wider or a taller text can move any lines, so this reference can't keep
+// a cycle going.
 
 // `tried` has each text that a pass has chosen, so it leaves out the first guess.
 pub type Choice {
   pub readonly text: Text,
   tried: List<Text> = [],
   has_moved_lines: Bool = false,
-  has_room: Bool = false,
+  pub readonly has_room: Bool = false,
 }
 
 pub fn Choice.new(take guess: Text) -> Choice { Choice { text: guess } }
@@ -19,11 +19,9 @@ pub fn Choice.room_for(self) -> List<Text> {
   if @has_room { @tried } else { [] }
 }
 
-pub fn Choice.has_empty_room(self) -> Bool { @has_room and @text.is_empty() }
-
 // The same choice, with some text in its room if that's empty.
 pub fn Choice.filled(self) -> Choice {
-  if not @has_empty_room() { return self }
+  if not (@has_room and @text.is_empty()) { return self }
 
   text = @tried.first_where(text => not text.is_empty()) else panic("room is for two texts or more")
   Choice { ..self, text }

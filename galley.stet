@@ -19,6 +19,7 @@ Source is Shown {
 // one unbreakable word that's as wide as the widest of those texts, which include its own. The
 // block's lines are then the same whichever of them is printed. Words and spaces that they all
 // begin or end with can wrap as usual, as long as each is left a word in the unbreakable part.
+// Its line's height only has to suit the text that's there, since the others are measured too.
 pub data Span { start: Size, end: Size, room_for: List<Text> = [] }
 
 // A block with its references filled in, ready to be broken into lines. It has a span for each of
@@ -26,6 +27,16 @@ pub data Span { start: Size, end: Size, room_for: List<Text> = [] }
 pub data Galley { source: Source, style: Text, text: Text, spans: List<Span> }
 
 pub fn Galley.text_of(self, piece: Size) -> Str { @text[@spans[piece].start..@spans[piece].end] }
+
+// Whether two galleys of a block have the same rooms, and the same text outside them.
+pub fn Galley.differs_only_in_rooms(self, other: Galley) -> Bool {
+  for piece, span in @spans {
+    if span.room_for != other.spans[piece].room_for { return false }
+    if span.room_for.is_empty() and @text_of(piece) != other.text_of(piece) { return false }
+  }
+
+  true
+}
 
 // A line starts where the one before it ends, so it includes the spaces at which it's broken. `end`
 // counts bytes of the galley's text. A picture or a rule is a line with no text.

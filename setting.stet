@@ -74,6 +74,23 @@ pub fn Setting.place_like(edit self, other: Setting) {
   }
 }
 
+// Makes each line as tall as it was measured with other texts in the block's rooms. Those aren't
+// being printed, so a height that no page could hold is passed over.
+pub fn Setting.stretch_to(edit self, others: [Line], page_height: Size) {
+  claim @galley == old @galley and @lines.size == (old @lines).size
+  claim every at, line in @lines {
+    before = (old @lines)[at]
+    line.end == before.end and before.height <= line.height <= max(before.height, page_height)
+  }
+
+  // The lines only correspond if the measuring function has kept the room.
+  if others.size != @lines.size { return }
+
+  for at, edit line in @lines {
+    if line.height < others[at].height <= page_height { line.height = others[at].height }
+  }
+}
+
 // Whether either setting of a block would put every line and piece in the same place on the pages.
 pub fn Setting.has_shape_of(self, other: Setting) -> Bool {
   @extents == other.extents

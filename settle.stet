@@ -15,6 +15,7 @@ import ./pagination {
   Pagination, fills_every_sheet, follows_the_rules, opens_body_at, sightline_of,
 }
 import ./setting { Setting, are_settings_of, has_piece, is_setting_of }
+import ./trial
 import ./wording
 import ./wrap as wrapping
 import ./printing
@@ -139,7 +140,14 @@ pub fn lay_out<E>(
       changed = update(edit choices, passage, wanted)
       if changed.is_empty() { continue }
 
-      reset = set(passage, choices, options, measure)
+      var reset = set(passage, choices, options, measure)
+
+      // Two rooms can make their line taller together than either does alone. That's only found
+      // when they're printed so, and the cycle would go on if the line shrank again.
+      if reset.galley.differs_only_in_rooms(settings[block].galley) {
+        reset.stretch_to(settings[block].lines, options.page_height)
+      }
+
       if not reset.has_shape_of(settings[block]) {
         for index in changed { choices[index].note_moved_lines() }
       }
@@ -178,16 +186,19 @@ fn set<E>(
   claim if succeeds { is_setting_of(result, passage) }
 
   own = choices[passage.first_link..passage.end_link]
-  if not own.any(choice => choice.has_empty_room()) {
-    return set_once(passage, own, options, measure)
-  }
+  if not own.any(choice => choice.has_room) { return set_once(passage, own, options, measure) }
 
   // Lines end at bytes, so they can't show which of them has a room with no text in it. They're the
-  // same whatever the room holds, so the block is first set with some text there.
+  // same whatever the rooms hold, so the block is first set with some text in each.
   filled = set_once(passage, own.map(choice => choice.filled()), options, measure)
-  var emptied = set_once(passage, own, options, measure)
-  emptied.place_like(filled)
-  emptied
+  trials = trial.trials_for(filled, setting.compose(passage, own))
+  others = trials.map(each => measure(each.applied_to(filled.galley)))
+
+  var printed = set_once(passage, own, options, measure)
+  printed.place_like(filled)
+  printed.stretch_to(filled.lines, options.page_height)
+  for lines in others { printed.stretch_to(lines, options.page_height) }
+  printed
 }
 
 fn set_once<E>(

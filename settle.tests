@@ -181,13 +181,14 @@ test "a wording that would be split between pages is given up" {
 
 test "a measuring function that ignores reserved room is stopped at the pass limit" {
   pass_limit = each(1..=8)
-  var passes = 0
+  var calls = 0
   outcome = lay_out(book_that_cycles(), Options { ..options, pass_limit }, galley => {
-    if galley.source == :body(2) { passes += 1 }
+    if galley.source == :body(2) { calls += 1 }
     measure(Galley { ..galley, spans: [Span { start: 0, end: galley.text.size }] })
   })
 
-  expect passes == pass_limit
+  // From the fourth pass on the reference has room, which takes two more calls.
+  expect calls == pass_limit + 2 * max(pass_limit - 3, 0)
   expect outcome is :unsettled(draft, [only])
     and only.source == :body(2)
     and draft.pages.all(page => not printed(page).contains("facing"))

@@ -1,6 +1,6 @@
 // References whose wordings differ in height.
 
-import settle { Block, Book, Galley, Layout, Line, Options, Reference, Wording }
+import settle { Block, Book, Galley, Layout, Line, Options, Piece, Reference, Wording }
 import ./books { Plan }
 import ./plain { printed }
 import ./proofreader
@@ -106,4 +106,44 @@ test "a line is as tall as the tallest text of each of its rooms makes it" {
       expect heights == expected
     }
   }
+}
+
+// One wording is deep and the other high, and it takes both to push the chart overleaf.
+test "two references that are only too tall together settle" {
+  deep = Reference {
+    ..see_chart,
+    before: "",
+    alternatives: [Wording { when: :same_page, text: "g" }],
+  }
+
+  high = Reference { ..deep, alternatives: [Wording { when: :same_page, text: "f" }] }
+  book = Book { body: [Block { pieces: [:reference(deep), :text(" "), :reference(high)] }, chart] }
+  layout = Font { deep: "g", high: "f" }.settled(book, 28)
+  expect printed(layout) == ["2 2", "Chart"] and heights_in(layout) == [17, 12]
+}
+
+test "a room with no text in it is as tall as its other text" {
+  silent = Reference { ..see_chart, alternatives: [Wording { when: :overleaf, text: "" }] }
+  book = Book { body: [Block { pieces: [:text("See "), :reference(silent)] }, chart] }
+  layout = descenders.settled(book, 25)
+  expect printed(layout) == ["See ", "Chart"] and heights_in(layout) == [14, 12]
+}
+
+test "a block with many rooms is measured as often as one with a few, and last as it's printed" {
+  lines = each(1, 200)
+  entry: List<Piece> = [:text("See the chart "), :reference(see_chart), :text("\n")]
+  index = Block { pieces: List.filled(lines, entry).flat_map(pieces => pieces) }
+  var measured = List<Galley>()
+  outcome = settle.lay_out(
+    Book { body: [index, chart] },
+    Options { page_height: 14 * lines + 11 },
+    galley => {
+      if galley.source == :body(0) { measured.push(galley) }
+      descenders.measure(galley)
+    },
+  )
+
+  :settled(layout) = outcome else panic("the book didn't settle")
+  expect measured.count(galley => galley.spans[1].room_for.size > 0) == 3
+  expect measured.last() == layout.blocks[0]
 }
