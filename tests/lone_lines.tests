@@ -1,0 +1,55 @@
+// `fewest_lines_at_break` beneath a figure, and at the end of a block that's taller than a page.
+
+import settle { Block, Book, Options }
+import ./plain { figure, printed, settled, text }
+
+fn pages_of(body: List<Block>, fewest_lines_at_break: Size = 2) -> List<Text> {
+  printed(settled(Book { body }, Options { page_height: 10, fewest_lines_at_break }))
+}
+
+// Lines such as P3|P4|P5.
+fn run(name: Str, first: Size, last: Size) -> Text {
+  List.filled_by(last - first + 1, at => "{name}{first + at}").join("|")
+}
+
+test "a paragraph doesn't leave one line beneath a figure" {
+  (lines, space_before) = each((9, 0), (8, 1))
+  plate = Block { ..figure("F", lines), space_before }
+  expect pages_of([text("A", 2), plate, text("P", 14)])
+    == ["A1|A2|{run("P", 1, 8)}", run("F", 1, lines), run("P", 9, 14)]
+}
+
+test "two lines may go beneath a figure" {
+  plate = Block { ..figure("F", 7), space_before: 1 }
+  expect pages_of([text("A", 3), plate, text("P", 14)])
+    == ["A1|A2|A3|{run("P", 1, 7)}", "{run("F", 1, 7)}|P8|P9", run("P", 10, 14)]
+}
+
+test "there's no lone line beneath a figure where the next one has to stay with the last" {
+  expect pages_of([text("A", 3), figure("F", 8), text("P", 10)])[1..]
+    == [run("F", 1, 8), "P8|P9|P10"]
+}
+
+test "a block of one line may go beneath a figure" {
+  expect pages_of([figure("F", 9), text("A", 1), text("B", 2)]) == ["{run("F", 1, 9)}|A1", "B1|B2"]
+}
+
+fn tall(lines: Size) -> Block {
+  each(Block { ..text("K", lines), keep_together: true }, figure("K", lines))
+}
+
+test "a table or a figure that's taller than a page doesn't end in one line" {
+  body: List<Block> = [tall(11)]
+  expect pages_of(body) == [run("K", 1, 9), "K10|K11"]
+  expect pages_of(body, 1) == [run("K", 1, 10), "K11"]
+}
+
+test "last lines that wouldn't fit on a page are split where it's full" {
+  body: List<Block> = [tall(21)]
+  expect pages_of(body, 10) == [run("K", 1, 10), "K11", run("K", 12, 21)]
+  expect pages_of(body, each(11, 30)) == [run("K", 1, 10), run("K", 11, 20), "K21"]
+}
+
+test "a tall table still starts a new page, though all but its last lines would fit on this one" {
+  expect pages_of([text("A", 1), tall(11)]) == ["A1", run("K", 1, 9), "K10|K11"]
+}
