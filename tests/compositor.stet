@@ -5,12 +5,19 @@ import settle { Block, Book, Galley, Layout, Line, Options, Source, Start }
 
 pub data Spot { block: Int, page: Int, top: Int }
 
-// A block that floats.
-type Plate { block: Int, space: Size, heights: List<Size> }
+// A block that floats. `needs` has the room that each of its lines needs on its page.
+type Plate { block: Int, space: Size, heights: List<Size>, needs: List<Int> }
 
 // A line of text, and the `plates` that come straight after it in the book. The first line of a
 // block that's kept together has the height of the `whole` block.
-type Slug { block: Int, space: Size, height: Size, whole: Int?, plates: List<Plate> = [] }
+type Slug {
+  block: Int,
+  space: Size,
+  height: Size,
+  need: Int,
+  whole: Int?,
+  plates: List<Plate> = [],
+}
 
 // Lines that belong on one page.
 type Bundle { start: Start, slugs: List<Slug> }
@@ -36,14 +43,17 @@ pub fn spots(
   measure: fn(Galley) -> List<Line>,
 ) -> List<Spot> {
   body = galleys.find_where(galley => galley.source is :body(_)) else galleys.size
-  var stone = Stone { page_height: options.page_height, one_sided: options.one_sided }
+  var stone = Stone {
+    page_height: options.page_height,
+    one_sided: options.one_sided,
+    fewest: options.fewest_lines_at_break,
+  }
+
   for (first, end) in [(0, body), (body, galleys.size)] {
     matter = matter_of(book, options, galleys[..end], first, measure)
     stone.waiting = matter.plates
-    for bundle in matter.bundles {
-      for part in parts_of(bundle, options.page_height) { stone.set(part) }
-    }
-
+    parts = matter.bundles.flat_map(bundle => parts_of(bundle, options.page_height))
+    for at, part in parts { stone.set(part, parts[at + 1..]) }
     stone.end_chapter(:right_page)
   }
 
@@ -54,6 +64,7 @@ pub fn spots(
 type Stone {
   page_height: Size,
   one_sided: Bool,
+  fewest: Size,
   spots: List<Spot> = [],
   page: Int = -1,
   is_open: Bool = false,
@@ -62,20 +73,20 @@ type Stone {
   waiting: List<Plate> = [],
 }
 
-fn Stone.set(edit self, bundle: Bundle) {
+fn Stone.set(edit self, bundle: Bundle, later: [Bundle]) {
   if bundle.start is not :anywhere { @end_chapter(bundle.start) }
 
-  height = bundle.slugs.sum(slug => slug.space + slug.height) - bundle.slugs[0].space
+  height = bundle.height()
   if @is_open and bundle.slugs[0].space + height <= @room() {
     @bottom += bundle.slugs[0].space
   } else {
     @turn_page()
-    while not @is_empty() and height > @room() { @turn_page() }
+    while not @is_empty() and (height > @room() or @would_strand(bundle, later)) { @turn_page() }
   }
 
   for at, slug in bundle.slugs {
     space = if at == 0 { 0 } else { slug.space }
-    if space + slug.height > @room() { @turn_page() } else { @bottom += space }
+    if space + slug.need > @room() { @turn_page() } else { @bottom += space }
     @put(slug.block, slug.height)
   }
 
@@ -86,6 +97,25 @@ fn Stone.set(edit self, bundle: Bundle) {
       @waiting.push(plate)
     }
   }
+}
+
+fn Bundle.height(self) -> Int {
+  @slugs.sum(slug => slug.space + slug.height) - @slugs[0].space
+}
+
+// Whether too few lines of the bundle's first block would go on this page, with more to follow.
+fn Stone.would_strand(self, bundle: Bundle, later: [Bundle]) -> Bool {
+  block = bundle.slugs[0].block
+  var lines = bundle.slugs.count(slug => slug.block == block), used = bundle.height()
+  for next in later {
+    if next.slugs[0].block != block { break }
+
+    used += next.height()
+    if used > @room() { return lines < @fewest }
+    lines += next.slugs.count(slug => slug.block == block)
+  }
+
+  false
 }
 
 fn Stone.end_chapter(edit self, next: Start) {
@@ -102,8 +132,8 @@ fn Stone.turn_page(edit self) {
 
   while not @waiting.is_empty() and (@is_empty() or @waiting[0].heights.sum() <= @room()) {
     plate = @waiting.remove(0)
-    for height in plate.heights {
-      if height > @room() {
+    for at, height in plate.heights {
+      if plate.needs[at] > @room() {
         @page += 1
         @bottom = 0
       }
@@ -149,8 +179,13 @@ fn matter_of(
     block = block_at(book, galleys[index].source)
     lines = measure(galleys[index])
     heights = lines.map(line => line.height)
+    var needs: List<Int> = heights.map(height => Int(height))
+    if (block.floats or block.keep_together) and heights.sum() > options.page_height {
+      join_last(edit needs, heights.last_items(options.fewest_lines_at_break), options.page_height)
+    }
+
     if block.floats {
-      matter.add_plate(Plate { block: index, space: block.space_before, heights })
+      matter.add_plate(Plate { block: index, space: block.space_before, heights, needs })
       continue
     }
 
@@ -161,7 +196,7 @@ fn matter_of(
       space = if at == 0 { block.space_before } else { 0 }
       whole: Int? = if at == 0 and block.keep_together { heights.sum() } else { none }
       edit bundle = matter.bundles[matter.bundles.size - 1]
-      bundle.slugs.push(Slug { block: index, space, height, whole })
+      bundle.slugs.push(Slug { block: index, space, height, need: needs[at], whole })
 
       (above, below) = (lines[..at + 1], lines[at + 1..])
       fewest = options.fewest_lines_at_break
@@ -172,6 +207,11 @@ fn matter_of(
   }
 
   matter
+}
+
+// The first of these last lines needs room for them all, if they'd fit on a page.
+fn join_last(edit needs: List<Int>, last: [Size], page_height: Size) {
+  if last.size > 0 and last.sum() <= page_height { needs[needs.size - last.size] = last.sum() }
 }
 
 fn Matter.add_plate(edit self, take plate: Plate) {
@@ -191,7 +231,7 @@ fn parts_of(bundle: Bundle, page_height: Size) -> List<Bundle> {
     if is_untied { parts.push(Bundle { start: :anywhere, slugs: [] }) }
     parts[parts.size - 1].slugs.push(slug)
 
-    is_at_top = at == 0 or is_untied or slug.height > left
+    is_at_top = at == 0 or is_untied or slug.need > left
     bottom = if is_at_top { slug.height } else { bottom + slug.space + slug.height }
   }
 

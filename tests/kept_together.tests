@@ -137,3 +137,48 @@ test "each line of a crowded book with figures is where a plain compositor would
   :settled(layout) = settle.lay_out(floating, options, measure) else panic("the book didn't settle")
   expect compositor.spots_in(layout) == compositor.spots(floating, options, layout.blocks, measure)
 }
+
+fn crowded_with_figures(seed: Int) -> Crowded {
+  Crowded { book, options, .. } = crowded(seed)
+  var floating = books.with_figures(seed + 1, book, 0.3)
+
+  // Most of the other blocks become long paragraphs, for the figures to interrupt.
+  for at, edit block in floating.body {
+    if not block.floats and not block.keep_together and at % 4 > 0 {
+      block.pieces.push(:text("x\n".repeat(at)))
+    }
+  }
+
+  :settled(layout) = settle.lay_out(floating, options, measure) else panic("the book didn't settle")
+  Crowded { book: floating, options, layout }
+}
+
+test "each line of an interrupted paragraph is where a plain compositor would put it" {
+  Crowded { book, options, layout } = crowded_with_figures(each(0..500))
+  expect compositor.spots_in(layout) == compositor.spots(book, options, layout.blocks, measure)
+}
+
+test "too few lines of a block never go beneath a figure, with more to follow" {
+  Crowded { book, options, layout } = crowded_with_figures(each(0..500))
+  for page in layout.pages {
+    if page.lines.is_empty() or not book.body[page.lines[0].block].floats { continue }
+
+    text = page.lines.filter(line => not book.body[line.block].floats)
+    if text.last() is some(last) and last.end < layout.blocks[last.block].text.size {
+      expect text.count(line => line.block == last.block) >= options.fewest_lines_at_break
+    }
+  }
+}
+
+test "the last lines of a figure or a table are on one page, if they'd fit on one" {
+  Crowded { book, options, layout } = crowded_with_figures(each(0..500))
+  spots = compositor.spots_in(layout)
+  for at, block in book.body {
+    fewest = options.fewest_lines_at_break
+    height = measure(layout.blocks[at]).last_items(fewest).sum(line => line.height)
+    if (block.floats or block.keep_together) and height <= options.page_height {
+      pages = spots.filter(spot => spot.block == at).map(spot => spot.page)
+      expect Set.of(pages.last_items(fewest)).size <= 1
+    }
+  }
+}
