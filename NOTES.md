@@ -72,7 +72,8 @@ A *figure* is a block that `floats`, and any other block is *text*.
   what's left of its page, the block before is no longer kept with it, and the filling goes on from
   the top. Each part is then placed by the usual rules. A contents entry is such a block.
 - Lines that are still kept together but are taller than a page start a new page, and split where
-  it's full.
+  it's full, or has no room for last lines that README.md keeps on one page. Those lines come first,
+  even if the page before is then left with fewer than `fewest_lines_at_break`.
 - A block that asks for a new page gets it, even if the block before is kept with it.
 - The space before a block is dropped at the top of a page.
 - A figure is reached once the last line of text before it is placed, along with all lines kept with

@@ -87,6 +87,9 @@ split.
 prevents widows and orphans. A book is printed on both sides of the paper unless `one_sided` is on.
 Heights and widths are whole numbers of any unit.
 
+A figure or a `keep_together` block that's taller than a page is split where each page is full, but
+has `fewest_lines_at_break` of its last lines on one page, if they'd fit on one.
+
 **The measuring function** gets a `Galley`, which is a block's `text` with its references filled in,
 its `style`, its `source` and a span of the text for each piece. It returns at least one `Line`,
 each with its `height` and the byte at which it ends. A picture is a line with no text. If the
@@ -133,9 +136,10 @@ On pages of ten lines, that gives:
   waiting. Figures there are stacked in order, and the last ends at `page_height`.
 - **Otherwise it waits.** Each new page begins with the waiting figures, up to the first that
   doesn't fit. Here a figure's `space_before` goes beneath it, and may run off the page. Text goes
-  on below without its own space, unless its next run of kept lines doesn't fit.
-- **One that's taller than a page** begins at the top of an empty one, and is split where each page
-  is full. No other figure is split.
+  on below without its own space, unless its next run of kept lines doesn't fit. If fewer than
+  `fewest_lines_at_break` lines of a block would go there, with more to follow, none does.
+- **One that's taller than a page** begins at the top of an empty one, and is split as a tall
+  `keep_together` block is. No other figure is split.
 - **Figures stay in their chapter.** Before text that asks for a new or a right-hand page, and at
   the end of the front matter and of the body, those that are waiting get pages with no text. A
   blank page comes after them, if one is still needed. A figure with no text before it in the front
@@ -239,7 +243,7 @@ pages is only tested.
   its room never moves its end, shrinks it or makes it taller than a page.
 - Lines that are kept together are split in just two places: where they've filled a page by
   themselves, or before a `keep_together` block that couldn't share any page with the kept lines
-  above it.
+  above it. A page counts as full if it has no room for a block's last lines that go on one page.
 - Text that asks for a right-hand page begins on one, and a page is left blank only to reach one.
 - Names and measured lines are refused for just the faults that "What you get" lists.
 - After the first pass, a block is measured again only when one of its references has just changed.
@@ -257,8 +261,8 @@ tall as their letters. These and the example tests cover the rest:
 - How tall a line with room is.
 - That a valid book is accepted, and which `Problem` an invalid one gets.
 - That a block's `space_before` and `keep_with_next` are followed, along with
-  `fewest_lines_at_break`, where a block that's taller than a page is split, and that a page doesn't
-  end early for no reason.
+  `fewest_lines_at_break`, also beneath a figure and at the end of a block that's taller than a page.
+  Also where such a block is split, and that a page doesn't end early for no reason.
 - Where in its chapter a figure goes: when it's reached, whether it's at the foot of that page or
   the top of a later one, and how figures are stacked and spaced. Also that its own `start`,
   `keep_together` and `keep_with_next` are ignored.

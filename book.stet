@@ -48,7 +48,7 @@ pub data Options {
   pass_limit: PassLimit = 50,
 
   // The fewest lines of a block that may be left at the foot of a page, or carried over to the
-  // next.
+  // next, or put beneath a figure with more to follow.
   fewest_lines_at_break: Size = 2,
 
   // Prints on the front of each sheet only. Every page is then a right-hand one, so none is left

@@ -26,7 +26,7 @@ pub fn Chapter.new(
   claim keeps_blocks_whole(result.positions, passages, settings, options.page_height)
 
   rows = rows_of(passages, settings, options)
-  figures = figures_of(passages, settings, options.page_height)
+  figures = figures_of(passages, settings, options)
   placing = paging.paginate(rows, figures, first_page, options.page_height)
 
   var positions = List<List<Position>>(), next_row = 0, next_figure = 0
@@ -35,8 +35,7 @@ pub fn Chapter.new(
     invariant next_figure == figures_before(passages, block)
 
     if passages[block].block.floats {
-      start = placing.figures[next_figure]
-      positions.push(lines_from(start, setting.lines, options.page_height))
+      positions.push(lines_from(placing.figures[next_figure], figures[next_figure]))
       next_figure += 1
     } else {
       positions.push(copy placing.rows[next_row..next_row + setting.lines.size])
@@ -51,8 +50,8 @@ pub fn Chapter.new(
   Chapter { positions, end_page: placing.end_page }
 }
 
-fn figures_of(passages: [Passage], settings: [Setting], page_height: Size) -> List<Figure> {
-  claim are_figures_of(result, passages, settings, settings.size, page_height)
+fn figures_of(passages: [Passage], settings: [Setting], options: Options) -> List<Figure> {
+  claim are_figures_of(result, passages, settings, settings.size, options.page_height)
 
   var figures = List<Figure>(), rows = 0
   for index, setting in settings {
@@ -65,31 +64,46 @@ fn figures_of(passages: [Passage], settings: [Setting], page_height: Size) -> Li
     }
 
     last = setting.lines.size - 1
-    offset = offsets_of(setting.lines, page_height)[last]
+    offsets = offsets_of(setting.lines, tail_of(block, setting, options), options.page_height)
     figures.push(Figure {
       rows_before: rows,
       space: block.space_before,
-      height: offset.top + setting.lines[last].height,
-      extra_pages: offset.page,
+      height: offsets[last].top + setting.lines[last].height,
+      extra_pages: offsets[last].page,
+      offsets,
     })
   }
 
   figures
 }
 
-// Where a figure's lines are if it begins at the top of page 0. It's split where a page is full.
-fn offsets_of(lines: [Line], page_height: Size) -> List<Position> {
+// A figure is split where a page is full, or has no room for its tail.
+fn offsets_of(lines: [Line], tail: Tail?, page_height: Size) -> List<Position> {
   require every line in lines { line.height <= page_height }
+  proved require lines.size > 0 and is_tail_of(tail, lines, page_height)
 
-  claim is_stacked(result, lines, page_height)
-  claim every at, offset in result { is_offset_of(offset, lines, at, page_height) }
-  claim lines.size == 0 or result[0].page == 0
+  claim are_offsets_of(result, lines, page_height)
 
   var offsets = List<Position>(), page = 0, top = 0
   for at, line in lines {
-    invariant page == turns_in(lines, at, page_height) and top == foot_of(lines, at, page_height)
+    invariant is_stacked(offsets, lines[..at], page_height)
+    invariant if lines.sum(each => each.height) <= page_height {
+      page == 0 and top == lines[..at].sum(each => each.height)
+    }
 
-    if top + line.height > page_height {
+    invariant if at == 0 {
+      page == 0 and top == 0
+    } else {
+      offsets[0].page == 0
+        and offsets[at - 1].page == page
+        and top == offsets[at - 1].top + lines[at - 1].height
+    }
+
+    invariant at == 0 or every each in 0..=page { has_offset_on(offsets, each) }
+
+    needed = height_from(tail, at) else line.height
+    prove line.height <= needed
+    if top + needed > page_height {
       page += 1
       top = 0
     }
@@ -102,21 +116,47 @@ fn offsets_of(lines: [Line], page_height: Size) -> List<Position> {
 }
 
 // A figure that's split begins at the top of a page, so it's the same shape wherever it starts.
-fn lines_from(start: Position, lines: [Line], page_height: Size) -> List<Position> {
-  proved require lines.size > 0
-
-  claim every figure: Figure {
+fn lines_from(start: Position, figure: Figure) -> List<Position> {
+  claim every lines: [Line], page_height: Int {
     if has_shape(figure, lines, page_height) and has_room_at(figure, start, page_height) {
       is_laid_out_as(result, lines, figure, start, page_height)
     }
   }
 
-  offsets = offsets_of(lines, page_height)
-  proof a_figure_skips_no_page(offsets, lines, lines.size, page_height)
-
-  offsets.map(offset => {
+  positions = figure.offsets.map(offset => {
     Position { ..start, page: start.page + offset.page, top: start.top + offset.top }
   })
+
+  prove every page in start.page..=start.page + figure.extra_pages {
+    if has_offset_on(figure.offsets, page - start.page) {
+      any position in positions { position.page == page }
+    }
+  }
+
+  positions
+}
+
+// A block's last lines, from `first` on, which share a page wherever else the block is split.
+data Tail { first: Size, height: Size }
+
+fn tail_of(block: Block, setting: Setting, options: Options) -> Tail? {
+  claim is_tail_of(result, setting.lines, options.page_height)
+
+  if not (block.floats or block.keep_together) { return none }
+  last_lines(setting.lines, options.fewest_lines_at_break, options.page_height)
+}
+
+// This many of a block's lines, if it has them and they'd fit on a page.
+fn last_lines(lines: [Line], count: Size, page_height: Size) -> Tail? {
+  if not (0 < count <= lines.size) { return none }
+
+  first = lines.size - count
+  Tail { first, height: try height_on_a_page(lines[first..], page_height) }
+}
+
+// The height of the tail, if this line begins it.
+fn height_from(tail: Tail?, at: Size) -> Size? {
+  if tail?.first == at { tail?.height } else { none }
 }
 
 // The lines of the text, without those of the figures.
@@ -138,6 +178,13 @@ fn rows_of(passages: [Passage], settings: [Setting], options: Options) -> List<R
     block = passages[index].block
     if block.floats { continue }
 
+    whole_height = if block.keep_together {
+      height_on_a_page(setting.lines, options.page_height)
+    } else {
+      none
+    }
+
+    tail = if whole_height is none { tail_of(block, setting, options) } else { none }
     for at, line in setting.lines {
       invariant rows.size == earlier.size + at
       invariant every row in 0..earlier.size { rows[row] == earlier[row] }
@@ -159,7 +206,8 @@ fn rows_of(passages: [Passage], settings: [Setting], options: Options) -> List<R
           height: line.height,
           space_before: block.space_before,
           break_before: if follows_kept_block { :avoided } else { :allowed },
-          whole_height: whole_height(block, setting.lines, options.page_height),
+          whole_height,
+          tail_height: height_from(tail, at),
         })
 
         continue
@@ -170,6 +218,8 @@ fn rows_of(passages: [Passage], settings: [Setting], options: Options) -> List<R
       rows.push(Row {
         height: line.height,
         break_before: if is_kept { :avoided } else { :allowed },
+        tail_height: height_from(tail, at),
+        fewest_beneath: if is_kept { 1 } else { options.fewest_lines_at_break },
       })
     }
 
@@ -179,10 +229,8 @@ fn rows_of(passages: [Passage], settings: [Setting], options: Options) -> List<R
   rows
 }
 
-// The height of a block that's kept together and would fit on an empty page.
-fn whole_height(block: Block, lines: [Line], page_height: Size) -> Size? {
-  if not block.keep_together { return none }
-
+// The height of these lines, if they'd fit on an empty page.
+fn height_on_a_page(lines: [Line], page_height: Size) -> Size? {
   height = lines.sum(line => i128(line.height))
   if height <= page_height { Size(height) } else { none }
 }

@@ -1,6 +1,6 @@
 // Fills a chapter's pages with rows of text, and with figures around them. It knows a row only by
-// its height, by whether a page may end above it, and by whether it begins a whole block. That's
-// one that's kept together and would fit on a page.
+// its height, by whether a page may end above it, and by the room that it needs for those after it.
+// A whole block is one that's kept together and would fit on a page.
 
 part proofs/paging
 
@@ -15,13 +15,27 @@ pub data Row {
   space_before: Size = 0,
   break_before: Break = :allowed,
   whole_height: Size? = none,
+
+  // The same, for the first of some last lines that share a page. But those that are kept with them
+  // still count them as part of their group.
+  tail_height: Size? = none,
+
+  // This row only goes beneath a figure if this many do, counting itself. They're in its block.
+  fewest_beneath: Size = 1,
 }
 
-pub fn Row.needed_height(self) -> Size { @whole_height else @height }
+pub fn Row.needed_height(self) -> Size { @whole_height else @tail_height else @height }
 
 // A figure comes after the first `rows_before` rows. One that's taller than a page runs over
-// `extra_pages` more, and its `height` is what it takes of the last.
-pub data Figure { rows_before: Size, space: Size, height: Size, extra_pages: Size = 0 }
+// `extra_pages` more, and its `height` is what it takes of the last. `offsets` says where its
+// lines are if it begins at the top of page 0.
+pub data Figure {
+  rows_before: Size,
+  space: Size,
+  height: Size,
+  extra_pages: Size = 0,
+  offsets: List<Position> = [],
+}
 
 pub data Position { page: Size, top: Size, is_at_foot: Bool = false }
 
@@ -70,8 +84,7 @@ pub fn paginate(rows: [Row], figures: [Figure], first_page: Size, page_height: S
 
     var foot = Foot { top: page_height, end: placing.figures.size, reached }
     rest = rows[placing.rows.size..]
-    if not rest.is_empty()
-        and (not has_figures or group_fits(rest, top, page_height, page_height)) {
+    if not rest.is_empty() and (not has_figures or fits_beneath_figures(rest, top, page_height)) {
       put_text(edit placing.rows, edit foot, rows, figures, Position { page, top }, page_height)
     }
 
@@ -261,6 +274,24 @@ fn stays_on_page(rows: [Row], bottom: Size, floor: Size, page_height: Size) -> B
     :avoided => top + rows[0].needed_height() <= floor
     :allowed => group_fits(rows, top, floor, page_height)
   }
+}
+
+// Whether enough of these rows go on a page whose figures take it up as far as `top`.
+fn fits_beneath_figures(rows: [Row], top: Int, page_height: Size) -> Bool {
+  require not rows.is_empty()
+
+  if not group_fits(rows, top, page_height, page_height) { return false }
+
+  var bottom = top
+  for at in 1..rows[0].fewest_beneath {
+    bottom += rows[at - 1].height
+    if rows[at].break_before is :allowed
+        and not group_fits(rows[at..], bottom, page_height, page_height) {
+      return false
+    }
+  }
+
+  true
 }
 
 // Whether the first of these rows, and those that are kept with it, fit from `top` down to `floor`.

@@ -68,33 +68,33 @@ spec fn are_figures_of(
     }
 }
 
-// How far down their last page the first few of a figure's lines go.
-spec fn foot_of(lines: [Line], count: Int, page_height: Int) -> Int {
-  if not (0 < count <= lines.size) { return 0 }
-
-  foot = foot_of(lines, count - 1, page_height) + lines[count - 1].height
-  if foot > page_height { lines[count - 1].height } else { foot }
+spec fn is_tail_of(tail: Tail?, lines: [Line], page_height: Int) -> Bool {
+  if tail is some(last) {
+    last.first < lines.size
+      and last.height == lines[last.first..].sum(line => line.height)
+      and last.height <= page_height
+  }
 }
 
-// How many times they turn the page.
-spec fn turns_in(lines: [Line], count: Int, page_height: Int) -> Int {
-  claim result >= 0
+// A figure's lines begin on page 0 and skip no page. They only turn one if they have to.
+spec fn are_offsets_of(offsets: [Position], lines: [Line], page_height: Int) -> Bool {
+  last = offsets.last() else return false
 
-  if not (0 < count <= lines.size) { return 0 }
-
-  foot = foot_of(lines, count - 1, page_height) + lines[count - 1].height
-  turns_in(lines, count - 1, page_height) + if foot > page_height { 1 } else { 0 }
+  is_stacked(offsets, lines, page_height)
+    and offsets[0].page == 0
+    and (last.page == 0 or lines.sum(line => line.height) > page_height)
+    and every page in 0..=last.page { has_offset_on(offsets, page) }
 }
 
-spec fn is_offset_of(offset: Position, lines: [Line], at: Int, page_height: Int) -> Bool {
-  0 <= at < lines.size
-    and offset.page == turns_in(lines, at + 1, page_height)
-    and offset.top + lines[at].height == foot_of(lines, at + 1, page_height)
+spec fn has_offset_on(offsets: [Position], page: Int) -> Bool {
+  any offset in offsets { offset.page == page }
 }
 
 spec fn has_shape(figure: Figure, lines: [Line], page_height: Int) -> Bool {
-  figure.extra_pages == turns_in(lines, lines.size, page_height)
-    and figure.height == foot_of(lines, lines.size, page_height)
+  last = lines.size - 1
+  are_offsets_of(figure.offsets, lines, page_height)
+    and figure.extra_pages == figure.offsets[last].page
+    and figure.height == figure.offsets[last].top + lines[last].height
 }
 
 spec fn has_room_at(figure: Figure, start: Position, page_height: Int) -> Bool {
@@ -123,28 +123,6 @@ spec fn is_laid_out_as(
     and every page in start.page..=last_page {
       any position in positions { position.page == page }
     }
-}
-
-proof fn lines_that_fit_turn_no_page(lines: [Line], count: Int, page_height: Int) {
-  require 0 <= count <= lines.size, lines[..count].sum(line => line.height) <= page_height
-
-  claim turns_in(lines, count, page_height) == 0
-  claim foot_of(lines, count, page_height) == lines[..count].sum(line => line.height)
-
-  if count > 0 { lines_that_fit_turn_no_page(lines, count - 1, page_height) }
-}
-
-proof fn a_figure_skips_no_page(offsets: [Position], lines: [Line], count: Int, page_height: Int) {
-  require 0 < count <= offsets.size, offsets[0].page == 0
-  require every at, offset in offsets { is_offset_of(offset, lines, at, page_height) }
-
-  claim every page in 0..=offsets[count - 1].page {
-    any offset in offsets { offset.page == page }
-  }
-
-  if count > 1 {
-    a_figure_skips_no_page(offsets, lines, count - 1, page_height)
-  }
 }
 
 // A block's lines are where its rows were put, or where its figure was.
@@ -328,13 +306,5 @@ proof fn blocks_are_placed_as_their_rows(
         setting.lines.size - 1,
       )
     }
-  }
-
-  prove every setting in settings {
-    if setting.lines.sum(line => line.height) <= page_height {
-      turns_in(setting.lines, setting.lines.size, page_height) == 0
-    }
-  } by {
-    lines_that_fit_turn_no_page(setting.lines, setting.lines.size, page_height)
   }
 }

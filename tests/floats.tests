@@ -137,7 +137,7 @@ test "a figure's own start and keeping are ignored" {
 
 test "a figure that just fills a page isn't split, and one line more is" {
   expect pages_of([figure("F", 10), text("A", 1)]) == ["1: F1 F2 F3 F4 F5 F6 F7 F8 F9 F10", "2: A1"]
-  expect pages_of([figure("F", 11), text("A", 1)])[1..] == ["2: F11 . A1"]
+  expect pages_of([figure("F", 11), text("A", 1)])[1..] == ["2: F10 F11 . A1"]
 }
 
 test "text drops its space beneath a figure" {
@@ -172,7 +172,7 @@ test "a figure is reached once its heading is left behind" {
 test "kept lines that are taller than a page begin on one with no figure" {
   whole = Block { ..text("B", 11), keep_together: true }
   expect pages_of([figure("F", 1), whole, figure("G", 1)])
-    == ["1: F1", "2: B1 B2 B3 B4 B5 B6 B7 B8 B9 B10", "3: B11 . . . . . . . . G1"]
+    == ["1: F1", "2: B1 B2 B3 B4 B5 B6 B7 B8 B9", "3: B10 B11 . . . . . . . G1"]
 }
 
 test "the contents entries that a figure asks for don't float with it" {
