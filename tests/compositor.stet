@@ -2,6 +2,7 @@
 // lines into bundles first and then places each bundle, where the package decides a line at a time.
 
 import settle { Block, Book, Galley, Layout, Line, Options, Source, Start }
+import ./plain { with_text }
 
 pub data Spot { block: Int, page: Int, top: Int }
 
@@ -184,6 +185,13 @@ fn matter_of(
       join_last(edit needs, heights.last_items(options.fewest_lines_at_break), options.page_height)
     }
 
+    holds_last = lines.size > 1
+      and heights.last_items(2).sum() <= options.page_height
+      and ends_in_empty_room(galleys[index], measure)
+    if holds_last {
+      join_last(edit needs, heights.last_items(2), options.page_height)
+    }
+
     if block.floats {
       matter.add_plate(Plate { block: index, space: block.space_before, heights, needs })
       continue
@@ -200,7 +208,10 @@ fn matter_of(
 
       (above, below) = (lines[..at + 1], lines[at + 1..])
       fewest = options.fewest_lines_at_break
-      is_tied = block.keep_together or above.size < fewest or below.size < fewest
+      is_tied = block.keep_together
+        or above.size < fewest
+        or below.size < fewest
+        or (holds_last and below.size == 1)
     }
 
     is_tied = block.keep_with_next
@@ -208,6 +219,21 @@ fn matter_of(
 
   matter
 }
+
+// Whether a block's last line has text while its rooms are filled, and none once they're emptied.
+fn ends_in_empty_room(galley: Galley, measure: fn(Galley) -> List<Line>) -> Bool {
+  var filled = copy galley, emptied = copy galley
+  for piece, span in galley.spans {
+    if span.room_for.has("") and span.room_for.max_by(text => text.size) is some(longest) {
+      filled = with_text(filled, piece, longest)
+      emptied = with_text(emptied, piece, "")
+    }
+  }
+
+  filled != emptied and has_text_last(measure(filled)) and not has_text_last(measure(emptied))
+}
+
+fn has_text_last(lines: [Line]) -> Bool { lines[lines.size - 1].end > lines[lines.size - 2].end }
 
 // The first of these last lines needs room for them all, if they'd fit on a page.
 fn join_last(edit needs: List<Int>, last: [Size], page_height: Size) {

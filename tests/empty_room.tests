@@ -1,6 +1,8 @@
 // Blocks whose last line has nothing but room, for a wording that may have no text.
 
-import settle { Block, Book, Galley, Layout, Line, Options, Piece, Reference, Wording }
+import random { Rng }
+import settle { Block, Book, Galley, Layout, Line, Options, Reference, Relation, Wording }
+import ./compositor
 import ./plain { printed }
 
 fn measure(galley: Galley) -> List<Line> { settle.wrap(galley, 10, 1, text => text.char_count()) }
@@ -42,4 +44,53 @@ test "a last line of empty room isn't held to a line that it can't share a page 
   block = Block { pieces: [:target("a"), :text("three "), :reference(see_a)] }
   options = Options { page_height: 1, one_sided: true, fewest_lines_at_break: 1 }
   expect printed(settled(Book { body: [block] }, options)) == ["three ", ""]
+}
+
+// Each paragraph has some words, and ends in a reference to itself or a neighbor.
+fn paragraph(edit rng: Rng, number: Int, count: Int) -> Block {
+  var alternatives = List<Wording>()
+  for when in Relation.all {
+    if rng.chance(0.4) { alternatives.push(Wording { when, text: "" }) }
+  }
+
+  target = "{(number + rng.between(-1, 1)).floor_mod(count)}"
+  Block {
+    pieces: [
+      :target("{number}"),
+      :text("word ".repeat(rng.between(1, 12))),
+      :reference(Reference { ..see_a, target, alternatives }),
+    ],
+    start: if rng.chance(0.3) { :right_page } else { :anywhere },
+    keep_together: rng.chance(0.3),
+    keep_with_next: rng.chance(0.2),
+    floats: rng.chance(0.2),
+  }
+}
+
+data Sample { book: Book, options: Options }
+
+fn sample(seed: Int) -> Sample {
+  var rng = random.new(seed)
+  count = rng.between(1, 12)
+  Sample {
+    book: Book { body: List.filled_by(count, number => paragraph(edit rng, number, count)) },
+    options: Options {
+      page_height: rng.between(2, 5),
+      fewest_lines_at_break: rng.below(5),
+      one_sided: true,
+    },
+  }
+}
+
+test "every sheet has something printed on it, if every block has words and none has a picture" {
+  Sample { book, options } = sample(each(0..2000))
+  for page in settled(book, options).pages {
+    expect page.lines.any(line => not line.text.is_blank())
+  }
+}
+
+test "each line of a book with empty wordings is where a plain compositor would put it" {
+  Sample { book, options } = sample(each(0..2000))
+  layout = settled(book, options)
+  expect compositor.spots_in(layout) == compositor.spots(book, options, layout.blocks, measure)
 }

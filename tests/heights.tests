@@ -2,7 +2,7 @@
 
 import settle { Block, Book, Galley, Layout, Line, Options, Piece, Reference, Wording }
 import ./books { Plan }
-import ./plain { printed }
+import ./plain { printed, with_text }
 import ./proofreader
 
 // A line is 12 tall, 2 more if it has one of the `deep` letters, and 3 more for a `high` one.
@@ -63,18 +63,6 @@ fn made_up(seed: Int, font: Font) -> Layout {
 
 test "a book settles whichever letters are tall, and a proofreader finds nothing wrong" {
   expect proofreader.mistakes(made_up(each(0..150), fonts[each(0..fonts.size)]).pages) == []
-}
-
-fn with_text(take galley: Galley, piece: Size, words: Str) -> Galley {
-  (start, end) = (galley.spans[piece].start, galley.spans[piece].end)
-  galley.text = galley.text[..start] + words + galley.text[end..]
-  galley.spans[piece].end = start + words.size
-  for edit later in galley.spans[piece + 1..] {
-    later.start += words.size - (end - start)
-    later.end += words.size - (end - start)
-  }
-
-  galley
 }
 
 // The tallest that each line of a block is, as it's printed or with another text in any one room.

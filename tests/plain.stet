@@ -22,3 +22,16 @@ pub fn figure(name: Str, lines: Size) -> Block { Block { ..text(name, lines), fl
 pub fn printed(layout: Layout) -> List<Text> {
   layout.pages.map(page => page.lines.map(line => line.text.trim_suffix("\n")).join("|"))
 }
+
+// The same galley with other words in one of its pieces.
+pub fn with_text(take galley: Galley, piece: Size, words: Str) -> Galley {
+  (start, end) = (galley.spans[piece].start, galley.spans[piece].end)
+  galley.text = galley.text[..start] + words + galley.text[end..]
+  galley.spans[piece].end = start + words.size
+  for edit later in galley.spans[piece + 1..] {
+    later.start += words.size - (end - start)
+    later.end += words.size - (end - start)
+  }
+
+  galley
+}
