@@ -56,6 +56,8 @@ A *figure* is a block that `floats`, and any other block is *text*.
 - A reference is on the pages that have its words. Spaces, tabs and newlines at its ends don't count,
   and a draft prints them as they are.
 - A wording with no text goes with what follows it, until it has room. Then it's where that room is.
+- A last line with several rooms stays with the line before it only if each has an empty text, and
+  the line has nothing else, not even a space. The two are then lines that are kept together.
 - Room is reserved when a reference returns to an earlier text, if lines have moved with one of its
   changes. It covers every text that the reference has had, and stays for the rest of that layout.
 - Where rooms share a line, each one's texts are tried with the others held still. If some texts are

@@ -110,6 +110,10 @@ function needn't see to that. When a reference changes in a block that has room,
 measured several times in a row: first with some text in each room, to find which lines they're on,
 then with their other texts, and last as it's printed. Rooms on different lines are tried together.
 
+If a block's last line has nothing but room, for texts of which one is empty, it stays on a page with
+the line before it, if both fit on one. That holds whichever text is printed and whatever the
+options, so that the room doesn't get a page to itself.
+
 ## Floating figures
 A block that `floats` is a *figure*, and any other is *text*. Text flows past figures in the room
 that they leave, so a figure that doesn't fit leaves no hole, and may interrupt a paragraph.
@@ -197,6 +201,10 @@ one block in ten floating, it takes 14 passes.
   of a page, goes with what's printed next, so that it's cited on the right page. The wording's room
   then doesn't hold it still, and a reference beside it that cites it may never settle. That takes a
   line breaker of your own, since `settle.wrap` never breaks there.
+- **A sheet can still come out empty.** An empty block may be a picture, so it can get one, and so
+  can an anchor. So can the room for a wording with no text, if it's a whole block, if it can't share
+  a page with the line before it, or if that line is empty too. Even a space after the room counts
+  as text, and then the two lines aren't held together.
 - **A target before a space stays with that space,** so the word after it may be on the next page.
 - **A long catalog can need more than the default 50 passes,** if each reference moves the next
   one's target. One of 20,000 entries with no chapters took 54. Raise `pass_limit` if you get a draft.
@@ -225,8 +233,8 @@ claims at the top of that function.
 - **The numbering is right.** The front matter is on pages labeled i, ii, iii, and the body starts on
   page 1, which is a right-hand page. Neither skips a number.
 - **A one-sided book has no blank page,** in that each has at least one line. But that line may have
-  no text, so **a sheet can still come out empty** if all it has is an empty block, or the room for
-  a wording with no text. Every page is a right-hand one.
+  no text, so **a sheet can still come out empty** in the ways that Limits lists. Every
+  page is a right-hand one.
 - **In a settled layout, every reference is worded truly.** It's printed as its first alternative
   that's true, or else with the number of its target's page. No alternative is true of a reference
   that's split between two pages, and "facing page" and "overleaf" are never true in a one-sided
@@ -258,7 +266,7 @@ with the package. Other books have wordings with no text, and lines that can end
 tall as their letters. These and the example tests cover the rest:
 - That cycles are broken, whether their wordings differ in width or in height, and that books settle
   within the default limit. Limits has the exceptions.
-- How tall a line with room is.
+- How tall a line with room is, and that a last line of empty room stays with the line before it.
 - That a valid book is accepted, and which `Problem` an invalid one gets.
 - That a block's `space_before` and `keep_with_next` are followed, along with
   `fewest_lines_at_break`, also beneath a figure and at the end of a block that's taller than a page.

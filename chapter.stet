@@ -142,8 +142,17 @@ data Tail { first: Size, height: Size }
 fn tail_of(block: Block, setting: Setting, options: Options) -> Tail? {
   claim is_tail_of(result, setting.lines, options.page_height)
 
-  if not (block.floats or block.keep_together) { return none }
-  last_lines(setting.lines, options.fewest_lines_at_break, options.page_height)
+  fewest = options.fewest_lines_at_break
+  if fewest > 1 and (block.floats or block.keep_together) {
+    if last_lines(setting.lines, fewest, options.page_height) is some(tail) { return tail }
+  }
+
+  // By itself, this last line could be a page with nothing on it.
+  if setting.ends_in_empty_room() {
+    last_lines(setting.lines, 2, options.page_height)
+  } else {
+    none
+  }
 }
 
 // This many of a block's lines, if it has them and they'd fit on a page.
@@ -214,7 +223,8 @@ fn rows_of(passages: [Passage], settings: [Setting], options: Options) -> List<R
       }
 
       strands_lines = min(at, setting.lines.size - at) < options.fewest_lines_at_break
-      is_kept = block.keep_together or strands_lines
+      is_in_tail = tail is some(last) and at > last.first
+      is_kept = block.keep_together or strands_lines or is_in_tail
       rows.push(Row {
         height: line.height,
         break_before: if is_kept { :avoided } else { :allowed },

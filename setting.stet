@@ -91,10 +91,30 @@ pub fn Setting.stretch_to(edit self, others: [Line], page_height: Size) {
   }
 }
 
+// Whether the last line has nothing but room that could be left empty, whatever it holds now.
+pub fn Setting.ends_in_empty_room(self) -> Bool {
+  last = @lines.size - 1
+  start = galley.start_of(@lines, last)
+
+  var has_room = false
+  for piece, span in reverse @galley.spans {
+    if span.end < start { break }
+
+    if span.room_for.has("") {
+      if @extents[piece].last == last { has_room = true }
+    } else if span.end > max(span.start, start) {
+      return false
+    }
+  }
+
+  has_room
+}
+
 // Whether either setting of a block would put every line and piece in the same place on the pages.
 pub fn Setting.has_shape_of(self, other: Setting) -> Bool {
   @extents == other.extents
     and @lines.map(line => line.height) == other.lines.map(line => line.height)
+    and @ends_in_empty_room() == other.ends_in_empty_room()
 }
 
 // Puts question marks in place of the pieces at these marks.

@@ -44,3 +44,23 @@ test "a piece that's withheld keeps the spaces at its ends, unless it has nothin
   withhold(edit settings, Set.of([Mark { block: 0, piece: 1 }, Mark { block: 0, piece: 2 }]))
   expect settings[0].galley.text == "map ????\n?."
 }
+
+// A line of text, and then one with empty room and these words.
+fn ending_in(words: Str) -> Setting {
+  end = 4 + words.size
+  spans: List<Span> = [
+    Span { start: 0, end: 4 },
+    Span { start: 4, end: 4, room_for: ["", "page 1"] },
+    Span { start: 4, end },
+  ]
+
+  measured = Galley { source: :body(0), style: "", text: "See {words}", spans }
+  Setting(measured, [Line { end: 4, height: 1 }, Line { end, height: 1 }], 5)
+}
+
+// Or else a reference with those two texts could go on cycling, and never get room.
+test "words that come and go beside empty room change the shape of its block" {
+  expect ending_in("").ends_in_empty_room() and not ending_in("x").ends_in_empty_room()
+  expect not ending_in("").has_shape_of(ending_in("x"))
+  expect ending_in("y").has_shape_of(ending_in("x"))
+}
