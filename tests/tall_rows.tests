@@ -1,0 +1,90 @@
+// Table rows, which are measured as one line, and may be too tall for a page in some wordings.
+
+import settle { Block, Book, Galley, Line, Options, Outcome, Reference, Wording }
+import ./plain { printed }
+
+// A row is as tall as its text would be if it were wrapped.
+fn measure(galley: Galley) -> List<Line> {
+  height = settle.wrap(galley, 20, 1, text => text.char_count()).size
+  [Line { end: galley.text.size, height }]
+}
+
+fn laid_out(body: List<Block>) -> Outcome {
+  settle.lay_out(Book { body }, Options { page_height: 1 }, measure)
+}
+
+const see_row = Reference {
+  target: "row",
+  before: "on page ",
+  alternatives: [Wording { when: :same_page, text: "here" }],
+}
+
+test "a row isn't refused if its true wording fits" {
+  row = Block { pieces: [:target("row"), :text("Row one of it, "), :reference(see_row)] }
+  expect laid_out([row]) is :settled(layout) and printed(layout) == ["Row one of it, here"]
+}
+
+test "a row is refused if its true wording is too tall" {
+  first = Block { pieces: [:text("Row one of it, "), :reference(see_row)] }
+  second = Block { pieces: [:target("row"), :text("Row two")] }
+  expect laid_out([first, second]) fails :taller_than_page(:body(0))
+}
+
+// The texts that are measured before a row is refused, if it's too tall in any wording.
+fn tried(take row: Block) -> List<Text> {
+  var texts = List<Text>()
+  row.pieces.push(:target("row"))
+  expect settle.lay_out(Book { body: [row] }, Options { page_height: 0 }, galley => {
+    texts.push(galley.text)
+    measure(galley)
+  }) fails :taller_than_page(:body(0))
+
+  texts
+}
+
+fn shortest_of(texts: [Str]) -> Text {
+  alternatives = texts.map(text => Wording { when: :overleaf, text })
+  tried(Block { pieces: [:reference(Reference { target: "row", before: "p.", alternatives })] })[1]
+}
+
+test "the shortest wording has the fewest bytes, and on a tie it's the first alternative" {
+  expect shortest_of([]) == "p.1" and shortest_of(["over", "éé"]) == "p.1"
+  expect shortest_of(["over", "ovr", "fwd"]) == "ovr"
+  expect shortest_of(["ovr", ""]) == ""
+}
+
+test "a row with no reference is refused without being measured again" {
+  expect tried(Block { pieces: [:text("Row")] }) == ["Row"]
+}
+
+// The pages call for " on page 1 too" or for " overleaf", but never for a mixture.
+test "a row isn't refused for a text that's only tried in its room" {
+  number = Reference {
+    ..see_row,
+    before: " on page ",
+    alternatives: [Wording { when: :overleaf, text: "" }],
+  }
+
+  word = Reference {
+    ..see_row,
+    alternatives: [
+      Wording { when: :overleaf, text: " overleaf" },
+      Wording { when: :same_page, text: " too" },
+    ],
+  }
+
+  book = Book {
+    body: [
+      Block { pieces: [:text("See"), :reference(number), :reference(word)] },
+      Block { pieces: [:target("row"), :text("Row")] },
+    ],
+  }
+
+  outcome = settle.lay_out(book, Options { page_height: 2 }, galley => {
+    has_number = galley.text.contains("page")
+    height = if not has_number { 1 } else if galley.text.contains("overleaf") { 3 } else { 2 }
+    [Line { end: galley.text.size, height }]
+  })
+
+  expect outcome is :settled(layout) and printed(layout) == ["See overleaf", "Row"]
+}
