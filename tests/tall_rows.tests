@@ -1,5 +1,6 @@
 // Table rows, which are measured as one line, and may be too tall for a page in some wordings.
 
+import random { Rng }
 import settle { Block, Book, Galley, Line, Options, Outcome, Reference, Wording }
 import ./plain { printed }
 
@@ -87,4 +88,37 @@ test "a row isn't refused for a text that's only tried in its room" {
   })
 
   expect outcome is :settled(layout) and printed(layout) == ["See overleaf", "Row"]
+}
+
+// A made-up row, and what it should say. Each row takes a page, so that's known from the start.
+data Row { block: Block, text: Text }
+
+fn row(edit rng: Rng, number: Int, count: Int) -> Row {
+  var text = "x".repeat(rng.below(12))
+  var block = Block { pieces: [:target("{number}"), :text(text)] }
+  for _ in 0..rng.below(3) {
+    cited = if rng.chance(0.5) { number } else { rng.below(count) }
+    (before, here) = (" " + "p".repeat(rng.below(9)), " " + "h".repeat(rng.below(9)))
+    alternatives: List<Wording> = [Wording { when: :same_page, text: here }]
+    block.pieces.push(:reference(Reference { target: "{cited}", before, alternatives }))
+    text.add(if cited == number { here } else { "{before}{cited + 1}" })
+  }
+
+  Row { block, text }
+}
+
+test "a table is refused just if a row's true wording is too tall" {
+  var rng = random.new(each(0..1000))
+  count = rng.between(1, 12)
+  rows = List.filled_by(count, number => row(edit rng, number, count))
+  book = Book { body: rows.map(made => made.block) }
+  outcome = settle.lay_out(book, Options { page_height: 1 }, galley => {
+    [Line { end: galley.text.size, height: if galley.text.size > 20 { 2 } else { 1 } }]
+  }) catch problem {
+    expect problem is :taller_than_page(:body(at)) and rows[at].text.size > 20
+    return
+  }
+
+  expect rows.all(made => made.text.size <= 20)
+  expect outcome is :settled(layout) and printed(layout) == rows.map(made => made.text)
 }
