@@ -64,7 +64,9 @@ A *figure* is a block that `floats`, and any other block is *text*.
   printed together that make the line taller yet, it stays that tall while only its block's rooms
   change their texts.
 - If a room's other text would make its line taller than a page, it doesn't count toward that line's
-  height.
+  height, and doesn't get the book refused until the pages call for it.
+- A reference's shortest wording may be one that could never be true, such as "overleaf" in a
+  one-sided book. Like "00", it's only a guess, and gets no room unless the pages call for it.
 - `settle.wrap` keeps the words in which a cycling reference's texts differ as one word, even if
   they're wider than a line or hold a newline, and the book settles. Such a newline ends no line, and
   is measured with those words as "\n", whichever way it's written.

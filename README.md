@@ -179,7 +179,10 @@ Lines and figures are placed on each page by the same rules as in a two-sided bo
   was still changing, and the draft has a question mark for each byte of their words. A wording with
   no text leaves no mark, so go by the list.
 - It fails with a `Problem` if a target is missing or named twice, if a block's measured lines don't
-  cover its text in order or they split a character, or if a line is taller than a page.
+  cover its text in order or they split a character, or if a line is taller than a page. Each
+  reference is first measured with "00" as its number. A block that's too tall like that is only
+  refused if it's also too tall with each reference in its shortest wording. That's the one with the
+  fewest bytes, taking 1 as the number, and on a tie the first alternative.
 
 A made-up book of 5,000 pages and 22,000 references settles in 11 passes and under two seconds. With
 one block in ten floating, it takes 14 passes.
@@ -205,6 +208,8 @@ one block in ten floating, it takes 14 passes.
   can an anchor. So can the room for a wording with no text, if it's a whole block, if it can't share
   a page with the line before it, or if that line is empty too. Even a space after the room counts
   as text, and then the two lines aren't held together.
+- **A line that's too tall in a wording that the pages call for is refused on any pass,** even if
+  later passes would have led to a wording that fits.
 - **A target before a space stays with that space,** so the word after it may be on the next page.
 - **A long catalog can need more than the default 50 passes,** if each reference moves the next
   one's target. One of 20,000 entries with no chapters took 54. Raise `pass_limit` if you get a draft.
@@ -267,7 +272,8 @@ tall as their letters. These and the example tests cover the rest:
 - That cycles are broken, whether their wordings differ in width or in height, and that books settle
   within the default limit. Limits has the exceptions.
 - How tall a line with room is, and that a last line of empty room stays with the line before it.
-- That a valid book is accepted, and which `Problem` an invalid one gets.
+- That a valid book is accepted, even if it's too tall with the first guess, and which `Problem` an
+  invalid one gets.
 - That a block's `space_before` and `keep_with_next` are followed, along with
   `fewest_lines_at_break`, also beneath a figure and at the end of a block that's taller than a page.
   Also where such a block is split, and that a page doesn't end early for no reason.

@@ -54,11 +54,27 @@ pub fn Setting.new(take measured: Galley, take lines: List<Line>, page_height: S
       and every line in old lines { line.height <= page_height })
   claim if succeeds { result.galley == old measured and result.lines == old lines }
 
+  setting = Setting.of_any_height(measured, lines)
+  if not setting.fits(page_height) { fail :taller_than_page(setting.galley.source) }
+  setting
+}
+
+// This is for a text that's only being tried, which mustn't get a book refused for its height.
+pub fn Setting.of_any_height(take measured: Galley, take lines: List<Line>) -> Setting
+    fails Problem {
+  proved require galley.is_made_of_spans(measured)
+
+  claim succeeds == galley.is_divided_by((old measured).text, old lines)
+  claim if succeeds { result.galley == old measured and result.lines == old lines }
+
   if not galley.divides(lines, measured.text) { fail :bad_lines(measured.source) }
-  if lines.any(line => line.height > page_height) { fail :taller_than_page(measured.source) }
 
   extents = measured.spans.map(span => galley.extent_of(measured.words_in(span), lines))
   Setting { galley: measured, lines, extents }
+}
+
+pub fn Setting.fits(self, page_height: Size) -> Bool {
+  @lines.all(line => line.height <= page_height)
 }
 
 // Puts the pieces that have no text on the lines where another setting of the block has them,

@@ -9,7 +9,7 @@ import ./choice { Choice }
 import ./fidelity
 import ./galley
 import ./layout
-import ./manuscript { Manuscript, Passage, are_links_of, piece_at }
+import ./manuscript { Link, Manuscript, Passage, are_links_of, piece_at }
 import ./numbering
 import ./pagination {
   Pagination, fills_every_sheet, follows_the_rules, opens_body_at, sightline_of,
@@ -57,8 +57,8 @@ pub type Outcome = settled(Layout) | unsettled(Layout, List<Unsettled>)
 // Paginates a book until every reference is right, or until the pass limit.
 //
 // `measure` breaks one block into lines. It's called once for each block, and after that only for a
-// block whose references have changed. Its last call for a block has the text that's printed,
-// unless a draft withholds some.
+// block whose references have changed. It may then be called several times in a row. Its last call
+// for a block has the text that's printed, unless a draft withholds some.
 pub fn lay_out<E>(
   book: Book,
   options: Options,
@@ -101,16 +101,19 @@ pub fn lay_out<E>(
   claim if succeeds { Pagination.new.calls.size == layout_of(result).passes }
 
   // After the first pass, a block is only set when one of its references has just changed.
+  claim before set_first(_, _, _, _, _) { Pagination.new never called }
   claim before set(passage, _, _, _) {
-    Pagination.new never called
-      or (last update(passage: passage) returned changed and changed.size > 0)
+    last update(passage: passage) returned changed and changed.size > 0
   }
 
   manuscript = Manuscript(book)
 
   // No page has this number, but it's about as wide as a real one.
   var choices = manuscript.links.map(link => Choice(link.reference.numbered("00")))
-  var settings = manuscript.passages.map(passage => set(passage, choices, options, measure))
+  var settings = manuscript.passages.map(passage => {
+    set_first(passage, manuscript.links, edit choices, options, measure)
+  })
+
   var passes = 1
 
   loop {
@@ -177,6 +180,27 @@ fn update(edit choices: [Choice], passage: Passage, wanted: [Text]) -> List<Size
   changed
 }
 
+// Sets a block before there are any pages. If it's too tall with the guesses for its references,
+// they're replaced by their shortest wordings.
+fn set_first<E>(
+  passage: Passage,
+  links: [Link],
+  edit choices: [Choice],
+  options: Options,
+  measure: fn(Galley) -> List<Line> fails E,
+) -> Setting fails Problem | E {
+  claim if succeeds { is_setting_of(result, passage) }
+
+  (first, end) = (passage.first_link, passage.end_link)
+  if first < end {
+    guessed = try_out(passage, choices[first..end], measure)
+    if guessed.fits(options.page_height) { return guessed }
+    for index in first..end { choices[index] = Choice(links[index].reference.shortest()) }
+  }
+
+  set_once(passage, choices[first..end], options, measure)
+}
+
 fn set<E>(
   passage: Passage,
   choices: [Choice],
@@ -190,7 +214,7 @@ fn set<E>(
 
   // Lines end at bytes, so they can't show which of them has a room with no text in it. They're the
   // same whatever the rooms hold, so the block is first set with some text in each.
-  filled = set_once(passage, own.map(choice => choice.filled()), options, measure)
+  filled = try_out(passage, own.map(choice => choice.filled()), measure)
   trials = trial.trials_for(filled, setting.compose(passage, own))
   others = trials.map(each => measure(each.applied_to(filled.galley)))
 
@@ -212,6 +236,19 @@ fn set_once<E>(
   composed = setting.compose(passage, own_choices)
   lines = measure(composed)
   Setting(composed, lines, options.page_height)
+}
+
+// Sets a block with texts that the pages haven't called for, so it may be taller than a page.
+fn try_out<E>(
+  passage: Passage,
+  own_choices: [Choice],
+  measure: fn(Galley) -> List<Line> fails E,
+) -> Setting fails Problem | E {
+  claim if succeeds { is_setting_of(result, passage) }
+
+  composed = setting.compose(passage, own_choices)
+  lines = measure(composed)
+  Setting.of_any_height(composed, lines)
 }
 
 fn indexes_of_wrong(manuscript: Manuscript, settings: [Setting], wanted: [Text]) -> List<Size> {

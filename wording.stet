@@ -53,6 +53,16 @@ fn Relation.fits(self, sightline: Sightline, one_sided: Bool) -> Bool {
 
 pub fn Reference.numbered(self, label: Str) -> Text { @before + label + @after }
 
+// The wording with the fewest bytes, taking 1 as the number. An earlier alternative wins a tie.
+pub fn Reference.shortest(self) -> Text {
+  var shortest = @numbered("1")
+  for wording in reverse @alternatives {
+    if wording.text.size <= shortest.size { shortest = wording.text }
+  }
+
+  shortest
+}
+
 pub fn Reference.text_for(
   self,
   sightline: Sightline,
