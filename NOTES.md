@@ -1,7 +1,8 @@
 # Notes
 
 ## Open questions
-None.
+- Should a last line with only empty room and spaces stay with the line before it? The rule is for
+  "nothing but room", so today it doesn't, and such a line can still get a sheet to itself.
 
 ## Rules that must always hold
 A *figure* is a block that `floats`, and any other block is *text*.
@@ -13,13 +14,13 @@ A *figure* is a block that `floats`, and any other block is *text*.
    which masks each reference that's still wrong.
 3. Layout stops within the pass limit, and lists every reference that hasn't settled.
 4. A reference that keeps moving its own target gets room for each of its wordings, and settles,
-   whether they differ in width or in height.
-   There's one exception, since rule 1 comes first. With a user's own line breaker, a page may end
-   on a target and then a wording with no text. A reference beside them that cites that target may
-   go on cycling, and end in a draft.
+   whether they differ in width or in height. There's one exception, since rule 1 comes first. With
+   a user's own line breaker, a page may end on a target and then a wording with no text. A
+   reference that cites that target may go on cycling, and end in a draft. That cycle can also take
+   in references from other blocks.
 5. Every line is printed once, and none overlaps another or runs off its page. The text's lines are
    in order, and so are the figures'.
-6. A block is measured again only if one of its references has changed.
+6. A block is measured again only if one of its references has just changed.
 7. Front matter is numbered i, ii, iii, and the body starts from 1 on a right-hand page.
 8. A block that's kept together, and would fit on an empty page, is never split between pages,
    whatever its neighbors ask for.

@@ -191,10 +191,11 @@ one block in ten floating, it takes 14 passes.
 - **A block with no text keeps its targets, unless it's an anchor,** since it may be a picture. So
   without `keep_with_next`, a target in a block of its own is cited on that block's page, which may
   be before its chapter or figure. The same goes for one that a `keep_together` block leaves behind.
-- **A settled book with narrow columns can have a line that sticks out, with no warning.** Once a
-  reference has room, the words in which its texts differ stay one word, even if they're wider than a
-  line or hold a newline. In a column of 16 characters, "on the facing page" sticks out if it has
-  room for "page 4" too. To check their lines, find the references that have room:
+- **A settled book can have a line that sticks out, with no warning.** Once a reference has room,
+  the words in which its texts differ stay one word, even if they're wider than a line or hold a
+  newline. In a column of 16 characters, "on the facing page" sticks out if it has room for "page 4"
+  too, and a longer wording can do so in a wide column. To check their lines, find the references
+  that have room:
   ```stet
   layout.references.filter(each => {
     not layout.blocks[each.at.block].spans[each.at.piece].room_for.is_empty()
@@ -202,8 +203,11 @@ one block in ten floating, it takes 14 passes.
   ```
 - **One rare cycle may end in a draft.** A target straight before a wording with no text, at the end
   of a page, goes with what's printed next, so that it's cited on the right page. The wording's room
-  then doesn't hold it still, and a reference beside it that cites it may never settle. That takes a
-  line breaker of your own, since `settle.wrap` never breaks there.
+  then doesn't hold it still, and a reference that cites it may never settle. The cycle can take in
+  references from other blocks too. That takes a line breaker of your own, since `settle.wrap` never
+  breaks there.
+- **Two contents lists have the same sources and styles.** So your measuring function isn't told
+  which list an entry is in, and a draft may list the same `source` twice.
 - **A sheet can still come out empty.** An empty block may be a picture, so it can get one, and so
   can an anchor. So can the room for a wording with no text, if it's a whole block, if it can't share
   a page with the line before it, or if that line is empty too. Even a space after the room counts
