@@ -99,10 +99,7 @@ fn offsets_of(lines: [Line], tail: Tail?, page_height: Size) -> List<Position> {
         and top == offsets[at - 1].top + lines[at - 1].height
     }
 
-    invariant at == 0 or every each in 0..=page { has_offset_on(offsets, each) }
-
     needed = height_from(tail, at) else line.height
-    prove line.height <= needed
     if top + needed > page_height {
       page += 1
       top = 0

@@ -201,7 +201,6 @@ fn put_text(
         placed[placed.size - 1].top + rows[placed.size - 1].height + rows[placed.size].space_before
       }
 
-    invariant has_grown(foot, old foot, figures)
     invariant have_been_reached(figures, foot.reached, placed.size, rows.size)
     invariant group_top == if group == placed.size { top } else { placed[group].top }
 

@@ -117,6 +117,7 @@ pub fn lay_out<E>(
   var passes = 1
 
   loop {
+    // Each pass so far has paginated the book once.
     invariant Pagination.new.calls.size == passes - 1
     invariant are_settings_of(settings, manuscript.passages)
     decreases options.pass_limit - passes

@@ -275,8 +275,10 @@ proof fn blocks_are_placed_as_their_rows(
       }
     }
   } by {
-    // Each of the two blocks is where its rows or its figure were placed.
+    // This block is where its rows or its figure were placed.
     prove is_from(own, placing, figures, passages, settings, block, page_height)
+
+    // So is the earlier one.
     prove is_from(positions[earlier], placing, figures, passages, settings, earlier, page_height)
     prove if positions[earlier][0].is_at_foot {
       floats(passages, earlier) and every position in positions[earlier] {

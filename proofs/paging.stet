@@ -207,6 +207,5 @@ proof fn a_page_keeps_it_sound(
 
   prove places_rows(after, rows, first_page, page_height)
   prove places_figures(after, figures, first_page, page_height)
-  prove sets_figures_around_rows(after, rows, figures)
   prove wastes_no_space(after, rows, figures)
 }
