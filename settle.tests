@@ -206,6 +206,21 @@ test "a reference is read from the page that has its words, and not from a space
   expect finished.pages.map(printed) == ["filler|Look at the big map ", "below|map"]
 }
 
+test "a target before a space stays with that space, though the next word is overleaf" {
+  (before, after, label) = each(("", " ", "1"), (" ", "", "2"))
+  first = Block {
+    pieces: [:text("one\ntwo\nthree{before}"), :target("c"), :text("{after}elephant")],
+  }
+
+  book = Book { body: [first, citing("See ", Reference { target: "c" })] }
+  outcome = lay_out(book, Options { ..options, page_height: 3 }, galley => {
+    wrap(galley, 12, 1, text => text.char_count())
+  })
+
+  expect outcome is :settled(finished)
+    and finished.pages.map(printed) == ["one\n|two\n|three ", "elephant|See page {label}"]
+}
+
 // The second block has a picture at the foot of page 1, and its text on page 2.
 fn reference_after_picture(when_on_same_page: Str) -> PlacedReference {
   nearby = Reference {
@@ -318,6 +333,20 @@ test "a book can have a short contents list at the front, and a full one at the 
   entries = finished.blocks.filter(block => block.source is :contents(_))
   expect entries.map(entry => "{entry.style}: {entry.text}")
     == ["contents 1: Notes\t1", "contents 1: Notes\t1", "contents 2: Notes\t2"]
+}
+
+test "a draft lists an entry once for each contents list that has it" {
+  again = Block { ..words("Again"), contents_depth: 1 }
+  book = Book { body: [contents(1), heading("Tides", 1), again] }
+  outcome = lay_out(book, Options { page_height: 10, pass_limit: 1 }, galley => {
+    wrap(galley, 40, 1, text => text.char_count())
+  })
+
+  :unsettled(draft, unsettled) = outcome else panic("one pass isn't enough")
+  expect draft.pages.map(printed) == ["Contents|Tides\t??|Tides|Again|Tides\t??"]
+
+  entry = Unsettled { source: :contents(0), piece: 1, target: "Tides", measured: "00", wanted: "1" }
+  expect unsettled == [entry, entry]
 }
 
 data MissingFont {}

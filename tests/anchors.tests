@@ -1,7 +1,7 @@
 // Blocks that have only targets and listings, and lead to a chapter or a figure.
 
-import settle { Block, Book, Listing, Reference }
-import ./plain { figure, printed, settled, text }
+import settle { Block, Book, Listing, Options, Reference, Wording }
+import ./plain { figure, printed, run, settled, text }
 
 const see_c = Block { pieces: [:text("See "), :reference(Reference { target: "c" })] }
 const chapter = Block { pieces: [:text("Chapter")], start: :right_page }
@@ -25,6 +25,30 @@ test "a run of anchors is cited on the page where its figure begins" {
 test "an anchor at the end of the front matter leads to the start of the body" {
   expect printed(settled(Book { front: [see_c, anchor("c")], body: [text("A", 1)] }))
     == ["See page 1|", "", "A1"]
+}
+
+test "an anchor's empty line can get a sheet to itself" {
+  book = Book { body: [see_c, text("A", 9), anchor("c"), chapter] }
+  layout = settled(book, Options { page_height: 10, one_sided: true })
+  expect printed(layout) == ["See page 3|{run("A", 1, 9)}", "", "Chapter"]
+  expect layout.pages[1].lines.map(line => line.block) == [2]
+}
+
+test "a reference to an anchor is worded for the page that its figure is on" {
+  nearby = Reference {
+    target: "c",
+    before: "on page ",
+    alternatives: [
+      Wording { when: :same_page, text: "on this page" },
+      Wording { when: :overleaf, text: "overleaf" },
+    ],
+  }
+
+  opening: List<Block> = [Block { pieces: [:text("See "), :reference(nearby)] }, anchor("c")]
+  expect printed(settled(Book { body: opening + [figure("F", 8)] }))
+    == ["See on this page||{run("F", 1, 8)}"]
+  expect printed(settled(Book { body: opening + [figure("F", 9)] }))
+    == ["See overleaf|", run("F", 1, 9)]
 }
 
 fn cited(blocks: List<Block>) -> Text {

@@ -40,6 +40,12 @@ test "a last line that has other text beside its room isn't held" {
   expect printed(settled(book, options)) == ["one|two|three ", ".", "Two"]
 }
 
+test "a last line that has a space beside its room isn't held, and can get a sheet to itself" {
+  book = Book { body: [Block { pieces: counting.pieces + [:text(" ")] }, two] }
+  options = Options { page_height: 3, one_sided: true, fewest_lines_at_break: 1 }
+  expect printed(settled(book, options)) == ["one|two|three ", " ", "Two"]
+}
+
 test "a last line of empty room isn't held to a line that it can't share a page with" {
   block = Block { pieces: [:target("a"), :text("three "), :reference(see_a)] }
   options = Options { page_height: 1, one_sided: true, fewest_lines_at_break: 1 }

@@ -1,15 +1,10 @@
 // `fewest_lines_at_break` beneath a figure, and at the end of a block that's taller than a page.
 
 import settle { Block, Book, Options }
-import ./plain { figure, printed, settled, text }
+import ./plain { figure, printed, run, settled, text }
 
 fn pages_of(body: List<Block>, fewest_lines_at_break: Size = 2) -> List<Text> {
   printed(settled(Book { body }, Options { page_height: 10, fewest_lines_at_break }))
-}
-
-// Lines such as P3|P4|P5.
-fn run(name: Str, first: Size, last: Size) -> Text {
-  List.filled_by(last - first + 1, at => "{name}{first + at}").join("|")
 }
 
 test "a paragraph doesn't leave one line beneath a figure" {
@@ -52,4 +47,13 @@ test "last lines that wouldn't fit on a page are split where it's full" {
 
 test "a tall table still starts a new page, though all but its last lines would fit on this one" {
   expect pages_of([text("A", 1), tall(11)]) == ["A1", run("K", 1, 9), "K10|K11"]
+}
+
+test "a tall figure ends in enough lines, and a paragraph goes on beneath them" {
+  expect pages_of([text("A", 2), figure("F", 11), text("P", 20)], 3) == [
+    "A1|A2|{run("P", 1, 8)}",
+    run("F", 1, 8),
+    "{run("F", 9, 11)}|{run("P", 9, 15)}",
+    run("P", 16, 20),
+  ]
 }

@@ -23,6 +23,11 @@ pub fn printed(layout: Layout) -> List<Text> {
   layout.pages.map(page => page.lines.map(line => line.text.trim_suffix("\n")).join("|"))
 }
 
+// Lines such as P3|P4|P5.
+pub fn run(name: Str, first: Size, last: Size) -> Text {
+  List.filled_by(last - first + 1, at => "{name}{first + at}").join("|")
+}
+
 // The same galley with other words in one of its pieces.
 pub fn with_text(take galley: Galley, piece: Size, words: Str) -> Galley {
   (start, end) = (galley.spans[piece].start, galley.spans[piece].end)

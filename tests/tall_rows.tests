@@ -20,9 +20,31 @@ const see_row = Reference {
   alternatives: [Wording { when: :same_page, text: "here" }],
 }
 
+const row_one = Block { pieces: [:target("row"), :text("Row one of it, "), :reference(see_row)] }
+
 test "a row isn't refused if its true wording fits" {
-  row = Block { pieces: [:target("row"), :text("Row one of it, "), :reference(see_row)] }
-  expect laid_out([row]) is :settled(layout) and printed(layout) == ["Row one of it, here"]
+  expect laid_out([row_one]) is :settled(layout) and printed(layout) == ["Row one of it, here"]
+}
+
+const one_pass = Options { page_height: 1, pass_limit: 1 }
+
+test "a book settles in one pass if its shortest wordings are needed, and are true" {
+  var texts = List<Text>()
+  outcome = settle.lay_out(Book { body: [row_one] }, one_pass, galley => {
+    texts.push(galley.text)
+    measure(galley)
+  })
+
+  :settled(layout) = outcome else panic("the book didn't settle")
+  expect layout.passes == 1 and printed(layout) == ["Row one of it, here"]
+  expect texts == ["Row one of it, on page 00", "Row one of it, here"]
+}
+
+test "one pass leaves a draft if the first guess fits" {
+  outcome = settle.lay_out(Book { body: [row_one] }, one_pass, plain.measure)
+  :unsettled(draft, [only]) = outcome else panic("one pass isn't enough")
+  expect printed(draft) == ["Row one of it, ??????????"]
+  expect only.measured == "on page 00" and only.wanted == "here"
 }
 
 test "a row is refused if its true wording is too tall" {
