@@ -50,6 +50,8 @@ README.md explains the words that are used here, such as *figure*, *chapter*, *a
   change their texts.
 - If a room's other text would make its line taller than a page, it doesn't count toward that line's
   height, and doesn't get the book refused until the pages call for it.
+- Lines that are measured only to find the height of a room's other text aren't checked, so where
+  they end can't get the book refused.
 - A last line with several rooms stays with the line before it only if each has an empty text. A
   last line of empty room and the line before it count as lines that are kept together.
 
@@ -61,9 +63,10 @@ README.md explains the words that are used here, such as *figure*, *chapter*, *a
   what's left of its page, the block before is no longer kept with it, and the filling goes on from
   the top. Each part is then placed by the usual rules, so a figure between the two blocks is
   reached with the first. A contents entry is a `keep_together` block.
-- Lines that are still kept together but are taller than a page start a new page that has no figure.
-  They split where it's full, or has no room for last lines that README.md keeps on one page. Those
-  lines come first, even if the page before is then left with fewer than `fewest_lines_at_break`.
+- Lines that are still kept together but are taller than a page begin on the first new page that has
+  no figure. They split where it's full, or has no room for last lines that README.md keeps on one
+  page. Those lines come first, even if the page before is then left with fewer than
+  `fewest_lines_at_break`.
 
 ### Figures
 - If the space beneath a figure runs off the page, nothing else goes there, even if it has no

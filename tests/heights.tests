@@ -49,6 +49,18 @@ test "a reference settles though its wording changes its line's height" {
   expect heights_in(layout) == [14, 12]
 }
 
+// Once there's room, "on page 1" is only measured to find how tall it is.
+test "only the heights are read from the lines for a room's other text" {
+  book = Book { body: [Block { pieces: [:text("See the chart "), :reference(see_chart)] }, chart] }
+  outcome = settle.lay_out(book, Options { page_height: 25 }, galley => {
+    var lines = descenders.measure(galley)
+    if galley.spans[1].room_for.size > 0 and galley.text.contains("page") { lines[0].end = 0 }
+    lines
+  })
+
+  expect outcome is :settled(layout) and heights_in(layout) == [14, 12]
+}
+
 const fonts: List<Font> = [
   descenders,
   Font { deep: "1357" },
