@@ -1,16 +1,11 @@
 // Blocks whose last line has nothing but room, for a wording that may have no text.
 
 import random { Rng }
-import settle { Block, Book, Galley, Layout, Line, Options, Reference, Relation, Wording }
+import settle { Block, Book, Galley, Line, Options, Reference, Relation, Wording }
 import ./compositor
-import ./plain { printed }
+import ./plain { printed, settled, wrapped }
 
-fn measure(galley: Galley) -> List<Line> { settle.wrap(galley, 10, 1, text => text.char_count()) }
-
-fn settled(book: Book, options: Options) -> Layout {
-  :settled(layout) = settle.lay_out(book, options, measure) else panic("the book didn't settle")
-  layout
-}
+fn measure(galley: Galley) -> List<Line> { wrapped(galley, 10) }
 
 const see_a = Reference {
   target: "a",
@@ -26,30 +21,32 @@ test "a last line of empty room doesn't get a sheet to itself" {
   first =
     each(Block { ..counting, keep_together: true }, Block { ..counting, floats: true }, counting)
   options = Options { page_height: 3, one_sided: true, fewest_lines_at_break: each(2, 1, 0, 4) }
-  expect printed(settled(Book { body: [first, two] }, options)) == ["one|two", "three |", "Two"]
+  expect printed(settled(Book { body: [first, two] }, options, measure))
+    == ["one|two", "three |", "Two"]
 }
 
 test "a last line of empty room is held on both sides of the paper too" {
   options = Options { page_height: 3, fewest_lines_at_break: 1 }
-  expect printed(settled(Book { body: [counting, two] }, options)) == ["one|two", "three |", "Two"]
+  expect printed(settled(Book { body: [counting, two] }, options, measure))
+    == ["one|two", "three |", "Two"]
 }
 
 test "a last line that has other text beside its room isn't held" {
   book = Book { body: [Block { pieces: counting.pieces + [:text(".")] }, two] }
   options = Options { page_height: 3, one_sided: true, fewest_lines_at_break: 1 }
-  expect printed(settled(book, options)) == ["one|two|three ", ".", "Two"]
+  expect printed(settled(book, options, measure)) == ["one|two|three ", ".", "Two"]
 }
 
 test "a last line that has a space beside its room isn't held, and can get a sheet to itself" {
   book = Book { body: [Block { pieces: counting.pieces + [:text(" ")] }, two] }
   options = Options { page_height: 3, one_sided: true, fewest_lines_at_break: 1 }
-  expect printed(settled(book, options)) == ["one|two|three ", " ", "Two"]
+  expect printed(settled(book, options, measure)) == ["one|two|three ", " ", "Two"]
 }
 
 test "a last line of empty room isn't held to a line that it can't share a page with" {
   block = Block { pieces: [:target("a"), :text("three "), :reference(see_a)] }
   options = Options { page_height: 1, one_sided: true, fewest_lines_at_break: 1 }
-  expect printed(settled(Book { body: [block] }, options)) == ["three ", ""]
+  expect printed(settled(Book { body: [block] }, options, measure)) == ["three ", ""]
 }
 
 // Each paragraph has some words, and ends in a reference to itself or a neighbor.
@@ -90,13 +87,13 @@ fn sample(seed: Int) -> Sample {
 
 test "every sheet has something printed on it, if every block has words and none has a picture" {
   Sample { book, options } = sample(each(0..2000))
-  for page in settled(book, options).pages {
+  for page in settled(book, options, measure).pages {
     expect page.lines.any(line => not line.text.is_blank())
   }
 }
 
 test "each line of a book with empty wordings is where a plain compositor would put it" {
   Sample { book, options } = sample(each(0..2000))
-  layout = settled(book, options)
+  layout = settled(book, options, measure)
   expect compositor.spots_in(layout) == compositor.spots(book, options, layout.blocks, measure)
 }

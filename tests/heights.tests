@@ -2,7 +2,7 @@
 
 import settle { Block, Book, Galley, Layout, Line, Options, Piece, Reference, Wording }
 import ./books { Plan }
-import ./plain { printed, with_text }
+import ./plain { printed, settled, with_text }
 import ./proofreader
 
 // A line is 12 tall, 2 more if it has one of the `deep` letters, and 3 more for a `high` one.
@@ -19,12 +19,6 @@ fn Font.measure(self, galley: Galley) -> List<Line> {
   }
 
   lines
-}
-
-fn Font.settled(self, book: Book, page_height: Size) -> Layout {
-  outcome = settle.lay_out(book, Options { page_height }, galley => @measure(galley))
-  :settled(layout) = outcome else panic("the book didn't settle")
-  layout
 }
 
 const descenders = Font { deep: "gjpqy" }
@@ -44,7 +38,7 @@ const chart = Block { pieces: [:target("chart"), :text("Chart")] }
 // "On page 1" pushes the chart overleaf, and "overleaf" brings it back.
 test "a reference settles though its wording changes its line's height" {
   book = Book { body: [Block { pieces: [:text("See the chart "), :reference(see_chart)] }, chart] }
-  layout = descenders.settled(book, 25)
+  layout = settled(book, Options { page_height: 25 }, galley => descenders.measure(galley))
   expect printed(layout) == ["See the chart overleaf", "Chart"]
   expect heights_in(layout) == [14, 12]
 }
@@ -70,7 +64,8 @@ const fonts: List<Font> = [
 
 fn made_up(seed: Int, font: Font) -> Layout {
   plan = Plan { paragraphs: 60, longest_paragraph: 3 + seed % 12, has_chapters: seed % 2 == 0 }
-  font.settled(books.with_figures(seed, books.make(seed, plan), 0.1), 25 + seed % 47)
+  book = books.with_figures(seed, books.make(seed, plan), 0.1)
+  settled(book, Options { page_height: 25 + seed % 47 }, galley => font.measure(galley))
 }
 
 test "a book settles whichever letters are tall, and a proofreader finds nothing wrong" {
@@ -118,14 +113,15 @@ test "two references that are only too tall together settle" {
 
   high = Reference { ..deep, alternatives: [Wording { when: :same_page, text: "f" }] }
   book = Book { body: [Block { pieces: [:reference(deep), :text(" "), :reference(high)] }, chart] }
-  layout = Font { deep: "g", high: "f" }.settled(book, 28)
+  font = Font { deep: "g", high: "f" }
+  layout = settled(book, Options { page_height: 28 }, galley => font.measure(galley))
   expect printed(layout) == ["2 2", "Chart"] and heights_in(layout) == [17, 12]
 }
 
 test "a room with no text in it is as tall as its other text" {
   silent = Reference { ..see_chart, alternatives: [Wording { when: :overleaf, text: "" }] }
   book = Book { body: [Block { pieces: [:text("See "), :reference(silent)] }, chart] }
-  layout = descenders.settled(book, 25)
+  layout = settled(book, Options { page_height: 25 }, galley => descenders.measure(galley))
   expect printed(layout) == ["See ", "Chart"] and heights_in(layout) == [14, 12]
 }
 
@@ -134,7 +130,7 @@ test "a block with many rooms is measured as often as one with a few, and last a
   entry: List<Piece> = [:text("See the chart "), :reference(see_chart), :text("\n")]
   index = Block { pieces: List.filled(lines, entry).flat_map(pieces => pieces) }
   var measured = List<Galley>()
-  outcome = settle.lay_out(
+  layout = settled(
     Book { body: [index, chart] },
     Options { page_height: 14 * lines + 11 },
     galley => {
@@ -143,7 +139,6 @@ test "a block with many rooms is measured as often as one with a few, and last a
     },
   )
 
-  :settled(layout) = outcome else panic("the book didn't settle")
   expect measured.count(galley => galley.spans[1].room_for.size > 0) == 3
   expect measured.last() == layout.blocks[0]
 }

@@ -4,10 +4,11 @@ import random { Rng }
 import settle { Block, Book, Galley, Layout, Line, Listing, Options, Reference }
 import ./books
 import ./compositor
+import ./plain { printed, settled, ten_lines, words, wrapped }
 
 // A block's style has the heights of its first few lines, and the rest are one unit tall.
 fn measure(galley: Galley) -> List<Line> {
-  var lines = settle.wrap(galley, 30, 1, text => text.char_count())
+  var lines = wrapped(galley, 30)
   for at, height in galley.style.words().list() {
     lines[at].height = height.to_int() else panic("a style is a list of heights")
   }
@@ -15,17 +16,9 @@ fn measure(galley: Galley) -> List<Line> {
   lines
 }
 
-fn settled(body: List<Block>, page_height: Size) -> Layout {
-  outcome = settle.lay_out(Book { body }, Options { page_height }, measure)
-  :settled(layout) = outcome else panic("the book didn't settle")
-  layout
+fn pages_of(body: List<Block>, page_height: Size) -> List<Text> {
+  printed(settled(Book { body }, Options { page_height }, measure))
 }
-
-fn printed(layout: Layout) -> List<Text> {
-  layout.pages.map(page => page.lines.map(line => line.text.trim_end()).join("|"))
-}
-
-fn words(text: Str) -> Block { Block { pieces: [:text(text)] } }
 
 const maps = Block {
   pieces: [:listing(Listing { title: "Maps" }), :text("Maps")],
@@ -41,26 +34,26 @@ const plate = Block {
 const see_map = Block { pieces: [:text("See "), :reference(Reference { target: "map" })] }
 
 test "a heading is left behind by a plate that just fills a page" {
-  layout = settled([words("Intro"), maps, plate, see_map], 10)
+  layout = settled(Book { body: [words("Intro"), maps, plate, see_map] }, ten_lines, measure)
   expect printed(layout) == ["Intro|Maps", "Picture|Caption", "See page 2"]
   expect layout.contents.map(entry => "{entry.title} {entry.label}") == ["Maps 1"]
 }
 
 test "a heading that's left behind needn't start a new page" {
-  tall_heading = settled([words("Intro"), Block { ..maps, style: "2" }, plate, see_map], 10)
-  spaced_plate = settled([words("Intro"), maps, Block { ..plate, space_before: 2 }, see_map], 10)
-  expect printed(tall_heading) == ["Intro|Maps", "Picture|Caption", "See page 2"]
-  expect printed(spaced_plate) == ["Intro|Maps", "Picture|Caption", "See page 2"]
+  tall_heading = pages_of([words("Intro"), Block { ..maps, style: "2" }, plate, see_map], 10)
+  spaced_plate = pages_of([words("Intro"), maps, Block { ..plate, space_before: 2 }, see_map], 10)
+  expect tall_heading == ["Intro|Maps", "Picture|Caption", "See page 2"]
+  expect spaced_plate == ["Intro|Maps", "Picture|Caption", "See page 2"]
 }
 
 test "a heading that's left behind may have a page to itself" {
-  layout = settled([words("Intro\n".repeat(10)), maps, plate, see_map], 10)
-  expect printed(layout)[1..] == ["Maps", "Picture|Caption", "See page 3"]
+  pages = pages_of([words("Intro\n".repeat(10)), maps, plate, see_map], 10)
+  expect pages[1..] == ["Maps", "Picture|Caption", "See page 3"]
 }
 
 test "a heading stays with a plate that leaves room for it" {
-  layout = settled([words("Intro"), maps, Block { ..plate, style: "8" }, see_map], 10)
-  expect printed(layout) == ["Intro", "Maps|Picture|Caption", "See page 2"]
+  pages = pages_of([words("Intro"), maps, Block { ..plate, style: "8" }, see_map], 10)
+  expect pages == ["Intro", "Maps|Picture|Caption", "See page 2"]
 }
 
 const tides = Block { pieces: [:text("Tides")], keep_with_next: true }
@@ -70,26 +63,26 @@ fn table_of(rows: Str) -> Block { Block { ..words(rows), keep_together: true } }
 test "a run of tables is parted only at the one that doesn't fit" {
   first = Block { ..table_of("a\nb"), keep_with_next: true }
   second = Block { ..table_of("c\nd\ne"), keep_with_next: true }
-  layout = settled([words("Intro"), tides, first, second, words("Note")], 4)
-  expect printed(layout) == ["Intro|Tides|a|b", "c|d|e|Note"]
+  pages = pages_of([words("Intro"), tides, first, second, words("Note")], 4)
+  expect pages == ["Intro|Tides|a|b", "c|d|e|Note"]
 }
 
 test "a table that's taller than a page stays with its heading, and is split" {
-  layout = settled([words("Intro"), tides, table_of("a\nb\nc\nd\ne")], 4)
-  expect printed(layout) == ["Intro", "Tides|a|b|c", "d|e"]
+  pages = pages_of([words("Intro"), tides, table_of("a\nb\nc\nd\ne")], 4)
+  expect pages == ["Intro", "Tides|a|b|c", "d|e"]
 }
 
 test "a picture with no caption leaves its heading behind only if it's kept together" {
   picture = Block { ..table_of("Picture"), style: "4" }
   loose = Block { ..picture, keep_together: false }
-  expect printed(settled([words("Intro"), tides, picture], 4)) == ["Intro|Tides", "Picture"]
-  expect printed(settled([words("Intro"), tides, loose], 4)) == ["Intro", "Tides", "Picture"]
+  expect pages_of([words("Intro"), tides, picture], 4) == ["Intro|Tides", "Picture"]
+  expect pages_of([words("Intro"), tides, loose], 4) == ["Intro", "Tides", "Picture"]
 }
 
 test "a table may be taller than the largest number" {
   tallest = 1 << 56
   huge = Block { ..table_of("x\n".repeat(200)), style: "{tallest} ".repeat(200) }
-  expect settled([tides, Block { ..huge, space_before: tallest }], tallest).pages.size == 201
+  expect pages_of([tides, Block { ..huge, space_before: tallest }], tallest).size == 201
 }
 
 // Most of these blocks are kept together or with the next, so groups often run over several pages.
@@ -111,7 +104,7 @@ fn crowded(seed: Int) -> Crowded {
   var rng = random.new(seed)
   book = Book { body: List.filled_by(20, _ => crowded_block(edit rng)) }
   options = Options { page_height: rng.between(3, 12), fewest_lines_at_break: rng.below(4) }
-  :settled(layout) = settle.lay_out(book, options, measure) else panic("the book didn't settle")
+  layout = settled(book, options, measure)
   Crowded { book, options, layout }
 }
 
@@ -134,7 +127,7 @@ test "each line of a crowded book with figures is where a plain compositor would
   seed = each(0..1000)
   Crowded { book, options, .. } = crowded(seed)
   floating = books.with_figures(seed + 1, book, 0.3)
-  :settled(layout) = settle.lay_out(floating, options, measure) else panic("the book didn't settle")
+  layout = settled(floating, options, measure)
   expect compositor.spots_in(layout) == compositor.spots(floating, options, layout.blocks, measure)
 }
 
@@ -149,7 +142,7 @@ fn crowded_with_figures(seed: Int) -> Crowded {
     }
   }
 
-  :settled(layout) = settle.lay_out(floating, options, measure) else panic("the book didn't settle")
+  layout = settled(floating, options, measure)
   Crowded { book: floating, options, layout }
 }
 

@@ -1,22 +1,41 @@
-// Small books for example tests, in lines of 40 characters that are each one unit tall.
+// What the tests share: small blocks, a plain way to lay them out, and ways to read the pages.
 
-import settle { Block, Book, Galley, Layout, Line, Options }
+import settle { Block, Book, Galley, Layout, Line, Options, Reference, Wording }
 
-pub fn measure(galley: Galley) -> List<Line> {
-  settle.wrap(galley, 40, 1, words => words.char_count())
+pub const ten_lines = Options { page_height: 10 }
+
+// Lines of this many characters, which are each one unit tall.
+pub fn wrapped(galley: Galley, columns: Size) -> List<Line> {
+  settle.wrap(galley, columns, 1, part => part.char_count())
 }
 
-pub fn settled(book: Book, options: Options = Options { page_height: 10 }) -> Layout {
-  :settled(layout) = settle.lay_out(book, options, measure) else panic("the book didn't settle")
+pub fn measure(galley: Galley) -> List<Line> { wrapped(galley, 40) }
+
+pub fn settled(
+  book: Book,
+  options: Options = ten_lines,
+  lines_for: fn(Galley) -> List<Line> = measure,
+) -> Layout {
+  :settled(layout) = settle.lay_out(book, options, lines_for) else panic("the book didn't settle")
   layout
 }
 
-// A block of lines such as A1, A2 and A3.
+pub fn words(content: Str) -> Block { Block { pieces: [:text(content)] } }
+
+// A block of lines such as A1, A2 and A3, with a target of its name at the start.
 pub fn text(name: Str, lines: Size) -> Block {
-  Block { pieces: [:text(List.filled_by(lines, at => "{name}{at + 1}").join("\n"))] }
+  Block { pieces: [:target(name), :text(List.filled_by(lines, at => "{name}{at + 1}").join("\n"))] }
 }
 
 pub fn figure(name: Str, lines: Size) -> Block { Block { ..text(name, lines), floats: true } }
+
+// The same block, with a space and a reference at its end.
+pub fn citing(take block: Block, target: Str, take alternatives: List<Wording> = []) -> Block {
+  block.pieces.extend([:text(" "), :reference(Reference { target, alternatives })])
+  block
+}
+
+pub fn wordings(layout: Layout) -> List<Text> { layout.references.map(each => each.text) }
 
 // The lines of each page, with a bar between them.
 pub fn printed(layout: Layout) -> List<Text> {
@@ -28,14 +47,29 @@ pub fn run(name: Str, first: Size, last: Size) -> Text {
   List.filled_by(last - first + 1, at => "{name}{first + at}").join("|")
 }
 
+// Each page's label, and then a word for each unit of its height down to its last line. That's the
+// first word of the line that's there, or else ".".
+pub fn outline(layout: Layout) -> List<Text> {
+  layout.pages.map(page => {
+    var rows = List<Text>()
+    for line in page.lines {
+      if line.top < rows.size { panic("two lines overlap") }
+      rows.grow_to(line.top, ".")
+      rows.push(line.text.trim_end().cut(' ').0)
+    }
+
+    "{page.label}: {rows.join(" ")}"
+  })
+}
+
 // The same galley with other words in one of its pieces.
-pub fn with_text(take galley: Galley, piece: Size, words: Str) -> Galley {
+pub fn with_text(take galley: Galley, piece: Size, other: Str) -> Galley {
   (start, end) = (galley.spans[piece].start, galley.spans[piece].end)
-  galley.text = galley.text[..start] + words + galley.text[end..]
-  galley.spans[piece].end = start + words.size
+  galley.text = galley.text[..start] + other + galley.text[end..]
+  galley.spans[piece].end = start + other.size
   for edit later in galley.spans[piece + 1..] {
-    later.start += words.size - (end - start)
-    later.end += words.size - (end - start)
+    later.start += other.size - (end - start)
+    later.end += other.size - (end - start)
   }
 
   galley

@@ -2,11 +2,11 @@
 
 import random { Rng }
 import settle { Block, Book, Galley, Line, Options, Outcome, Reference, Wording }
-import ./plain { printed }
+import ./plain { printed, settled, wrapped }
 
 // A row is as tall as its text would be if it were wrapped.
 fn measure(galley: Galley) -> List<Line> {
-  height = settle.wrap(galley, 20, 1, text => text.char_count()).size
+  height = wrapped(galley, 20).size
   [Line { end: galley.text.size, height }]
 }
 
@@ -30,12 +30,11 @@ const one_pass = Options { page_height: 1, pass_limit: 1 }
 
 test "a book settles in one pass if its shortest wordings are needed, and are true" {
   var texts = List<Text>()
-  outcome = settle.lay_out(Book { body: [row_one] }, one_pass, galley => {
+  layout = settled(Book { body: [row_one] }, one_pass, galley => {
     texts.push(galley.text)
     measure(galley)
   })
 
-  :settled(layout) = outcome else panic("the book didn't settle")
   expect layout.passes == 1 and printed(layout) == ["Row one of it, here"]
   expect texts == ["Row one of it, on page 00", "Row one of it, here"]
 }
