@@ -1,5 +1,7 @@
-import settle { Layout, Options, Page, Source }
+import settle { Options, Page, Source }
+import ./plain { settled }
 import ./proofreader
+import ./samples { Sample }
 
 type Paragraphs = Int where 1 <= it <= 60
 type PageHeight = Int where 2 <= it <= 9
@@ -9,10 +11,8 @@ fn small_book(seed: u32, paragraphs: Paragraphs) -> Book {
   make(seed, Plan { paragraphs, longest_paragraph: 20, has_chapters: seed % 2 == 0 })
 }
 
-fn settled(book: Book, page_height: Size) -> Layout {
-  outcome = settle.lay_out(book, Options { page_height }, galley => measure(galley, 30))
-  :settled(layout) = outcome else panic("the book didn't settle")
-  layout
+fn sample(take book: Book, page_height: Size) -> Sample {
+  Sample { book, options: Options { page_height }, measure: measure(_, 30) }
 }
 
 test "a book settles, and a proofreader finds nothing wrong" (
@@ -20,13 +20,14 @@ test "a book settles, and a proofreader finds nothing wrong" (
   paragraphs: Paragraphs,
   page_height: PageHeight,
 ) {
-  expect proofreader.mistakes(settled(small_book(seed, paragraphs), page_height).pages).is_empty()
+  expect proofreader.mistakes(sample(small_book(seed, paragraphs), page_height).layout().pages)
+    .is_empty()
 }
 
 test "many of these books cycle, and each of those settles" {
   var cycled = 0
   for seed in 0..100 {
-    layout = settled(small_book(u32(seed), 60), 4)
+    layout = sample(small_book(u32(seed), 60), 4).layout()
     expect proofreader.mistakes(layout.pages).is_empty()
     if layout.blocks.any(block => block.spans.any(span => span.room_for.size > 0)) { cycled += 1 }
   }
@@ -35,7 +36,7 @@ test "many of these books cycle, and each of those settles" {
 }
 
 test "the proofreader notices wrong numbers, and spreads that have shifted" {
-  pages = settled(small_book(1, 60), 4).pages
+  pages = sample(small_book(1, 60), 4).layout().pages
   relabeled = proofreader.mistakes(pages.map(page => Page { ..page, label: "0" }))
   expect relabeled.any(note => note.ends_with(`should be "on page 0"`))
   expect relabeled.any(note => note.ends_with(`should be "0"`))
@@ -49,19 +50,7 @@ test "a draft withholds just the references that it lists, and the rest are righ
   paragraphs: Paragraphs,
   pass_limit: FewPasses,
 ) {
-  options = Options { page_height: 4, pass_limit }
-  match settle.lay_out(small_book(seed, paragraphs), options, galley => measure(galley, 30)) {
-    :settled(layout) =>
-      expect layout.passes <= pass_limit and proofreader.mistakes(layout.pages).is_empty()
-    :unsettled(draft, unsettled) => {
-      expect draft.passes == pass_limit and not unsettled.is_empty()
-      expect proofreader.mistakes(draft.pages) == List<Text>.filled(unsettled.size, "withheld")
-      expect draft.references
-          .filter(each => each.text.trim_start().starts_with("?"))
-          .map(each => (each.source, each.at.piece))
-        == unsettled.map(each => (each.source, each.piece))
-    }
-  }
+  _ = sample(small_book(seed, paragraphs), 4).expect_honesty_within(pass_limit)
 }
 
 test "the pages hold each block as it was last measured, and none is measured for nothing" (
@@ -70,13 +59,12 @@ test "the pages hold each block as it was last measured, and none is measured fo
   page_height: PageHeight,
 ) {
   var latest = Map<Source, Galley>(), repeats = 0
-  outcome = settle.lay_out(small_book(seed, paragraphs), Options { page_height }, galley => {
+  layout = settled(small_book(seed, paragraphs), Options { page_height }, galley => {
     if latest.get(galley.source)?.text == galley.text { repeats += 1 }
     latest[galley.source] = galley
     measure(galley, 30)
   })
 
-  :settled(layout) = outcome else panic("the book didn't settle")
   expect repeats == 0 and layout.blocks == latest.values()
 
   lines = layout.pages.flat_map(page => page.lines)
@@ -115,6 +103,6 @@ test "an odd book settles too" (blocks: List<Block>, front: u8, page_height: Pag
   }
 
   split = Int(front) % (all.size + 1)
-  layout = settled(Book { front: copy all[..split], body: copy all[split..] }, page_height)
+  layout = sample(Book { front: copy all[..split], body: copy all[split..] }, page_height).layout()
   expect layout.targets.size == targets + 1
 }

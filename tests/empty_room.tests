@@ -2,8 +2,8 @@
 
 import random { Rng }
 import settle { Block, Book, Galley, Line, Options, Reference, Relation, Wording }
-import ./compositor
 import ./plain { printed, settled, wrapped }
+import ./samples { Sample }
 
 fn measure(galley: Galley) -> List<Line> { wrapped(galley, 10) }
 
@@ -70,8 +70,6 @@ fn paragraph(edit rng: Rng, number: Int, count: Int) -> Block {
   }
 }
 
-data Sample { book: Book, options: Options }
-
 fn sample(seed: Int) -> Sample {
   var rng = random.new(seed)
   count = rng.between(1, 12)
@@ -82,18 +80,16 @@ fn sample(seed: Int) -> Sample {
       fewest_lines_at_break: rng.below(5),
       one_sided: true,
     },
+    measure,
   }
 }
 
 test "every sheet has something printed on it, if every block has words and none has a picture" {
-  Sample { book, options } = sample(each(0..2000))
-  for page in settled(book, options, measure).pages {
+  for page in sample(each(0..2000)).layout().pages {
     expect page.lines.any(line => not line.text.is_blank())
   }
 }
 
 test "each line of a book with empty wordings is where a plain compositor would put it" {
-  Sample { book, options } = sample(each(0..2000))
-  layout = settled(book, options, measure)
-  expect compositor.spots_in(layout) == compositor.spots(book, options, layout.blocks, measure)
+  sample(each(0..2000)).expect_plain_paging()
 }

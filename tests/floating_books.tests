@@ -1,12 +1,10 @@
 // Made-up books in which any block may float, whatever else it asks for.
 
-import settle { Book, Layout, Options, Source }
+import settle { Options, Source }
 import ./books { Plan }
-import ./compositor
 import ./illustrated { measure }
 import ./proofreader
-
-data Sample { book: Book, options: Options }
+import ./samples { Sample }
 
 fn sample(seed: Int) -> Sample {
   plan = Plan { paragraphs: 1 + seed % 37, longest_paragraph: 30, has_chapters: seed % 2 == 0 }
@@ -17,36 +15,24 @@ fn sample(seed: Int) -> Sample {
       page_height: illustrated.tallest_line + seed % 29,
       fewest_lines_at_break: seed % 5,
     },
+    measure,
   }
-}
-
-fn Sample.settled(self) -> Layout {
-  :settled(layout) = settle.lay_out(@book, @options, measure) else panic("it didn't settle")
-  layout
 }
 
 test "each line of a book with figures is where a plain compositor would put it" {
-  made = sample(each(0..600))
-  layout = made.settled()
-  expect compositor.spots_in(layout)
-    == compositor.spots(made.book, made.options, layout.blocks, measure)
+  sample(each(0..600)).expect_plain_paging()
 }
 
 test "a book with figures settles, and a proofreader finds nothing wrong" {
-  expect proofreader.mistakes(sample(each(0..300)).settled().pages) == []
+  expect proofreader.mistakes(sample(each(0..300)).layout().pages) == []
 }
 
 test "a draft with figures withholds just what it lists" {
-  Sample { book, options } = sample(each(0..100))
-  match settle.lay_out(book, Options { ..options, pass_limit: each(1..=3) }, measure) {
-    :settled(layout) => expect proofreader.mistakes(layout.pages) == []
-    :unsettled(draft, unsettled) =>
-      expect proofreader.mistakes(draft.pages) == List<Text>.filled(unsettled.size, "withheld")
-  }
+  _ = sample(each(0..100)).expect_honesty_within(each(1..=3))
 }
 
 test "a block is only measured again with a new text, however its figures move" {
-  Sample { book, options } = sample(each(0..100))
+  Sample { book, options, .. } = sample(each(0..100))
   var latest = Map<Source, Text>()
   _ = settle.lay_out(book, options, galley => {
     expect latest.get(galley.source) != galley.text
@@ -56,14 +42,11 @@ test "a block is only measured again with a new text, however its figures move" 
 }
 
 test "with anchors, a proofreader finds nothing wrong, and a compositor places the same lines" {
-  Sample { book, options } = sample(each(0..300))
-  made = Sample {
-    book: books.with_anchors(book),
-    options: Options { ..options, one_sided: each(false, true) },
-  }
+  var made = sample(each(0..300))
+  made.book = books.with_anchors(made.book)
+  made.options.one_sided = each(false, true)
 
-  layout = made.settled()
+  layout = made.layout()
   expect proofreader.mistakes(layout.pages, made.options.one_sided) == []
-  expect compositor.spots_in(layout)
-    == compositor.spots(made.book, made.options, layout.blocks, measure)
+  made.expect_plain_paging_of(layout, layout.blocks)
 }

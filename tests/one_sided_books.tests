@@ -1,12 +1,10 @@
 // Made-up books with chapters, with and without figures, on one side of the paper.
 
-import settle { Book, Layout, Options }
+import settle { Layout, Options }
 import ./books { Plan }
-import ./compositor
 import ./illustrated { measure }
 import ./proofreader
-
-data Sample { book: Book, options: Options }
+import ./samples { Sample }
 
 fn sample(seed: Int) -> Sample {
   plan = Plan { paragraphs: 1 + seed % 37, longest_paragraph: 30, has_chapters: true }
@@ -28,12 +26,8 @@ fn sample(seed: Int) -> Sample {
       fewest_lines_at_break: seed % 5,
       one_sided: true,
     },
+    measure,
   }
-}
-
-fn Sample.settled(self) -> Layout {
-  :settled(layout) = settle.lay_out(@book, @options, measure) else panic("it didn't settle")
-  layout
 }
 
 fn expect_a_sheet_for_each_page(layout: Layout) {
@@ -44,29 +38,17 @@ fn expect_a_sheet_for_each_page(layout: Layout) {
 }
 
 test "each line of a one-sided book is where a plain compositor would put it" {
-  made = sample(each(0..300))
-  layout = made.settled()
-  expect compositor.spots_in(layout)
-    == compositor.spots(made.book, made.options, layout.blocks, measure)
+  sample(each(0..300)).expect_plain_paging()
 }
 
 test "a one-sided book settles with no blank page, and a proofreader finds nothing wrong" {
-  layout = sample(each(0..300)).settled()
+  layout = sample(each(0..300)).layout()
   expect_a_sheet_for_each_page(layout)
   expect proofreader.mistakes(layout.pages, one_sided: true) == []
 }
 
 test "a one-sided draft has no blank page, and withholds just what it lists" {
-  Sample { book, options } = sample(each(0..100))
-  outcome = settle.lay_out(book, Options { ..options, pass_limit: each(1..=3) }, measure)
-  (layout, listed) = match outcome {
-    :settled(finished) => (finished, 0)
-    :unsettled(draft, unsettled) => (draft, unsettled.size)
-  }
-
-  expect_a_sheet_for_each_page(layout)
-  expect proofreader.mistakes(layout.pages, one_sided: true)
-    == List<Text>.filled(listed, "withheld")
+  expect_a_sheet_for_each_page(sample(each(0..100)).expect_honesty_within(each(1..=3)))
 }
 
 test "where no words depend on the pages, the option only takes out the blank ones" {
@@ -78,7 +60,7 @@ test "where no words depend on the pages, the option only takes out the blank on
 
   for edit block in made.book.body { block.pieces.retain(piece => piece is not :reference(_)) }
 
-  two_sided = Sample { ..made, options: Options { ..made.options, one_sided: false } }.settled()
-  expect made.settled().pages.map(page => page.lines)
+  two_sided = Sample { ..made, options: Options { ..made.options, one_sided: false } }.layout()
+  expect made.layout().pages.map(page => page.lines)
     == two_sided.pages.map(page => page.lines).filter(lines => not lines.is_empty())
 }

@@ -1,5 +1,5 @@
 import settle { Options, Outcome, Source }
-import ./compositor
+import ./samples { Sample }
 
 fn options_for(seed: Int) -> Options {
   Options { page_height: 1 + seed % 5, fewest_lines_at_break: seed % 3 }
@@ -22,9 +22,7 @@ test "each target is on the page where its name is printed" {
 
 test "each line is where a plain compositor would put it, even one that has only room" {
   seed = each(0..1000)
-  :settled(layout) = laid_out(seed) else panic("the book didn't settle")
-  expect compositor.spots_in(layout)
-    == compositor.spots(make(seed), options_for(seed), layout.blocks, measure)
+  Sample { book: make(seed), options: options_for(seed), measure }.expect_plain_paging()
 }
 
 test "each block is last measured as it's printed, even if its room was filled first" {
