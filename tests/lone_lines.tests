@@ -1,6 +1,8 @@
 // `fewest_lines_at_break` beneath a figure, and at the end of a block that's taller than a page.
 
 import settle { Block, Book, Options }
+import ./compositor
+import ./crowded
 import ./plain { figure, printed, run, settled, text }
 
 fn pages_of(body: List<Block>, fewest_lines_at_break: Size = 2) -> List<Text> {
@@ -56,4 +58,35 @@ test "a tall figure ends in enough lines, and a paragraph goes on beneath them" 
     "{run("F", 9, 11)}|{run("P", 9, 15)}",
     run("P", 16, 20),
   ]
+}
+
+test "each line of an interrupted paragraph is where a plain compositor would put it" {
+  crowded.with_interrupted_paragraphs(each(0..500)).expect_plain_paging()
+}
+
+test "too few lines of a block never go beneath a figure, with more to follow" {
+  made = crowded.with_interrupted_paragraphs(each(0..500))
+  (book, options, layout) = (made.book, made.options, made.layout())
+  for page in layout.pages {
+    if page.lines.is_empty() or not book.body[page.lines[0].block].floats { continue }
+
+    text = page.lines.filter(line => not book.body[line.block].floats)
+    if text.last() is some(last) and last.end < layout.blocks[last.block].text.size {
+      expect text.count(line => line.block == last.block) >= options.fewest_lines_at_break
+    }
+  }
+}
+
+test "the last lines of a figure or a table are on one page, if they'd fit on one" {
+  made = crowded.with_interrupted_paragraphs(each(0..500))
+  (book, options, layout) = (made.book, made.options, made.layout())
+  spots = compositor.spots_in(layout)
+  for at, block in book.body {
+    fewest = options.fewest_lines_at_break
+    height = crowded.measure(layout.blocks[at]).last_items(fewest).sum(line => line.height)
+    if (block.floats or block.keep_together) and height <= options.page_height {
+      pages = spots.filter(spot => spot.block == at).map(spot => spot.page)
+      expect Set.of(pages.last_items(fewest)).size <= 1
+    }
+  }
 }
