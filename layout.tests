@@ -13,7 +13,7 @@ test "a layout has the pages, the references and the targets" {
   choices = [Choice("page 2")]
   settings = manuscript.passages.map(passage => {
     set = setting.compose(passage, choices[passage.first_link..passage.end_link])
-    Setting(set, wrap.wrap(set, 10, 5, text => text.size), 10)
+    Setting(set, wrap.wrap(set, 10, 5, text => text.size))
   })
 
   pagination = Pagination(manuscript, settings, Options { page_height: 10 })

@@ -10,7 +10,7 @@ fn settings_of(manuscript: Manuscript) -> List<Setting> {
   manuscript.passages.map(passage => {
     galley =
       setting.compose(passage, List.filled(passage.end_link - passage.first_link, Choice("rr")))
-    Setting(galley, List.filled_by(galley.text.size, at => Line { end: at + 1, height: 1 }), 4)
+    Setting(galley, List.filled_by(galley.text.size, at => Line { end: at + 1, height: 1 }))
   })
 }
 

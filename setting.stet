@@ -18,21 +18,23 @@ pub type Setting {
     galley.is_extent_of(galley.words_of(span, @galley.text.bytes), @extents[piece], @lines)
   }
 
-pub fn compose(passage: Passage, choices: [Choice]) -> Galley {
+// Fills in a block's references, each with its choice's text, unless `instead` has another for
+// that piece.
+pub fn compose(passage: Passage, choices: [Choice], instead: Map<Size, Text> = Map()) -> Galley {
   require choices.size == passage.block.pieces.count(piece => piece is :reference(_))
 
   claim galley.is_made_of_spans(result)
   claim result.source == passage.source and is_galley_of(result, passage.block)
 
   var text = "", spans = List<Span>(), references = 0
-  for piece in passage.block.pieces {
+  for at, piece in passage.block.pieces {
     start = text.size
     var room_for = List<Text>()
     match piece {
       :text(words) => text.add(words)
       :target(_) | :listing(_) => {}
       :reference(_) => {
-        text.add(choices[references].text)
+        text.add(instead.get(at) else choices[references].text)
         room_for = choices[references].room_for()
         references += 1
       }
@@ -44,24 +46,9 @@ pub fn compose(passage: Passage, choices: [Choice]) -> Galley {
   Galley { source: passage.source, style: passage.block.style, text, spans }
 }
 
-// The lines come from the user's measuring function, so they're checked.
-pub fn Setting.new(take measured: Galley, take lines: List<Line>, page_height: Size) -> Setting
-    fails Problem {
-  proved require galley.is_made_of_spans(measured)
-
-  claim succeeds
-    == (galley.is_divided_by((old measured).text, old lines)
-      and every line in old lines { line.height <= page_height })
-  claim if succeeds { result.galley == old measured and result.lines == old lines }
-
-  setting = Setting.of_any_height(measured, lines)
-  if not setting.fits(page_height) { fail :taller_than_page(setting.galley.source) }
-  setting
-}
-
-// This is for a text that's only being tried, which mustn't get a book refused for its height.
-pub fn Setting.of_any_height(take measured: Galley, take lines: List<Line>) -> Setting
-    fails Problem {
+// The lines come from the user's measuring function, so they're checked. They may be of any height,
+// since a text that's only being tried mustn't get a book refused for that.
+pub fn Setting.new(take measured: Galley, take lines: List<Line>) -> Setting fails Problem {
   proved require galley.is_made_of_spans(measured)
 
   claim succeeds == galley.is_divided_by((old measured).text, old lines)
@@ -75,6 +62,13 @@ pub fn Setting.of_any_height(take measured: Galley, take lines: List<Line>) -> S
 
 pub fn Setting.fits(self, page_height: Size) -> Bool {
   @lines.all(line => line.height <= page_height)
+}
+
+// Refuses a setting that's meant for the pages, if no page could hold one of its lines.
+pub fn Setting.check_height(self, page_height: Size) fails Problem {
+  claim succeeds == every line in @lines { line.height <= page_height }
+
+  if not @fits(page_height) { fail :taller_than_page(@galley.source) }
 }
 
 // Puts the pieces that have no text on the lines where another setting of the block has them,

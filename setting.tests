@@ -15,21 +15,31 @@ test "a galley has its references filled in, and a span for each piece" {
   expect sample().spans.map(span => span.end) == [0, 4, 10, 11]
 }
 
+test "a reference can be given another text than its choice's" {
+  block = Block { pieces: [:text("See "), :reference(Reference { target: "b" }), :text(".")] }
+  passage = Passage { source: :body(0), block }
+  expect compose(passage, [Choice("page 9")], Map.of_pairs([(1, "below")]))
+    == compose(passage, [Choice("below")])
+}
+
 test "each piece is found on its lines" {
-  setting = Setting(sample(), [Line { end: 9, height: 1 }, Line { end: 11, height: 5 }], 5)
+  setting = Setting(sample(), [Line { end: 9, height: 1 }, Line { end: 11, height: 5 }])
+  expect setting.check_height(5) succeeds
   expect setting.extents.map(extent => (extent.first, extent.last))
     == [(0, 0), (0, 0), (0, 1), (1, 1)]
 }
 
 test "lines that lose text or can't fit on a page are refused" {
-  expect Setting(sample(), [], 5) fails :bad_lines(:body(7))
-  expect Setting(sample(), [Line { end: 10, height: 1 }], 5) fails :bad_lines(:body(7))
-  expect Setting(sample(), [Line { end: 11, height: 6 }], 5) fails :taller_than_page(:body(7))
+  expect Setting(sample(), []) fails :bad_lines(:body(7))
+  expect Setting(sample(), [Line { end: 10, height: 1 }]) fails :bad_lines(:body(7))
+  expect Setting(sample(), [Line { end: 11, height: 6 }]).check_height(5) fails :taller_than_page(
+    :body(7)
+  )
 }
 
 test "a piece that's withheld has a question mark for each of its bytes" {
   block = Block { pieces: [:text("à 9"), :text(", "), :text("à 10"), :text(".")] }
-  set = Setting(compose(Passage { source: :body(0), block }, []), [Line { end: 12, height: 1 }], 1)
+  set = Setting(compose(Passage { source: :body(0), block }, []), [Line { end: 12, height: 1 }])
 
   var settings: List<Setting> = [set, set]
   withhold(edit settings, Set.of([Mark { block: 1, piece: 0 }, Mark { block: 1, piece: 2 }]))
@@ -38,7 +48,7 @@ test "a piece that's withheld has a question mark for each of its bytes" {
 
 test "a piece that's withheld keeps the spaces at its ends, unless it has nothing else" {
   block = Block { pieces: [:text("map"), :text(" p. 9\n"), :text(" "), :text(".")] }
-  set = Setting(compose(Passage { source: :body(0), block }, []), [Line { end: 11, height: 1 }], 1)
+  set = Setting(compose(Passage { source: :body(0), block }, []), [Line { end: 11, height: 1 }])
 
   var settings: List<Setting> = [set]
   withhold(edit settings, Set.of([Mark { block: 0, piece: 1 }, Mark { block: 0, piece: 2 }]))
@@ -55,7 +65,7 @@ fn ending_in(words: Str) -> Setting {
   ]
 
   measured = Galley { source: :body(0), style: "", text: "See {words}", spans }
-  Setting(measured, [Line { end: 4, height: 1 }, Line { end, height: 1 }], 5)
+  Setting(measured, [Line { end: 4, height: 1 }, Line { end, height: 1 }])
 }
 
 // Or else a reference with those two texts could go on cycling, and never get room.

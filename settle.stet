@@ -10,12 +10,12 @@ import ./fidelity
 import ./galley
 import ./layout
 import ./manuscript { Link, Manuscript, Passage, are_links_of, piece_at }
+import ./measuring { set_after_change, set_with_guesses }
 import ./numbering
 import ./pagination {
   Pagination, fills_every_sheet, follows_the_rules, opens_body_at, sightline_of,
 }
 import ./setting { Setting, are_settings_of, has_piece, is_setting_of }
-import ./trial
 import ./wording
 import ./wrap as wrapping
 import ./printing
@@ -101,8 +101,8 @@ pub fn lay_out<E>(
   claim if succeeds { Pagination.new.calls.size == layout_of(result).passes }
 
   // After the first pass, a block is only set when one of its references has just changed.
-  claim before set_first(_, _, _, _, _) { Pagination.new never called }
-  claim before set(passage, _, _, _) {
+  claim before set_with_guesses(_, _, _, _, _) { Pagination.new never called }
+  claim before set_after_change(passage, _, _, _, _) {
     last update(passage: passage) returned changed and changed.size > 0
   }
 
@@ -111,7 +111,7 @@ pub fn lay_out<E>(
   // No page has this number, but it's about as wide as a real one.
   var choices = manuscript.links.map(link => Choice(link.reference.numbered("00")))
   var settings = manuscript.passages.map(passage => {
-    set_first(passage, manuscript.links, edit choices, options, measure)
+    set_with_guesses(passage, manuscript.links, edit choices, options.page_height, measure)
   })
 
   var passes = 1
@@ -144,14 +144,7 @@ pub fn lay_out<E>(
       changed = update(edit choices, passage, wanted)
       if changed.is_empty() { continue }
 
-      var reset = set(passage, choices, options, measure)
-
-      // Two rooms can make their line taller together than either does alone. That's only found
-      // when they're printed so, and the cycle would go on if the line shrank again.
-      if reset.galley.differs_only_in_rooms(settings[block].galley) {
-        reset.stretch_to(settings[block].lines, options.page_height)
-      }
-
+      reset = set_after_change(passage, choices, settings[block], options.page_height, measure)
       if not reset.has_shape_of(settings[block]) {
         for index in changed { choices[index].note_moved_lines() }
       }
@@ -179,77 +172,6 @@ fn update(edit choices: [Choice], passage: Passage, wanted: [Text]) -> List<Size
   }
 
   changed
-}
-
-// Sets a block before there are any pages. If it's too tall with the guesses for its references,
-// they're replaced by their shortest wordings.
-fn set_first<E>(
-  passage: Passage,
-  links: [Link],
-  edit choices: [Choice],
-  options: Options,
-  measure: fn(Galley) -> List<Line> fails E,
-) -> Setting fails Problem | E {
-  claim if succeeds { is_setting_of(result, passage) }
-
-  (first, end) = (passage.first_link, passage.end_link)
-  if first < end {
-    guessed = try_out(passage, choices[first..end], measure)
-    if guessed.fits(options.page_height) { return guessed }
-    for index in first..end { choices[index] = Choice(links[index].reference.shortest()) }
-  }
-
-  set_once(passage, choices[first..end], options, measure)
-}
-
-fn set<E>(
-  passage: Passage,
-  choices: [Choice],
-  options: Options,
-  measure: fn(Galley) -> List<Line> fails E,
-) -> Setting fails Problem | E {
-  claim if succeeds { is_setting_of(result, passage) }
-
-  own = choices[passage.first_link..passage.end_link]
-  if not own.any(choice => choice.has_room) { return set_once(passage, own, options, measure) }
-
-  // Lines end at bytes, so they can't show which of them has a room with no text in it. They're the
-  // same whatever the rooms hold, so the block is first set with some text in each.
-  filled = try_out(passage, own.map(choice => choice.filled()), measure)
-  trials = trial.trials_for(filled, setting.compose(passage, own))
-  others = trials.map(each => measure(each.applied_to(filled.galley)))
-
-  var printed = set_once(passage, own, options, measure)
-  printed.place_like(filled)
-  printed.stretch_to(filled.lines, options.page_height)
-  for lines in others { printed.stretch_to(lines, options.page_height) }
-  printed
-}
-
-fn set_once<E>(
-  passage: Passage,
-  own_choices: [Choice],
-  options: Options,
-  measure: fn(Galley) -> List<Line> fails E,
-) -> Setting fails Problem | E {
-  claim if succeeds { is_setting_of(result, passage) }
-
-  composed = setting.compose(passage, own_choices)
-  lines = measure(composed)
-  Setting(composed, lines, options.page_height)
-}
-
-// Sets a block with texts that the pages haven't called for, so it may be taller than a page.
-fn try_out<E>(
-  passage: Passage,
-  own_choices: [Choice],
-  measure: fn(Galley) -> List<Line> fails E,
-) -> Setting fails Problem | E {
-  claim if succeeds { is_setting_of(result, passage) }
-
-  composed = setting.compose(passage, own_choices)
-  lines = measure(composed)
-  Setting.of_any_height(composed, lines)
 }
 
 fn indexes_of_wrong(manuscript: Manuscript, settings: [Setting], wanted: [Text]) -> List<Size> {

@@ -1,10 +1,10 @@
 // Other ways to fill a block's rooms, which are measured to find how tall its lines could be.
 
-import ./galley { Galley, Span }
+import ./galley { Galley }
 import ./setting { Setting }
 
 // `texts` has a text for some of a block's pieces. They're on different lines, down to `last_line`.
-pub type Trial { texts: Map<Size, Text> = Map(), last_line: Int = -1 }
+pub type Trial { pub readonly texts: Map<Size, Text> = Map(), last_line: Int = -1 }
 
 // Tries each text of each room, apart from those in `filled` and `printed`. Rooms on different
 // lines share a trial, or else a long index would be measured once for each of its numbers.
@@ -23,15 +23,4 @@ pub fn trials_for(filled: Setting, printed: Galley) -> List<Trial> {
   }
 
   trials
-}
-
-pub fn Trial.applied_to(self, galley: Galley) -> Galley {
-  var text = "", spans = List<Span>()
-  for piece, span in galley.spans {
-    start = text.size
-    if @texts.get(piece) is some(other) { text.add(other) } else { text.add(galley.text_of(piece)) }
-    spans.push(Span { start, end: text.size, room_for: span.room_for })
-  }
-
-  Galley { source: galley.source, style: galley.style, text, spans }
 }
