@@ -53,7 +53,7 @@ pub fn outline(layout: Layout) -> List<Text> {
   layout.pages.map(page => {
     var rows = List<Text>()
     for line in page.lines {
-      if line.top < rows.size { panic("two lines overlap") }
+      expect line.top >= rows.size
       rows.grow_to(line.top, ".")
       rows.push(line.text.trim_end().cut(' ').0)
     }
