@@ -50,7 +50,6 @@ pub fn assemble(
   proved require are_settings_of(settings, manuscript.passages)
   proved require fits_every_line(pagination.positions, settings, pagination.page_height)
   proved require opens_body_at(pagination, manuscript.first_of_body)
-  proved require pagination.leads_to == manuscript.leads_to
   proved require fills_every_sheet(pagination)
   proved require follows_the_rules(
     pagination.positions, manuscript.passages, settings, pagination.page_height,
@@ -76,7 +75,7 @@ pub fn assemble(
       and placed.at == link.at
       and placed.target == link.target
       and placed.reference == link.reference
-      and placed.sightline == sightline_of(pagination, link, settings)
+      and placed.sightline == sightline_of(pagination, link, manuscript, settings)
   }
 
   references = manuscript.links.map(link => PlacedReference {
@@ -85,11 +84,11 @@ pub fn assemble(
     target: link.target,
     reference: link.reference,
     text: settings[link.at.block].galley.text_of(link.at.piece),
-    sightline: pagination.sightline(link, settings),
+    sightline: pagination.sightline(link, manuscript, settings),
   })
 
   contents = manuscript.headings.map(heading => {
-    page = pagination.page_to_cite(heading.at, settings)
+    page = pagination.page_to_cite(heading.at, manuscript, settings)
     label = numbering.label_of(page, pagination.front_pages)
     Entry {
       title: heading.listing.title,
@@ -100,7 +99,7 @@ pub fn assemble(
     }
   })
 
-  targets = pages_of_targets(manuscript.targets, settings, pagination)
+  targets = pages_of_targets(manuscript, settings, pagination)
   pages = printing.pages_of(settings, pagination)
   proof the_pages_follow_the_rules(pages, manuscript.passages, settings, pagination)
   prove if manuscript.first_of_body < settings.size {
@@ -133,8 +132,13 @@ pub fn assemble(
   }
 
   prove every mark: Mark {
-    if can_cite(pagination, mark, settings) {
-      is_cited_on(assembled, manuscript.leads_to, mark, cited_page_of(pagination, mark, settings))
+    if can_cite(pagination, mark, manuscript, settings) {
+      is_cited_on(
+        assembled,
+        manuscript.leads_to,
+        mark,
+        cited_page_of(pagination, mark, manuscript, settings),
+      )
     }
   }
 
@@ -142,18 +146,21 @@ pub fn assemble(
 }
 
 fn pages_of_targets(
-  targets: Map<Text, Mark>,
+  manuscript: Manuscript,
   settings: [Setting],
   pagination: Pagination,
 ) -> Map<Text, Size> {
-  claim every name, _ in result { targets.has(name) }
-  claim every name, mark in targets {
-    can_cite(pagination, mark, settings)
-      and result.get(name) == cited_page_of(pagination, mark, settings)
+  claim every name, _ in result { manuscript.targets.has(name) }
+  claim every name, mark in manuscript.targets {
+    can_cite(pagination, mark, manuscript, settings)
+      and result.get(name) == cited_page_of(pagination, mark, manuscript, settings)
   }
 
   var pages = Map<Text, Size>()
-  for name, mark in targets { pages[name] = pagination.page_to_cite(mark, settings) }
+  for name, mark in manuscript.targets {
+    pages[name] = pagination.page_to_cite(mark, manuscript, settings)
+  }
+
   pages
 }
 

@@ -2,8 +2,8 @@
 // target. Nothing here changes from one pass to the next.
 
 import ./book {
-  Block, Book, Listing, Piece, Problem, block_at, body_order, entries_after, front_order, listed_by,
-  listings_among, listings_of, opens_a_chapter, running_order,
+  Block, Book, Listing, Piece, Problem, Start, block_at, body_order, entries_after, front_order,
+  listed_by, listings_among, listings_of, opens_a_chapter, running_order,
 }
 import ./galley { Source }
 import ./wording { Reference }
@@ -73,22 +73,34 @@ pub fn Manuscript.new(book: Book) -> Manuscript fails Problem {
   targets = targets_in(passages)
   headings = headings_in(passages)
   links = link_references(edit passages, targets, headings)
-  leads_to = follow_anchors(passages, first_of_body)
-  Manuscript { passages, first_of_body, leads_to, targets, headings, links }
+  var manuscript = Manuscript { passages, first_of_body, leads_to: [], targets, headings, links }
+  manuscript.leads_to = follow_anchors(manuscript)
+  manuscript
+}
+
+// Where a block has to start. A chapter begins at each one that can't start just anywhere, which is
+// the first of the body and any text that asks for a page. A figure can't ask for that.
+pub fn Manuscript.chapter_start(self, index: Size) -> Start {
+  claim result == start_at(self, index)
+
+  if index == @first_of_body { return :right_page }
+
+  block = @passages[index].block
+  if block.floats { :anywhere } else { block.start }
 }
 
 // Whether a block is an anchor depends on the one after it, so this works from the end.
-fn follow_anchors(passages: [Passage], first_of_body: Size) -> List<Size?> {
-  claim are_leads_of(result, passages, first_of_body)
+fn follow_anchors(manuscript: Manuscript) -> List<Size?> {
+  claim are_leads_of(result, manuscript.passages, manuscript.first_of_body)
 
+  passages = manuscript.passages
   var leads_to = List<Size?>.filled(passages.size, none)
   for next in reverse 1..passages.size {
     if not could_be_anchor(passages[next - 1].block) { continue }
 
-    block = passages[next].block
     if leads_to[next] is some(further) {
       leads_to[next - 1] = further
-    } else if block.floats or block.start is not :anywhere or next == first_of_body {
+    } else if passages[next].block.floats or manuscript.chapter_start(next) is not :anywhere {
       leads_to[next - 1] = next
     }
   }
@@ -315,6 +327,13 @@ pub spec fn is_first_of_body(first: Int, passages: [Passage]) -> Bool {
       :contents(_) => index != first
     }
   }
+}
+
+pub spec fn start_at(manuscript: Manuscript, block: Int) -> Start {
+  if block == manuscript.first_of_body { return :right_page }
+
+  passage = manuscript.passages.get(block) else return :anywhere
+  if opens_a_chapter(passage.block) { passage.block.start } else { :anywhere }
 }
 
 // A block that could be an anchor leads where the next one does, or else to that one if it's a

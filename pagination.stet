@@ -2,20 +2,18 @@
 
 part proofs/pagination
 
-import ./book { Options, Start }
+import ./book { Options }
 import ./chapter { Chapter, fits_every_line, floats, has_line_on }
 import ./galley { Extent }
-import ./manuscript { Link, Manuscript, Mark, Passage }
+import ./manuscript { Link, Manuscript, Mark, Passage, start_at }
 import ./numbering { is_right_hand }
 import ./paging { Position }
 import ./setting { Setting }
 import ./wording { Sightline }
 
-// `positions` has a list for each block, with the position of each of its lines. `leads_to` is the
-// manuscript's.
+// `positions` has a list for each block, with the position of each of its lines.
 pub data Pagination {
   positions: List<List<Position>>,
-  leads_to: List<Size?>,
   front_pages: Size,
   page_count: Size,
   page_height: Size,
@@ -24,7 +22,6 @@ pub data Pagination {
 
 pub fn Pagination.new(manuscript: Manuscript, settings: [Setting], options: Options) -> Pagination {
   claim result.page_height == options.page_height and result.one_sided == options.one_sided
-  claim result.leads_to == manuscript.leads_to
   claim fits_every_line(result.positions, settings, options.page_height)
   claim opens_body_at(result, manuscript.first_of_body)
   claim follows_the_rules(result.positions, manuscript.passages, settings, options.page_height)
@@ -39,14 +36,14 @@ pub fn Pagination.new(manuscript: Manuscript, settings: [Setting], options: Opti
 
     first = positions.size
     var end = first + 1
-    while end < settings.size and start_of(manuscript, end) is :anywhere {
+    while end < settings.size and manuscript.chapter_start(end) is :anywhere {
       invariant every block in first + 1..end { start_at(manuscript, block) is :anywhere }
       decreases settings.size - end
 
       end += 1
     }
 
-    leaves_blank = start_of(manuscript, first) is :right_page
+    leaves_blank = manuscript.chapter_start(first) is :right_page
       and numbering.side_of(page_count, options.one_sided) is :left
     first_page = if leaves_blank { page_count + 1 } else { page_count }
     placed = Chapter(manuscript.passages[first..end], settings[first..end], options, first_page)
@@ -63,22 +60,11 @@ pub fn Pagination.new(manuscript: Manuscript, settings: [Setting], options: Opti
 
   Pagination {
     positions,
-    leads_to: manuscript.leads_to,
     front_pages,
     page_count,
     page_height: options.page_height,
     one_sided: options.one_sided,
   }
-}
-
-// A chapter begins at each block that can't start just anywhere. A figure can't ask for that.
-fn start_of(manuscript: Manuscript, index: Size) -> Start {
-  claim result == start_at(manuscript, index)
-
-  if index == manuscript.first_of_body { return :right_page }
-
-  block = manuscript.passages[index].block
-  if block.floats { :anywhere } else { block.start }
 }
 
 // The page on which a piece begins.
@@ -88,51 +74,77 @@ fn Pagination.page_of(self, mark: Mark, settings: [Setting]) -> Size {
   @positions[mark.block][settings[mark.block].extents[mark.piece].first].page
 }
 
-// The page that's given for a target or a listing.
-pub fn Pagination.page_to_cite(self, mark: Mark, settings: [Setting]) -> Size {
-  claim can_cite(self, mark, settings) and result == cited_page_of(self, mark, settings)
+// The page that's given for a target or a listing. An anchor's is where it leads.
+pub fn Pagination.page_to_cite(
+  self,
+  mark: Mark,
+  manuscript: Manuscript,
+  settings: [Setting],
+) -> Size {
+  claim can_cite(self, mark, manuscript, settings)
+    and result == cited_page_of(self, mark, manuscript, settings)
 
-  if @leads_to[mark.block] is some(block) {
+  if manuscript.leads_to[mark.block] is some(block) {
     @positions[block][0].page
   } else {
     @page_of(mark, settings)
   }
 }
 
-pub fn Pagination.sightline(self, link: Link, settings: [Setting]) -> Sightline {
-  claim result == sightline_of(self, link, settings)
+pub fn Pagination.sightline(
+  self,
+  link: Link,
+  manuscript: Manuscript,
+  settings: [Setting],
+) -> Sightline {
+  claim result == sightline_of(self, link, manuscript, settings)
 
   last_line = settings[link.at.block].extents[link.at.piece].last
 
   Sightline {
     first_page: @page_of(link.at, settings),
     last_page: @positions[link.at.block][last_line].page,
-    target_page: @page_to_cite(link.target, settings),
+    target_page: @page_to_cite(link.target, manuscript, settings),
   }
 }
 
 // The text that these pages call for.
-pub fn Pagination.text_for(self, link: Link, settings: [Setting]) -> Text {
-  link.reference.text_for(@sightline(link, settings), @front_pages, @one_sided)
+pub fn Pagination.text_for(self, link: Link, manuscript: Manuscript, settings: [Setting]) -> Text {
+  link.reference.text_for(@sightline(link, manuscript, settings), @front_pages, @one_sided)
 }
 
-pub spec fn sightline_of(pagination: Pagination, link: Link, settings: [Setting]) -> Sightline {
+pub spec fn sightline_of(
+  pagination: Pagination,
+  link: Link,
+  manuscript: Manuscript,
+  settings: [Setting],
+) -> Sightline {
   Sightline {
     first_page: first_page_of(pagination, link.at, settings),
     last_page: last_page_of(pagination, link.at, settings),
-    target_page: cited_page_of(pagination, link.target, settings),
+    target_page: cited_page_of(pagination, link.target, manuscript, settings),
   }
 }
 
-pub spec fn can_cite(pagination: Pagination, mark: Mark, settings: [Setting]) -> Bool {
-  mark.block < pagination.leads_to.size and match pagination.leads_to[mark.block] {
+pub spec fn can_cite(
+  pagination: Pagination,
+  mark: Mark,
+  manuscript: Manuscript,
+  settings: [Setting],
+) -> Bool {
+  mark.block < manuscript.leads_to.size and match manuscript.leads_to[mark.block] {
     some(block) => block < pagination.positions.size
     none => setting.has_piece(settings, mark)
   }
 }
 
-pub spec fn cited_page_of(pagination: Pagination, mark: Mark, settings: [Setting]) -> Size {
-  if mark.block < pagination.leads_to.size and pagination.leads_to[mark.block] is some(block) {
+pub spec fn cited_page_of(
+  pagination: Pagination,
+  mark: Mark,
+  manuscript: Manuscript,
+  settings: [Setting],
+) -> Size {
+  if mark.block < manuscript.leads_to.size and manuscript.leads_to[mark.block] is some(block) {
     return page_of_line(pagination, block, 0)
   }
 
@@ -224,11 +236,4 @@ spec fn turns_pages_as_asked(
           start_at(manuscript, block) is :right_page and own.first()?.page == page + 1
         })
     }
-}
-
-spec fn start_at(manuscript: Manuscript, block: Int) -> Start {
-  if block == manuscript.first_of_body { return :right_page }
-
-  passage = manuscript.passages.get(block) else return :anywhere
-  if book.opens_a_chapter(passage.block) { passage.block.start } else { :anywhere }
 }

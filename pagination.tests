@@ -78,6 +78,7 @@ test "a reference and its target are found inside blocks that run over pages" {
   })
 
   settings = settings_of(manuscript)
-  sightline = Pagination(manuscript, settings, options).sightline(manuscript.links[0], settings)
+  sightline =
+    Pagination(manuscript, settings, options).sightline(manuscript.links[0], manuscript, settings)
   expect sightline == Sightline { first_page: 0, last_page: 1, target_page: 3 }
 }

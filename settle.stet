@@ -123,7 +123,7 @@ pub fn lay_out<E>(
     decreases options.pass_limit - passes
 
     pagination = Pagination(manuscript, settings, options)
-    wanted = manuscript.links.map(link => pagination.text_for(link, settings))
+    wanted = manuscript.links.map(link => pagination.text_for(link, manuscript, settings))
 
     // This reads the text that was really measured, and not the choice that should have led to it.
     wrong = indexes_of_wrong(manuscript, settings, wanted)
@@ -205,7 +205,6 @@ fn give_up(
   )
   proved require are_settings_of(settings, manuscript.passages)
   proved require opens_body_at(pagination, manuscript.first_of_body)
-  proved require pagination.leads_to == manuscript.leads_to
   proved require fills_every_sheet(pagination)
   proved require fits_every_line(pagination.positions, settings, pagination.page_height)
   proved require follows_the_rules(
@@ -218,7 +217,7 @@ fn give_up(
       and wrong.has(index) != says(settings, link.at, wanted[index])
       and wanted[index].bytes == wording.right_text(
         link.reference,
-        sightline_of(pagination, link, settings),
+        sightline_of(pagination, link, manuscript, settings),
         pagination.front_pages,
         pagination.one_sided,
       )
@@ -253,7 +252,8 @@ fn give_up(
 
   setting.withhold(edit settings, marks)
   prove every link in manuscript.links {
-    sightline_of(pagination, link, settings) == sightline_of(pagination, link, old settings)
+    sightline_of(pagination, link, manuscript, settings)
+      == sightline_of(pagination, link, manuscript, old settings)
   }
 
   prove every mark in marks { piece_at(manuscript.passages, mark) is some(:reference(_)) }
