@@ -3,15 +3,15 @@
 part proofs/layout
 
 import ./book { Level, opens_a_chapter }
-import ./chapter { fits_every_line, floats }
+import ./chapter { floats }
 import ./galley { Galley, Source, Span }
 import ./manuscript { Link, Manuscript, Mark, Passage }
 import ./numbering { Side }
 import ./pagination {
-  Pagination, can_cite, cited_page_of, fills_every_sheet, first_page_of, follows_the_rules,
-  last_page_of, opens_body_at, sightline_of,
+  Pagination, can_cite, cited_page_of, first_page_of, follows_the_rules, is_pagination_of,
+  last_page_of, sightline_of,
 }
-import ./setting { Setting, are_settings_of, is_galley_of }
+import ./setting { Setting, is_galley_of }
 import ./wording { Reference, Sightline }
 import ./printing { Page }
 
@@ -47,35 +47,13 @@ pub fn assemble(
   pagination: Pagination,
   passes: Int,
 ) -> Layout {
-  proved require are_settings_of(settings, manuscript.passages)
-  proved require fits_every_line(pagination.positions, settings, pagination.page_height)
-  proved require opens_body_at(pagination, manuscript.first_of_body)
-  proved require fills_every_sheet(pagination)
-  proved require follows_the_rules(
-    pagination.positions, manuscript.passages, settings, pagination.page_height,
-  )
+  proved require is_pagination_of(pagination, manuscript, settings)
 
   claim result.passes == passes and result.front_pages == pagination.front_pages
-  claim is_true_to_its_pages(result, pagination.one_sided)
-  claim is_well_printed(result, pagination.page_height)
-  claim if pagination.one_sided { printing.are_all_printed_fronts(result.pages) }
+  claim is_layout_of(result, manuscript, pagination)
+  claim are_references_of(result.references, manuscript, settings, pagination)
   claim every block, setting in settings {
     printing.as_measured(printing.lines_of(result.pages, block)) == setting.lines
-  }
-
-  claim follow_the_rules_of(result.pages, manuscript.passages, pagination.page_height)
-  claim has_passages_of(result, manuscript)
-  claim has_marks_of(result, manuscript)
-  claim result.references.size == manuscript.links.size
-  claim every index, placed in result.references {
-    link = manuscript.links[index]
-    link.at.block < settings.size
-      and galley.reads(settings[link.at.block].galley, link.at.piece, placed.text.bytes)
-      and placed.source == settings[link.at.block].galley.source
-      and placed.at == link.at
-      and placed.target == link.target
-      and placed.reference == link.reference
-      and placed.sightline == sightline_of(pagination, link, manuscript, settings)
   }
 
   references = manuscript.links.map(link => PlacedReference {
@@ -162,6 +140,35 @@ fn pages_of_targets(
   }
 
   pages
+}
+
+// All that holds of a manuscript's layout, whether or not its references are worded truly.
+pub spec fn is_layout_of(layout: Layout, manuscript: Manuscript, pagination: Pagination) -> Bool {
+  is_true_to_its_pages(layout, pagination.one_sided)
+    and is_well_printed(layout, pagination.page_height)
+    and (not pagination.one_sided or printing.are_all_printed_fronts(layout.pages))
+    and follow_the_rules_of(layout.pages, manuscript.passages, pagination.page_height)
+    and has_passages_of(layout, manuscript)
+    and has_marks_of(layout, manuscript)
+}
+
+// Each link has a reference, with the text that it was set with and the pages that it was given.
+pub spec fn are_references_of(
+  references: [PlacedReference],
+  manuscript: Manuscript,
+  settings: [Setting],
+  pagination: Pagination,
+) -> Bool {
+  references.size == manuscript.links.size and every index, placed in references {
+    link = manuscript.links[index]
+    link.at.block < settings.size
+      and galley.reads(settings[link.at.block].galley, link.at.piece, placed.text.bytes)
+      and placed.source == settings[link.at.block].galley.source
+      and placed.at == link.at
+      and placed.target == link.target
+      and placed.reference == link.reference
+      and placed.sightline == sightline_of(pagination, link, manuscript, settings)
+  }
 }
 
 // The pages have the text of each block once, and no line overlaps another or runs off.

@@ -113,6 +113,21 @@ pub fn Pagination.text_for(self, link: Link, manuscript: Manuscript, settings: [
   link.reference.text_for(@sightline(link, manuscript, settings), @front_pages, @one_sided)
 }
 
+// All that a pagination has to be, for a layout to be made from it and these settings.
+pub spec fn is_pagination_of(
+  pagination: Pagination,
+  manuscript: Manuscript,
+  settings: [Setting],
+) -> Bool {
+  setting.are_settings_of(settings, manuscript.passages)
+    and fits_every_line(pagination.positions, settings, pagination.page_height)
+    and opens_body_at(pagination, manuscript.first_of_body)
+    and fills_every_sheet(pagination)
+    and follows_the_rules(
+      pagination.positions, manuscript.passages, settings, pagination.page_height,
+    )
+}
+
 pub spec fn sightline_of(
   pagination: Pagination,
   link: Link,

@@ -4,7 +4,6 @@
 pub module
 
 import ./book
-import ./chapter { fits_every_line }
 import ./choice { Choice }
 import ./fidelity
 import ./galley
@@ -12,9 +11,7 @@ import ./layout
 import ./manuscript { Link, Manuscript, Passage, are_links_of, piece_at }
 import ./measuring { set_after_change, set_with_guesses }
 import ./numbering
-import ./pagination {
-  Pagination, fills_every_sheet, follows_the_rules, opens_body_at, sightline_of,
-}
+import ./pagination { Pagination, is_pagination_of, sightline_of }
 import ./setting { Setting, are_settings_of, has_piece, is_setting_of }
 import ./wording
 import ./wrap as wrapping
@@ -203,13 +200,7 @@ fn give_up(
   proved require are_links_of(
     manuscript.links, manuscript.passages, manuscript.targets, manuscript.headings,
   )
-  proved require are_settings_of(settings, manuscript.passages)
-  proved require opens_body_at(pagination, manuscript.first_of_body)
-  proved require fills_every_sheet(pagination)
-  proved require fits_every_line(pagination.positions, settings, pagination.page_height)
-  proved require follows_the_rules(
-    pagination.positions, manuscript.passages, settings, pagination.page_height,
-  )
+  proved require is_pagination_of(pagination, manuscript, settings)
   proved require wrong.size > 0 and every index in wrong { index < manuscript.links.size }
   proved require wanted.size == manuscript.links.size
   proved require every index, link in manuscript.links {
@@ -225,16 +216,7 @@ fn give_up(
 
   claim is_honest(result, pagination.one_sided)
   claim result is :unsettled(draft, _) and draft.passes == passes
-  claim layout.is_true_to_its_pages(layout_of(result), pagination.one_sided)
-  claim layout.is_well_printed(layout_of(result), pagination.page_height)
-  claim if pagination.one_sided { printing.are_all_printed_fronts(layout_of(result).pages) }
-  claim layout.follow_the_rules_of(
-    layout_of(result).pages,
-    manuscript.passages,
-    pagination.page_height,
-  )
-  claim layout.has_passages_of(layout_of(result), manuscript)
-  claim layout.has_marks_of(layout_of(result), manuscript)
+  claim layout.is_layout_of(layout_of(result), manuscript, pagination)
 
   unsettled = wrong.map(index => {
     link = manuscript.links[index]
