@@ -8,14 +8,15 @@ import ./choice { Choice }
 import ./fidelity
 import ./galley
 import ./layout
-import ./manuscript { Link, Manuscript, Passage, are_links_of, piece_at }
+import ./manuscript { Manuscript, Passage }
 import ./measuring { set_after_change, set_with_guesses }
 import ./numbering
-import ./pagination { Pagination, is_pagination_of, sightline_of }
-import ./setting { Setting, are_settings_of, has_piece, is_setting_of }
+import ./outcome { give_up, is_honest, layout_of, says }
+import ./pagination { Pagination }
+import ./printing
+import ./setting { Setting, are_settings_of, has_piece }
 import ./wording
 import ./wrap as wrapping
-import ./printing
 
 pub type Book = book.Book
 pub type Block = book.Block
@@ -35,6 +36,8 @@ pub type Source = galley.Source
 pub type Span = galley.Span
 pub type Line = galley.Line
 
+pub type Outcome = outcome.Outcome
+pub type Unsettled = outcome.Unsettled
 pub type Layout = layout.Layout
 pub type Page = printing.Page
 pub type Side = numbering.Side
@@ -43,13 +46,6 @@ pub type PlacedReference = layout.PlacedReference
 pub type Entry = layout.Entry
 pub type Mark = manuscript.Mark
 pub type Sightline = wording.Sightline
-
-// A reference that was still changing at the pass limit. The last pass was laid out with its
-// `measured` text, and the pages that came of that call for the `wanted` one.
-pub data Unsettled { source: Source, piece: Size, target: Text, measured: Text, wanted: Text }
-
-// An unsettled layout is a draft, with question marks in place of each reference that's listed.
-pub type Outcome = settled(Layout) | unsettled(Layout, List<Unsettled>)
 
 // Paginates a book until every reference is right, or until the pass limit.
 //
@@ -125,16 +121,16 @@ pub fn lay_out<E>(
     // This reads the text that was really measured, and not the choice that should have led to it.
     wrong = indexes_of_wrong(manuscript, settings, wanted)
     if wrong.is_empty() or passes >= options.pass_limit {
-      outcome: Outcome = if wrong.is_empty() {
+      ending: Outcome = if wrong.is_empty() {
         :settled(layout.assemble(manuscript, settings, pagination, passes))
       } else {
         give_up(manuscript, settings, pagination, passes, wrong, wanted)
       }
 
-      proof fidelity.blocks_carry_over(layout_of(outcome), manuscript, book)
-      proof fidelity.marks_carry_over(layout_of(outcome), manuscript, book)
-      proof fidelity.rules_carry_over(layout_of(outcome), manuscript, book, options.page_height)
-      return outcome
+      proof fidelity.blocks_carry_over(layout_of(ending), manuscript, book)
+      proof fidelity.marks_carry_over(layout_of(ending), manuscript, book)
+      proof fidelity.rules_carry_over(layout_of(ending), manuscript, book, options.page_height)
+      return ending
     }
 
     for block, passage in manuscript.passages {
@@ -188,94 +184,6 @@ fn indexes_of_wrong(manuscript: Manuscript, settings: [Setting], wanted: [Text])
   wrong
 }
 
-// The draft keeps the pages of the last pass, and withholds the references that are wrong for them.
-fn give_up(
-  manuscript: Manuscript,
-  take settings: List<Setting>,
-  pagination: Pagination,
-  passes: Int,
-  wrong: [Size],
-  wanted: [Text],
-) -> Outcome {
-  proved require are_links_of(
-    manuscript.links, manuscript.passages, manuscript.targets, manuscript.headings,
-  )
-  proved require is_pagination_of(pagination, manuscript, settings)
-  proved require wrong.size > 0 and every index in wrong { index < manuscript.links.size }
-  proved require wanted.size == manuscript.links.size
-  proved require every index, link in manuscript.links {
-    has_piece(settings, link.at)
-      and wrong.has(index) != says(settings, link.at, wanted[index])
-      and wanted[index].bytes == wording.right_text(
-        link.reference,
-        sightline_of(pagination, link, manuscript, settings),
-        pagination.front_pages,
-        pagination.one_sided,
-      )
-  }
-
-  claim is_honest(result, pagination.one_sided)
-  claim result is :unsettled(draft, _) and draft.passes == passes
-  claim layout.is_layout_of(layout_of(result), manuscript, pagination)
-
-  unsettled = wrong.map(index => {
-    link = manuscript.links[index]
-    Unsettled {
-      source: settings[link.at.block].galley.source,
-      piece: link.at.piece,
-      target: link.reference.target,
-      measured: settings[link.at.block].galley.text_of(link.at.piece),
-      wanted: wanted[index],
-    }
-  })
-
-  marks = Set.of(wrong.map(index => manuscript.links[index].at))
-  prove every index, link in manuscript.links { marks.has(link.at) == wrong.has(index) }
-
-  setting.withhold(edit settings, marks)
-  prove every link in manuscript.links {
-    sightline_of(pagination, link, manuscript, settings)
-      == sightline_of(pagination, link, manuscript, old settings)
-  }
-
-  prove every mark in marks { piece_at(manuscript.passages, mark) is some(:reference(_)) }
-  prove every block, passage in manuscript.passages { is_setting_of(settings[block], passage) } by {
-    setting.masking_references_keeps_the_words(
-      settings[block],
-      (old settings)[block],
-      passage,
-      block,
-      marks,
-    )
-  }
-
-  draft = layout.assemble(manuscript, settings, pagination, passes)
-  prove every index, placed in draft.references {
-    is_right(wanted[index], placed, draft.front_pages, pagination.one_sided)
-  }
-
-  prove every index, placed in draft.references { wrong.has(index) or placed.text == wanted[index] }
-  prove every at, index in wrong {
-    mark = manuscript.links[index].at
-    galley.reads((old settings)[mark.block].galley, mark.piece, unsettled[at].measured.bytes)
-  }
-
-  prove every at, index in wrong {
-    mark = manuscript.links[index].at
-    galley.reads(
-      settings[mark.block].galley,
-      mark.piece,
-      setting.withheld(unsettled[at].measured.bytes),
-    )
-  }
-
-  prove every at, index in wrong {
-    reports(unsettled[at], draft.references[index], draft.front_pages, pagination.one_sided)
-  }
-
-  :unsettled(draft, unsettled)
-}
-
 // A ready-made way to measure a block, given the width of any text in its font. It fills each line
 // with as many words as fit, and breaks only after spaces, tabs and newlines. A newline is "\n" or
 // "\r\n".
@@ -286,52 +194,4 @@ pub fn wrap(
   width_of: fn(Str) -> Size,
 ) -> List<Line> {
   wrapping.wrap(galley, line_width, line_height, width_of)
-}
-
-spec fn layout_of(outcome: Outcome) -> Layout {
-  match outcome {
-    :settled(finished) => finished
-    :unsettled(draft, _) => draft
-  }
-}
-
-// In a settled layout every reference is right. In a draft, some are withheld and listed instead,
-// and nothing else is listed.
-spec fn is_honest(outcome: Outcome, one_sided: Bool) -> Bool {
-  match outcome {
-    :settled(finished) => every placed in finished.references {
-      is_right(placed.text, placed, finished.front_pages, one_sided)
-    }
-    :unsettled(draft, unsettled) => unsettled.size > 0
-      and (every placed in draft.references {
-        is_right(placed.text, placed, draft.front_pages, one_sided)
-          or any each in unsettled { reports(each, placed, draft.front_pages, one_sided) }
-      })
-      and every each in unsettled {
-        any placed in draft.references { reports(each, placed, draft.front_pages, one_sided) }
-      }
-  }
-}
-
-spec fn is_right(text: Str, placed: PlacedReference, front_pages: Size, one_sided: Bool) -> Bool {
-  text.bytes == wording.right_text(placed.reference, placed.sightline, front_pages, one_sided)
-}
-
-// The reference was measured with a text that's wrong for these pages, and is question marks now.
-spec fn reports(
-  unsettled: Unsettled,
-  placed: PlacedReference,
-  front_pages: Size,
-  one_sided: Bool,
-) -> Bool {
-  unsettled.source == placed.source
-    and unsettled.piece == placed.at.piece
-    and unsettled.target == placed.reference.target
-    and is_right(unsettled.wanted, placed, front_pages, one_sided)
-    and unsettled.measured != unsettled.wanted
-    and placed.text.bytes == setting.withheld(unsettled.measured.bytes)
-}
-
-spec fn says(settings: [Setting], mark: Mark, text: Str) -> Bool {
-  mark.block < settings.size and galley.reads(settings[mark.block].galley, mark.piece, text.bytes)
 }
