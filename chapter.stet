@@ -2,7 +2,8 @@
 
 part proofs/chapter
 
-import ./book { Block, Options }
+import ./book { Options }
+import ./breaks { Tail, height_from, is_tail_of, is_whole_block_at, tail_of }
 import ./galley { Line }
 import ./manuscript { Passage }
 import ./paging { Figure, Placing, Position, Row }
@@ -133,38 +134,6 @@ fn lines_from(start: Position, figure: Figure) -> List<Position> {
   positions
 }
 
-// A block's last lines, from `first` on, which share a page wherever else the block is split.
-data Tail { first: Size, height: Size }
-
-fn tail_of(block: Block, setting: Setting, options: Options) -> Tail? {
-  claim is_tail_of(result, setting.lines, options.page_height)
-
-  fewest = options.fewest_lines_at_break
-  if fewest > 1 and (block.floats or block.keep_together) {
-    if last_lines(setting.lines, fewest, options.page_height) is some(tail) { return tail }
-  }
-
-  // By itself, this last line could be a page with nothing on it.
-  if setting.ends_in_empty_room() {
-    last_lines(setting.lines, 2, options.page_height)
-  } else {
-    none
-  }
-}
-
-// This many of a block's lines, if it has them and they'd fit on a page.
-fn last_lines(lines: [Line], count: Size, page_height: Size) -> Tail? {
-  if not (0 < count <= lines.size) { return none }
-
-  first = lines.size - count
-  Tail { first, height: try height_on_a_page(lines[first..], page_height) }
-}
-
-// The height of the tail, if this line begins it.
-fn height_from(tail: Tail?, at: Size) -> Size? {
-  if tail?.first == at { tail?.height } else { none }
-}
-
 // The lines of the text, without those of the figures.
 fn rows_of(passages: [Passage], settings: [Setting], options: Options) -> List<Row> {
   claim are_rows_of(result, passages, settings, settings.size)
@@ -180,66 +149,14 @@ fn rows_of(passages: [Passage], settings: [Setting], options: Options) -> List<R
     invariant rows.size == rows_before(passages, settings, index)
       and are_rows_of(rows, passages, settings, index)
 
-    spec earlier = rows
     block = passages[index].block
     if block.floats { continue }
 
-    whole_height = if block.keep_together {
-      height_on_a_page(setting.lines, options.page_height)
-    } else {
-      none
-    }
-
-    tail = if whole_height is none { tail_of(block, setting, options) } else { none }
-    for at, line in setting.lines {
-      invariant rows.size == earlier.size + at
-      invariant every row in 0..earlier.size { rows[row] == earlier[row] }
-      invariant every done in 0..at {
-        rows[earlier.size + done].height == setting.lines[done].height
-      }
-
-      invariant if at > 0 and is_kept_whole(passages, index, setting.lines, options.page_height) {
-        rows[earlier.size].whole_height is some(height)
-          and height == setting.lines.sum(each => each.height)
-          and every done in 1..at {
-            rows[earlier.size + done]
-              == Row { height: setting.lines[done].height, break_before: :avoided }
-          }
-      }
-
-      if at == 0 {
-        rows.push(Row {
-          height: line.height,
-          space_before: block.space_before,
-          break_before: if follows_kept_block { :avoided } else { :allowed },
-          whole_height,
-          tail_height: height_from(tail, at),
-        })
-
-        continue
-      }
-
-      strands_lines = min(at, setting.lines.size - at) < options.fewest_lines_at_break
-      is_in_tail = tail is some(last) and at > last.first
-      is_kept = block.keep_together or strands_lines or is_in_tail
-      rows.push(Row {
-        height: line.height,
-        break_before: if is_kept { :avoided } else { :allowed },
-        tail_height: height_from(tail, at),
-        fewest_beneath: if is_kept { 1 } else { options.fewest_lines_at_break },
-      })
-    }
-
+    breaks.add_rows(edit rows, block, setting, follows_kept_block, options)
     follows_kept_block = block.keep_with_next
   }
 
   rows
-}
-
-// The height of these lines, if they'd fit on an empty page.
-fn height_on_a_page(lines: [Line], page_height: Size) -> Size? {
-  height = lines.sum(line => i128(line.height))
-  if height <= page_height { Size(height) } else { none }
 }
 
 pub spec fn has_every_line(positions: [List<Position>], settings: [Setting]) -> Bool {

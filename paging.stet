@@ -1,6 +1,5 @@
 // Fills a chapter's pages with rows of text, and with figures around them. It knows a row only by
 // its height, by whether a page may end above it, and by the room that it needs for those after it.
-// A whole block is one that's kept together and would fit on a page.
 
 part proofs/paging
 
@@ -8,23 +7,37 @@ part proofs/paging
 // would keep together are taller than a page.
 pub type Break = avoided | allowed
 
-// The space above a row is dropped at the top of a page. The first row of a whole block has the
-// height of all of it, and only goes where there's room for that.
+// Rows that are never split between pages, and their height. The first of them only goes where
+// there's room for them all. The two kinds differ in what becomes of the rows that are kept above.
+pub type Run =
+  // A block that's kept together and would fit on a page. If it can't share any page with the rows
+  // above, it leaves them behind, and they're placed as if they weren't kept with it.
+  | whole_block(Size)
+
+  // Some last lines of a block that isn't whole. They never leave the rows above behind, so their
+  // group is only split if it fills a page by itself.
+  | tail(Size)
+
+// The space above a row is dropped at the top of a page.
 pub data Row {
   height: Size,
   space_before: Size = 0,
   break_before: Break = :allowed,
-  whole_height: Size? = none,
+  begins: Run? = none,
 
-  // The same, for the first of some last lines that share a page. But those that are kept with them
-  // still count them as part of their group.
-  tail_height: Size? = none,
-
-  // This row only goes beneath a figure if this many do, counting itself. They're in its block.
-  fewest_beneath: Size = 1,
+  // This is a count of rows, and only matters if the row would be the first beneath a page's
+  // figures. It goes there only if this many of its block do, counting itself.
+  fewest_beneath_figures: Size = 1,
 }
 
-pub fn Row.needed_height(self) -> Size { @whole_height else @tail_height else @height }
+pub fn Row.needed_height(self) -> Size {
+  match @begins {
+    some(:whole_block(height)) | some(:tail(height)) => height
+    none => @height
+  }
+}
+
+pub fn Row.begins_whole_block(self) -> Bool { @begins is some(:whole_block(_)) }
 
 // A figure comes after the first `rows_before` rows. One that's taller than a page runs over
 // `extra_pages` more, and its `height` is what it takes of the last. `offsets` says where its
@@ -256,7 +269,7 @@ fn put_at_foot(edit placed: List<Position>, figures: [Figure], foot: Foot, page:
 // there has left its group behind.
 fn is_still_kept(rows: [Row], room: Int) -> Bool {
   row = rows.first() else return false
-  is_left_behind = row.whole_height is some(height) and row.space_before + height > room
+  is_left_behind = row.begins_whole_block() and row.space_before + row.needed_height() > room
   row.break_before is :avoided and not is_left_behind
 }
 
@@ -282,7 +295,7 @@ fn fits_beneath_figures(rows: [Row], top: Int, page_height: Size) -> Bool {
   if not group_fits(rows, top, page_height, page_height) { return false }
 
   var bottom = top
-  for at in 1..rows[0].fewest_beneath {
+  for at in 1..rows[0].fewest_beneath_figures {
     bottom += rows[at - 1].height
     if rows[at].break_before is :allowed
         and not group_fits(rows[at..], bottom, page_height, page_height) {
@@ -312,7 +325,7 @@ fn rest_fits(rows: [Row], room: Int, gain: Size) -> Bool {
   for row in rows {
     if row.break_before is not :avoided { break }
     needed = row.space_before + row.needed_height()
-    if needed > left { return row.whole_height is not none and needed > left + gain }
+    if needed > left { return row.begins_whole_block() and needed > left + gain }
 
     left -= row.space_before + row.height
   }
@@ -450,7 +463,7 @@ pub spec fn may_end_page(
 
   foot =
     positions[at - 1].top + rows[at - 1].height + rows[at].space_before + rows[at].needed_height()
-  if rows[at].whole_height is none {
+  if not rows[at].begins_whole_block() {
     return foot > page_height
       and has_only_its_group(rows, positions, at - 1)
       and not has_figure_on(placing, figures, positions[at - 1].page)
@@ -480,9 +493,7 @@ spec fn kept_rows_fit(rows: [Row], room: Int, gain: Int) -> Bool {
   if rows.size == 0 or rows[0].break_before is not :avoided { return true }
 
   needed = rows[0].space_before + rows[0].needed_height()
-  if needed > room {
-    return rows[0].whole_height is not none and needed > room + gain
-  }
+  if needed > room { return rows[0].begins_whole_block() and needed > room + gain }
 
   kept_rows_fit(rows[1..], room - rows[0].space_before - rows[0].height, gain)
 }

@@ -72,7 +72,7 @@ test "a figure isn't reached until the rows that are kept together have been pla
 }
 
 test "a figure is reached before a whole block that leaves its group behind" {
-  whole = Row { ..kept, height: 6, whole_height: 6 }
+  whole = Row { ..kept, height: 6, begins: :whole_block(6) }
   expect places_of([free, whole], [after(1, 2)]) == "0:0 1:0 | 0:4"
 }
 
@@ -83,7 +83,7 @@ test "a group isn't split to make room for a figure" {
 
 // The block could share an empty page with the row above it, so it isn't parted from it.
 test "a whole block doesn't leave its group behind to make room for a figure" {
-  whole = Row { ..kept, height: 5, whole_height: 5 }
+  whole = Row { ..kept, height: 5, begins: :whole_block(5) }
   expect places_of([free, whole], [after(0, 1)]) == "1:0 1:1 | 0:0"
   expect places_of([free, free, whole], [after(1, 1)]) == "0:0 1:0 1:1 | 0:5"
 }

@@ -30,17 +30,6 @@ spec fn are_rows_of(rows: [Row], passages: [Passage], settings: [Setting], block
     }
 }
 
-// The rows from `first` on are these lines, marked as a whole block.
-spec fn is_whole_block_at(rows: [Row], first: Int, lines: [Line]) -> Bool {
-  0 <= first < first + lines.size <= rows.size
-    and rows[first].height == lines[0].height
-    and rows[first].whole_height is some(height)
-    and height == lines.sum(line => line.height)
-    and every at in 1..lines.size {
-      rows[first + at] == Row { height: lines[at].height, break_before: :avoided }
-    }
-}
-
 spec fn figures_before(passages: [Passage], block: Int) -> Int {
   claim result >= 0
 
@@ -66,14 +55,6 @@ spec fn are_figures_of(
           and has_shape(figures[index], settings[block].lines, page_height)
       }
     }
-}
-
-spec fn is_tail_of(tail: Tail?, lines: [Line], page_height: Int) -> Bool {
-  if tail is some(last) {
-    last.first < lines.size
-      and last.height == lines[last.first..].sum(line => line.height)
-      and last.height <= page_height
-  }
 }
 
 // A figure's lines begin on page 0 and skip no page. They only turn one if they have to.

@@ -140,7 +140,7 @@ spec fn ends_well(
     + rows[next - 1].height
     + rows[next].space_before
     + rows[next].needed_height()
-  if rows[next].whole_height is none {
+  if not rows[next].begins_whole_block() {
     return foot > page_height and has_no_figure and are_together(rows, placed, first, next - 1)
   }
 
