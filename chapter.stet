@@ -27,7 +27,7 @@ pub fn Chapter.new(
   claim keeps_blocks_whole(result.positions, passages, settings, options.page_height)
 
   rows = rows_of(passages, settings, options)
-  figures = figures_of(passages, settings, options)
+  (figures, offsets) = figures_of(passages, settings, options)
   placing = paging.paginate(rows, figures, first_page, options.page_height)
 
   var positions = List<List<Position>>(), next_row = 0, next_figure = 0
@@ -36,7 +36,7 @@ pub fn Chapter.new(
     invariant next_figure == figures_before(passages, block)
 
     if passages[block].block.floats {
-      positions.push(lines_from(placing.figures[next_figure], figures[next_figure]))
+      positions.push(lines_from(placing.figures[next_figure], offsets[next_figure]))
       next_figure += 1
     } else {
       positions.push(copy placing.rows[next_row..next_row + setting.lines.size])
@@ -45,16 +45,22 @@ pub fn Chapter.new(
   }
 
   proof blocks_are_placed_as_their_rows(
-    positions, placing, rows, figures, passages, settings, first_page, options.page_height,
+    positions, placing, rows, figures, offsets, passages, settings, first_page, options.page_height,
   )
 
   Chapter { positions, end_page: placing.end_page }
 }
 
-fn figures_of(passages: [Passage], settings: [Setting], options: Options) -> List<Figure> {
-  claim are_figures_of(result, passages, settings, settings.size, options.page_height)
+// Paging only needs to know how much room each figure takes. So the offsets of its lines, which are
+// where they'd be if it began at the top of page 0, come in a second list.
+fn figures_of(
+  passages: [Passage],
+  settings: [Setting],
+  options: Options,
+) -> (List<Figure>, List<List<Position>>) {
+  claim are_figures_of(result.0, result.1, passages, settings, settings.size, options.page_height)
 
-  var figures = List<Figure>(), rows = 0
+  var figures = List<Figure>(), all_offsets = List<List<Position>>(), rows = 0
   for index, setting in settings {
     invariant rows == rows_before(passages, settings, index)
 
@@ -71,11 +77,12 @@ fn figures_of(passages: [Passage], settings: [Setting], options: Options) -> Lis
       space: block.space_before,
       height: offsets[last].top + setting.lines[last].height,
       extra_pages: offsets[last].page,
-      offsets,
     })
+
+    all_offsets.push(offsets)
   }
 
-  figures
+  (figures, all_offsets)
 }
 
 // A figure is split where a page is full, or has no room for its tail.
@@ -114,19 +121,19 @@ fn offsets_of(lines: [Line], tail: Tail?, page_height: Size) -> List<Position> {
 }
 
 // A figure that's split begins at the top of a page, so it's the same shape wherever it starts.
-fn lines_from(start: Position, figure: Figure) -> List<Position> {
-  claim every lines: [Line], page_height: Int {
-    if has_shape(figure, lines, page_height) and has_room_at(figure, start, page_height) {
+fn lines_from(start: Position, offsets: [Position]) -> List<Position> {
+  claim every figure: Figure, lines: [Line], page_height: Int {
+    if has_shape(figure, offsets, lines, page_height) and has_room_at(figure, start, page_height) {
       is_laid_out_as(result, lines, figure, start, page_height)
     }
   }
 
-  positions = figure.offsets.map(offset => {
+  positions = offsets.map(offset => {
     Position { ..start, page: start.page + offset.page, top: start.top + offset.top }
   })
 
-  prove every page in start.page..=start.page + figure.extra_pages {
-    if has_offset_on(figure.offsets, page - start.page) {
+  prove every page: Int {
+    if has_offset_on(offsets, page - start.page) {
       any position in positions { position.page == page }
     }
   }

@@ -40,15 +40,8 @@ pub fn Row.needed_height(self) -> Size {
 pub fn Row.begins_whole_block(self) -> Bool { @begins is some(:whole_block(_)) }
 
 // A figure comes after the first `rows_before` rows. One that's taller than a page runs over
-// `extra_pages` more, and its `height` is what it takes of the last. `offsets` says where its
-// lines are if it begins at the top of page 0.
-pub data Figure {
-  rows_before: Size,
-  space: Size,
-  height: Size,
-  extra_pages: Size = 0,
-  offsets: List<Position> = [],
-}
+// `extra_pages` more, and its `height` is what it takes of the last.
+pub data Figure { rows_before: Size, space: Size, height: Size, extra_pages: Size = 0 }
 
 pub data Position { page: Size, top: Size, is_at_foot: Bool = false }
 

@@ -40,19 +40,20 @@ spec fn figures_before(passages: [Passage], block: Int) -> Int {
 // Each figure in the first few blocks has its shape, and its place among the rows.
 spec fn are_figures_of(
   figures: [Figure],
+  offsets: [List<Position>],
   passages: [Passage],
   settings: [Setting],
   blocks: Int,
   page_height: Int,
 ) -> Bool {
   blocks <= settings.size
-    and figures.size == figures_before(passages, blocks)
+    and figures.size == offsets.size == figures_before(passages, blocks)
     and every block in 0..blocks {
       if floats(passages, block) {
         index = figures_before(passages, block)
         index < figures.size
           and figures[index].rows_before == rows_before(passages, settings, block)
-          and has_shape(figures[index], settings[block].lines, page_height)
+          and has_shape(figures[index], offsets[index], settings[block].lines, page_height)
       }
     }
 }
@@ -71,11 +72,11 @@ spec fn has_offset_on(offsets: [Position], page: Int) -> Bool {
   any offset in offsets { offset.page == page }
 }
 
-spec fn has_shape(figure: Figure, lines: [Line], page_height: Int) -> Bool {
+spec fn has_shape(figure: Figure, offsets: [Position], lines: [Line], page_height: Int) -> Bool {
   last = lines.size - 1
-  are_offsets_of(figure.offsets, lines, page_height)
-    and figure.extra_pages == figure.offsets[last].page
-    and figure.height == figure.offsets[last].top + lines[last].height
+  are_offsets_of(offsets, lines, page_height)
+    and figure.extra_pages == offsets[last].page
+    and figure.height == offsets[last].top + lines[last].height
 }
 
 spec fn has_room_at(figure: Figure, start: Position, page_height: Int) -> Bool {
@@ -210,6 +211,7 @@ proof fn blocks_are_placed_as_their_rows(
   placing: Placing,
   rows: [Row],
   figures: [Figure],
+  offsets: [List<Position>],
   passages: [Passage],
   settings: [Setting],
   first_page: Int,
@@ -217,7 +219,7 @@ proof fn blocks_are_placed_as_their_rows(
 ) {
   require positions.size == settings.size > 0
   require are_rows_of(rows, passages, settings, settings.size)
-  require are_figures_of(figures, passages, settings, settings.size, page_height)
+  require are_figures_of(figures, offsets, passages, settings, settings.size, page_height)
   require every block, setting in settings {
     if is_kept_whole(passages, block, setting.lines, page_height) {
       is_whole_block_at(rows, rows_before(passages, settings, block), setting.lines)
