@@ -261,6 +261,8 @@ pages is only tested.
 - Lines that are kept together are split in just two places: where they've filled a page by
   themselves, or before a `keep_together` block that couldn't share any page with the kept lines
   above it. A page counts as full if it has no room for a block's last lines that go on one page.
+- A figure only turns a page where its next line doesn't fit, or where its last lines go to the next
+  page together. Those are `fewest_lines_at_break` lines, or a line of empty room and the one before.
 - Text that asks for a right-hand page begins on one, and a page is left blank only to reach one.
 - Names and measured lines are refused for just the faults that "What you get" lists.
 - After the first pass, a block is measured again only when one of its references has just changed.

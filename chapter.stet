@@ -2,8 +2,8 @@
 
 part proofs/chapter
 
-import ./book { Options }
-import ./breaks { Tail, height_from, is_tail_of, is_whole_block_at, tail_of }
+import ./book { Block, Options }
+import ./breaks { height_from, is_whole_block_at, tail_of }
 import ./galley { Line }
 import ./manuscript { Passage }
 import ./paging { Figure, Placing, Position, Row }
@@ -25,6 +25,11 @@ pub fn Chapter.new(
   claim keeps_the_order(result.positions, passages)
   claim fills(result.positions, first_page, result.end_page)
   claim keeps_blocks_whole(result.positions, passages, settings, options.page_height)
+  claim every block, setting in settings {
+    if floats(passages, block) {
+      turns_only_where_full(result.positions[block], setting, options)
+    }
+  }
 
   rows = rows_of(passages, settings, options)
   (figures, offsets) = figures_of(passages, settings, options)
@@ -34,6 +39,11 @@ pub fn Chapter.new(
   for block, setting in settings {
     invariant next_row == rows_before(passages, settings, block)
     invariant next_figure == figures_before(passages, block)
+    invariant positions.size == block and every done in 0..block {
+      if floats(passages, done) {
+        turns_only_where_full(positions[done], settings[done], options)
+      }
+    }
 
     if passages[block].block.floats {
       positions.push(lines_from(placing.figures[next_figure], offsets[next_figure]))
@@ -59,6 +69,11 @@ fn figures_of(
   options: Options,
 ) -> (List<Figure>, List<List<Position>>) {
   claim are_figures_of(result.0, result.1, passages, settings, settings.size, options.page_height)
+  claim every block, setting in settings {
+    if floats(passages, block) {
+      turns_only_where_full(result.1[figures_before(passages, block)], setting, options)
+    }
+  }
 
   var figures = List<Figure>(), all_offsets = List<List<Position>>(), rows = 0
   for index, setting in settings {
@@ -71,7 +86,7 @@ fn figures_of(
     }
 
     last = setting.lines.size - 1
-    offsets = offsets_of(setting.lines, tail_of(block, setting, options), options.page_height)
+    offsets = offsets_of(block, setting, options)
     figures.push(Figure {
       rows_before: rows,
       space: block.space_before,
@@ -86,11 +101,14 @@ fn figures_of(
 }
 
 // A figure is split where a page is full, or has no room for its tail.
-fn offsets_of(lines: [Line], tail: Tail?, page_height: Size) -> List<Position> {
-  require every line in lines { line.height <= page_height }
-  proved require lines.size > 0 and is_tail_of(tail, lines, page_height)
+fn offsets_of(block: Block, setting: Setting, options: Options) -> List<Position> {
+  require every line in setting.lines { line.height <= options.page_height }
 
-  claim are_offsets_of(result, lines, page_height)
+  claim are_offsets_of(result, setting.lines, options.page_height)
+  claim turns_only_where_full(result, setting, options)
+
+  (lines, page_height) = (setting.lines, options.page_height)
+  tail = tail_of(block, setting, options)
 
   var offsets = List<Position>(), page = 0, top = 0
   for at, line in lines {
@@ -103,6 +121,7 @@ fn offsets_of(lines: [Line], tail: Tail?, page_height: Size) -> List<Position> {
       page == 0 and top == 0
     } else {
       offsets[0].page == 0
+        and offsets[0].top == 0
         and offsets[at - 1].page == page
         and top == offsets[at - 1].top + lines[at - 1].height
     }
@@ -125,6 +144,13 @@ fn lines_from(start: Position, offsets: [Position]) -> List<Position> {
   claim every figure: Figure, lines: [Line], page_height: Int {
     if has_shape(figure, offsets, lines, page_height) and has_room_at(figure, start, page_height) {
       is_laid_out_as(result, lines, figure, start, page_height)
+    }
+  }
+
+  claim every setting: Setting, options: Options {
+    if turns_only_where_full(offsets, setting, options)
+        and (start.top == 0 or every offset in offsets { offset.page == 0 }) {
+      turns_only_where_full(result, setting, options)
     }
   }
 
@@ -253,6 +279,41 @@ pub spec fn keeps_blocks_whole(
       every position in positions[block] { position.page == positions[block][0].page }
     }
   }
+}
+
+// Each of a figure's lines comes straight after the one before it, or else begins the next page
+// because there's no room for it on that one.
+pub spec fn turns_only_where_full(
+  positions: [Position],
+  setting: Setting,
+  options: Options,
+) -> Bool {
+  positions.size == setting.lines.size and every at in 1..positions.size {
+    (above, position) = (positions[at - 1], positions[at])
+    foot = above.top + setting.lines[at - 1].height
+    if position.page == above.page {
+      position.top == foot
+    } else {
+      position.page == above.page + 1
+        and position.top == 0
+        and has_no_room(setting, at, foot, options)
+    }
+  }
+}
+
+// A page that's filled down to `foot` has no room for a line that would run off it. The only
+// exception is for a block's last lines, which all go on the next page if they'd fit there and not
+// here. Those are `fewest_lines_at_break` of them, or a line of empty room and the one before it.
+spec fn has_no_room(setting: Setting, at: Int, foot: Int, options: Options) -> Bool {
+  if not (0 <= at < setting.lines.size) { return false }
+
+  rest = setting.lines[at..]
+  height = rest.sum(line => line.height)
+  are_last_lines =
+    rest.size == options.fewest_lines_at_break or (rest.size == 2 and setting.ends_in_empty_room())
+
+  foot + rest[0].height > options.page_height
+    or (are_last_lines and height <= options.page_height < foot + height)
 }
 
 pub spec fn floats(passages: [Passage], block: Int) -> Bool {

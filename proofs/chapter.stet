@@ -58,12 +58,14 @@ spec fn are_figures_of(
     }
 }
 
-// A figure's lines begin on page 0 and skip no page. They only turn one if they have to.
+// A figure's lines begin at the top of page 0 and skip no page. If they'd fit on one, they're on
+// it.
 spec fn are_offsets_of(offsets: [Position], lines: [Line], page_height: Int) -> Bool {
   last = offsets.last() else return false
 
   is_stacked(offsets, lines, page_height)
     and offsets[0].page == 0
+    and offsets[0].top == 0
     and (last.page == 0 or lines.sum(line => line.height) > page_height)
     and every page in 0..=last.page { has_offset_on(offsets, page) }
 }
