@@ -1,5 +1,6 @@
 // A plain line breaker, for measuring functions that don't have one of their own.
 
+import ./crlf
 import ./galley { Galley, Line }
 
 // Fills each line with as many words as fit. It breaks only after spaces and tabs, and always after
@@ -12,7 +13,7 @@ pub fn wrap(
   width_of: fn(Str) -> Size,
 ) -> List<Line> {
   var lines = List<Line>(), used = 0, previous = Word {}
-  for word in words_of(galley, width_of) {
+  for word in split_into_words(galley, width_of) {
     if previous.ending is :newline or (used > 0 and used + word.width > line_width) {
       lines.push(Line { end: previous.end, height: line_height })
       used = 0
@@ -38,61 +39,46 @@ table ink_of(byte: u8) -> Ink {
 // that was added to it.
 type Word { end: Size = 0, width: Int = 0, gap: Int = 0, ending: Ink = :visible }
 
-fn words_of(galley: Galley, width_of: fn(Str) -> Size) -> List<Word> {
+fn split_into_words(galley: Galley, width_of: fn(Str) -> Size) -> List<Word> {
   var words: List<Word> = [Word {}]
   for piece, span in galley.spans {
-    text = without_split_return(galley.text_of(piece), galley, piece)
+    text = crlf.without_split_return(galley.text_of(piece), galley, piece)
     if span.room_for.is_empty() {
       add_plain(edit words, text, span.start, width_of)
       continue
     }
 
-    // Only the words that differ need to be one unbreakable word. The rest wrap as usual.
-    own = text.replace("\r\n", "\n")
-    others =
-      span.room_for.map(other => without_split_return(other, galley, piece).replace("\r\n", "\n"))
-    head = shared_start(own, others)
-    rests = others.map(other => copy other[head..])
-    tail = shared_end(own[head..], rests)
-    widths = rests.map(rest => width_of(rest[..rest.size - tail]))
-    room = widths.max() else panic("there's room for some text")
-
-    (start, end) = (offset_in(text, head), offset_in(text, own.size - tail))
-    add_plain(edit words, text[..start], span.start, width_of)
-    add(edit words, :visible, room, span.start + end)
-    add_plain(edit words, text[end..], span.start + end, width_of)
+    middle = unbreakable_middle(text, galley, piece, width_of)
+    add_plain(edit words, text[..middle.start], span.start, width_of)
+    add(edit words, :visible, middle.width, span.start + middle.end)
+    add_plain(edit words, text[middle.end..], span.start + middle.end, width_of)
   }
 
   words
 }
 
-// Drops a "\r" from the end of one of a piece's texts, if a later piece has its "\n". A reference
-// with room only counts if each of its texts has that, or else its choice could move the lines.
-fn without_split_return(text: Str, galley: Galley, piece: Size) -> Str {
-  trimmed = text.strip_suffix("\r") else return text
-  for next in piece + 1..galley.spans.size {
-    texts = galley.spans[next].room_for
-    if texts.is_empty() and galley.text_of(next).is_empty() { continue }
+// The bytes of a room's text that are one unbreakable word, and the width to keep for them.
+data Middle { start: Size, end: Size, width: Size }
 
-    has_newline =
-      galley.text_of(next).starts_with("\n") and texts.all(other => other.starts_with("\n"))
-    return if has_newline { trimmed } else { text }
+// Only the words in which a room's texts differ need to be unbreakable. The rest wrap as usual.
+// `text` is the one that's in the room now.
+fn unbreakable_middle(text: Str, galley: Galley, piece: Size, width_of: fn(Str) -> Size) -> Middle {
+  own = crlf.normalized(text)
+  others = galley.spans[piece].room_for.map(other => {
+    crlf.normalized(crlf.without_split_return(other, galley, piece))
+  })
+
+  head = shared_start(own, others)
+  rests = others.map(other => copy other[head..])
+  tail = shared_end(own[head..], rests)
+  widths = rests.map(rest => width_of(rest[..rest.size - tail]))
+
+  Middle {
+    start: crlf.original_offset(text, head),
+    end: crlf.original_offset(text, own.size - tail),
+    width: widths.max() else panic("there's room for some text"),
   }
-
-  text
 }
-
-// Where the first `count` bytes of a text end, if each "\r\n" is counted as one.
-fn offset_in(text: Str, count: Size) -> Size {
-  var offset = 0
-  for _ in 0..count {
-    offset += if has_crlf_at(text, offset) { 2 } else { 1 }
-  }
-
-  offset
-}
-
-fn has_crlf_at(text: Str, at: Size) -> Bool { text[at] == '\r' and text.get(at + 1) == '\n' }
 
 // The size of the words and spaces that all these texts begin with. Each text is left a word of its
 // own, so that it ends on the same line as the others would.
@@ -126,14 +112,14 @@ fn shared_end(text: Str, others: [Text]) -> Size {
 fn add_plain(edit words: List<Word>, text: Str, offset: Size, width_of: fn(Str) -> Size) {
   var start = 0
   while start < text.size {
-    if has_crlf_at(text, start) { start += 1 }
+    if crlf.is_at(text, start) { start += 1 }
 
     ink = ink_of(text[start])
     var end = start + 1
     while end < text.size
         and ink is not :newline
         and ink_of(text[end]) == ink
-        and not has_crlf_at(text, end) {
+        and not crlf.is_at(text, end) {
       end += 1
     }
 
