@@ -44,7 +44,8 @@ pub type PassLimit = Int where it >= 1
 pub data Options {
   page_height: Size,
 
-  // The most times that the book is paginated. A book with references needs at least two passes.
+  // The most times that the book is paginated. The first pass has a guess for each reference, so a
+  // book with any usually needs two or more. It settles in one if every guess is true.
   pass_limit: PassLimit = 50,
 
   // The fewest lines of a block that may be left at the foot of a page, or carried over to the

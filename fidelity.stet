@@ -8,8 +8,8 @@ import ./book {
 }
 import ./galley { Galley, is_made_of_spans, reads }
 import ./layout {
-  Layout, PlacedReference, begins_on, follow_the_rules_of, has_body_from, has_marks_of,
-  has_passages_of,
+  Layout, PlacedReference, begins_on, has_body_from, has_marks_of, has_passages_of,
+  show_order_chapters_and_whole_blocks,
 }
 import ./manuscript {
   Manuscript, Mark, are_headings_of, are_leads_of, are_links_of, are_passages_of, are_targets_of,
@@ -96,6 +96,7 @@ spec fn leads_to(layout: Layout, book: Book, mark: Mark, page: Size) -> Bool {
 }
 
 // `targets` has the name of each of the book's targets and no other, with the page that it's on.
+// For one in an anchor, that's the page where the anchor's chapter or figure begins.
 pub spec fn has_every_target(layout: Layout, book: Book) -> Bool {
   opaque
 

@@ -55,13 +55,13 @@ pub fn divides(lines: [Line], text: Str) -> Bool {
   if lines.last()?.end != text.size { return false }
 
   for at, line in lines {
-    if text.slice(start_of(lines, at), line.end) is none { return false }
+    if text.slice(start_of_line(lines, at), line.end) is none { return false }
   }
 
   true
 }
 
-pub fn start_of(lines: [Line], at: Size) -> Size {
+pub fn start_of_line(lines: [Line], at: Size) -> Size {
   require at < lines.size
 
   if at == 0 { 0 } else { lines[at - 1].end }
@@ -71,7 +71,7 @@ pub fn start_of(lines: [Line], at: Size) -> Size {
 pub fn Galley.words_in(self, span: Span) -> Span {
   proved require span.start <= span.end <= @text.size
 
-  claim result == words_of(span, @text.bytes)
+  claim result == without_outer_spaces(span, @text.bytes)
 
   own = @text.bytes[span.start..span.end]
   first = own.find_where(byte => not byte.is_space()) else return span
@@ -102,7 +102,7 @@ pub fn extent_of(span: Span, lines: [Line]) -> Extent {
 pub fn could_hold(lines: [Line], at: Size, span: Span) -> Bool {
   require at < lines.size and span.start == span.end
 
-  (start, end) = (start_of(lines, at), lines[at].end)
+  (start, end) = (start_of_line(lines, at), lines[at].end)
   can_end_line = start == end or end == lines[lines.size - 1].end or not span.room_for.is_empty()
   start <= span.start and (span.start < end or (span.start == end and can_end_line))
 }
@@ -110,8 +110,10 @@ pub fn could_hold(lines: [Line], at: Size, span: Span) -> Bool {
 fn line_after(offset: Size, lines: [Line]) -> Size {
   proved require are_in_order(lines) and offset <= lines[lines.size - 1].end
 
-  claim result < lines.size and start_of(lines, result) <= offset <= lines[result].end
-  claim offset < lines[result].end or offset == start_of(lines, result) or result == lines.size - 1
+  claim result < lines.size and start_of_line(lines, result) <= offset <= lines[result].end
+  claim offset < lines[result].end
+    or offset == start_of_line(lines, result)
+    or result == lines.size - 1
 
   reaching = lines.partition_point(line => line.end < offset)
   is_at_break = offset > 0 and lines[reaching].end == offset and reaching + 1 < lines.size
@@ -154,7 +156,7 @@ pub spec fn spells(text: [u8], start: Int, end: Int, words: [u8]) -> Bool {
 }
 
 // The part of a span from its first word to its last.
-pub spec fn words_of(span: Span, text: [u8]) -> Span {
+pub spec fn without_outer_spaces(span: Span, text: [u8]) -> Span {
   if not (span.start <= span.end <= text.size) { return span }
 
   own = text[span.start..span.end]
@@ -174,11 +176,11 @@ pub spec fn is_extent_of(span: Span, extent: Extent, lines: [Line]) -> Bool {
   extent.first <= extent.last < lines.size
     and begins_in(
       span,
-      start_of(lines, extent.first),
+      start_of_line(lines, extent.first),
       lines[extent.first].end,
       lines[lines.size - 1].end,
     )
-    and ends_in(span, start_of(lines, extent.last), lines[extent.last].end)
+    and ends_in(span, start_of_line(lines, extent.last), lines[extent.last].end)
     and (span.start < span.end or extent.first == extent.last)
 }
 

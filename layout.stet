@@ -8,8 +8,8 @@ import ./galley { Galley, Source, Span }
 import ./manuscript { Link, Manuscript, Mark, Passage }
 import ./numbering { Side }
 import ./pagination {
-  Pagination, can_cite, cited_page_of, first_page_of, follows_the_rules, is_pagination_of,
-  last_page_of, sightline_of,
+  Pagination, can_cite, cited_page_of, first_page_of, is_pagination_of,
+  keeps_order_chapters_and_whole_blocks, last_page_of, sightline_of,
 }
 import ./setting { Setting, is_galley_of }
 import ./wording { Reference, Sightline }
@@ -79,7 +79,7 @@ pub fn assemble(
 
   targets = pages_of_targets(manuscript, settings, pagination)
   pages = printing.pages_of(settings, pagination)
-  proof the_pages_follow_the_rules(pages, manuscript.passages, settings, pagination)
+  proof the_pages_show_what_was_placed(pages, manuscript.passages, settings, pagination)
   prove if manuscript.first_of_body < settings.size {
     pagination.positions[manuscript.first_of_body][0].page == pagination.front_pages
       and numbering.is_right_hand(pagination.front_pages, pagination.one_sided)
@@ -147,7 +147,9 @@ pub spec fn is_layout_of(layout: Layout, manuscript: Manuscript, pagination: Pag
   is_true_to_its_pages(layout, pagination.one_sided)
     and is_well_printed(layout, pagination.page_height)
     and (not pagination.one_sided or printing.are_all_printed_fronts(layout.pages))
-    and follow_the_rules_of(layout.pages, manuscript.passages, pagination.page_height)
+    and show_order_chapters_and_whole_blocks(
+      layout.pages, manuscript.passages, pagination.page_height,
+    )
     and has_passages_of(layout, manuscript)
     and has_marks_of(layout, manuscript)
 }
@@ -179,8 +181,12 @@ pub spec fn is_well_printed(layout: Layout, page_height: Int) -> Bool {
     and printing.are_legible(layout.pages, page_height)
 }
 
-// What `follows_the_rules` says of a pagination, as it can be seen on the pages.
-pub spec fn follow_the_rules_of(pages: [Page], passages: [Passage], page_height: Int) -> Bool {
+// What `keeps_order_chapters_and_whole_blocks` says of a pagination, as it's seen on the pages.
+pub spec fn show_order_chapters_and_whole_blocks(
+  pages: [Page],
+  passages: [Passage],
+  page_height: Int,
+) -> Bool {
   opaque
 
   every index, passage in passages {
@@ -303,7 +309,7 @@ spec fn words_at(layout: Layout, mark: Mark) -> Span {
   require has_mark(layout, mark)
 
   block = layout.blocks[mark.block]
-  galley.words_of(block.spans[mark.piece], block.text.bytes)
+  galley.without_outer_spaces(block.spans[mark.piece], block.text.bytes)
 }
 
 spec fn has_mark(layout: Layout, mark: Mark) -> Bool {

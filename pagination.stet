@@ -24,7 +24,9 @@ pub fn Pagination.new(manuscript: Manuscript, settings: [Setting], options: Opti
   claim result.page_height == options.page_height and result.one_sided == options.one_sided
   claim fits_every_line(result.positions, settings, options.page_height)
   claim opens_body_at(result, manuscript.first_of_body)
-  claim follows_the_rules(result.positions, manuscript.passages, settings, options.page_height)
+  claim keeps_order_chapters_and_whole_blocks(
+    result.positions, manuscript.passages, settings, options.page_height,
+  )
   claim turns_pages_as_asked(result.positions, manuscript, result.page_count, options.one_sided)
   claim fills_every_sheet(result)
   claim terminates
@@ -123,7 +125,7 @@ pub spec fn is_pagination_of(
     and fits_every_line(pagination.positions, settings, pagination.page_height)
     and opens_body_at(pagination, manuscript.first_of_body)
     and fills_every_sheet(pagination)
-    and follows_the_rules(
+    and keeps_order_chapters_and_whole_blocks(
       pagination.positions, manuscript.passages, settings, pagination.page_height,
     )
 }
@@ -198,7 +200,7 @@ pub spec fn opens_body_at(pagination: Pagination, first_of_body: Int) -> Bool {
 
 // Text is in order and so are figures, which stay in their chapters. Neither a figure nor a block
 // that's kept together is split, if it would fit on a page.
-pub spec fn follows_the_rules(
+pub spec fn keeps_order_chapters_and_whole_blocks(
   positions: [List<Position>],
   passages: [Passage],
   settings: [Setting],

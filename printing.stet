@@ -74,7 +74,7 @@ fn print_block(edit pages: [Page], block: Size, setting: Setting, positions: [Po
   for at, line in setting.lines {
     invariant adds_lines(old pages, pages, block, setting, positions, at)
 
-    start = galley.start_of(setting.lines, at)
+    start = galley.start_of_line(setting.lines, at)
     placed = PlacedLine {
       block,
       start,
@@ -117,7 +117,9 @@ pub spec fn is_placed(
   page = pagination.positions[block][at].page
   lines = settings[block].lines
   page < pages.size and any line in pages[page].lines {
-    line.block == block and line.start == galley.start_of(lines, at) and line.end == lines[at].end
+    line.block == block
+      and line.start == galley.start_of_line(lines, at)
+      and line.end == lines[at].end
   }
 }
 

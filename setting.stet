@@ -15,7 +15,11 @@ pub type Setting {
   claim galley.is_made_of_spans(@galley)
   claim @extents.size == @galley.spans.size
   claim every piece, span in @galley.spans {
-    galley.is_extent_of(galley.words_of(span, @galley.text.bytes), @extents[piece], @lines)
+    galley.is_extent_of(
+      galley.without_outer_spaces(span, @galley.text.bytes),
+      @extents[piece],
+      @lines,
+    )
   }
 
 // Fills in a block's references, each with its choice's text, unless `instead` has another for
@@ -104,7 +108,7 @@ pub fn Setting.stretch_to(edit self, others: [Line], page_height: Size) {
 // Whether the last line has nothing but room that could be left empty, whatever it holds now.
 pub fn Setting.ends_in_empty_room(self) -> Bool {
   last = @lines.size - 1
-  start = galley.start_of(@lines, last)
+  start = galley.start_of_line(@lines, last)
 
   var has_room = false
   for piece, span in reverse @galley.spans {

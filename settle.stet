@@ -129,7 +129,12 @@ pub fn lay_out<E>(
 
       proof fidelity.blocks_carry_over(layout_of(ending), manuscript, book)
       proof fidelity.marks_carry_over(layout_of(ending), manuscript, book)
-      proof fidelity.rules_carry_over(layout_of(ending), manuscript, book, options.page_height)
+      proof fidelity.order_chapters_and_whole_blocks_carry_over(
+        layout_of(ending),
+        manuscript,
+        book,
+        options.page_height,
+      )
       return ending
     }
 

@@ -14,7 +14,7 @@ fn galley_of(parts: [(Str, List<Text>)]) -> Galley {
 
 fn wrapped(set: Galley) -> List<Text> {
   lines = wrap(set, 10, 1, text => text.char_count())
-  List.filled_by(lines.size, at => copy set.text[galley.start_of(lines, at)..lines[at].end])
+  List.filled_by(lines.size, at => copy set.text[galley.start_of_line(lines, at)..lines[at].end])
 }
 
 fn wrapped_text(text: Str) -> Text { wrapped(galley_of([(text, [])])).join("|") }

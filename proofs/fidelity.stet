@@ -14,14 +14,14 @@ pub proof fn blocks_carry_over(layout: Layout, manuscript: Manuscript, book: Boo
     == first
 }
 
-pub proof fn rules_carry_over(
+pub proof fn order_chapters_and_whole_blocks_carry_over(
   layout: Layout,
   manuscript: Manuscript,
   book: Book,
   page_height: Int,
 ) {
   require are_passages_of(manuscript.passages, book), has_passages_of(layout, manuscript)
-  require follow_the_rules_of(layout.pages, manuscript.passages, page_height)
+  require show_order_chapters_and_whole_blocks(layout.pages, manuscript.passages, page_height)
 
   claim keeps_the_order(layout, book)
   claim keeps_chapters_apart(layout, book)

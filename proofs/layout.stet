@@ -2,14 +2,16 @@
 
 part of layout
 
-proof fn the_pages_follow_the_rules(
+proof fn the_pages_show_what_was_placed(
   pages: [Page],
   passages: [Passage],
   settings: [Setting],
   placed: Pagination,
 ) {
   require passages.size == settings.size
-  require follows_the_rules(placed.positions, passages, settings, placed.page_height)
+  require keeps_order_chapters_and_whole_blocks(
+    placed.positions, passages, settings, placed.page_height,
+  )
   require printing.list_the_foot_last(pages, placed)
   require every index, page in pages {
     every line in page.lines { printing.was_given(line.block, index, placed) }
@@ -19,7 +21,7 @@ proof fn the_pages_follow_the_rules(
     printing.as_measured(printing.lines_of(pages, block)) == setting.lines
   }
 
-  claim follow_the_rules_of(pages, passages, placed.page_height)
+  claim show_order_chapters_and_whole_blocks(pages, passages, placed.page_height)
 
   prove every block, own in placed.positions {
     every earlier in 0..block {

@@ -17,7 +17,9 @@ spec fn is_sound(
   done = settings[..positions.size]
   ends_before(positions, page_count)
     and fits_every_line(positions, done, options.page_height)
-    and follows_the_rules(positions, manuscript.passages, done, options.page_height)
+    and keeps_order_chapters_and_whole_blocks(
+      positions, manuscript.passages, done, options.page_height,
+    )
     and turns_pages_as_asked(positions, manuscript, page_count, options.one_sided)
 }
 

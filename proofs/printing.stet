@@ -67,7 +67,7 @@ spec fn has_lines(
   printed = lines_of(pages, block)
   printed.size == count <= min(setting.lines.size, positions.size) and every at, line in printed {
     line.block == block
-      and line.start == galley.start_of(setting.lines, at)
+      and line.start == galley.start_of_line(setting.lines, at)
       and line.end == setting.lines[at].end
       and line.height == setting.lines[at].height
       and galley.spells(setting.galley.text.bytes, line.start, line.end, line.text.bytes)
