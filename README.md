@@ -1,11 +1,20 @@
 # settle
 
-A Stet package that lays a book out again and again, until its page references and its contents
-list agree with the pages that they helped to determine. Writing "page 100" for "page 99" can rewrap
-a paragraph and move the very thing that it cites. When a reference starts to go back and forth,
-`settle` reserves room for each of its wordings, so that the choice no longer moves anything.
+`settle` is a Stet package for programs that typeset books. It breaks a book into pages, and fills in
+its contents list and its page references, such as "see page 99" or "on the facing page".
 
-Add it with `stet add PATH/TO/THIS/FOLDER local/settle`.
+That's hard because a reference takes up space. Writing "page 100" for "page 99" can rewrap a
+paragraph and move the very thing that it cites. So `settle` lays the book out again and again, until
+every reference agrees with the pages. Each try is a *pass*, and a book whose references all agree
+has *settled*. You supply the text and a function that breaks it into lines, and you get back the
+pages to print.
+
+The main rules are proved, and the rest are tested. [What's proved](#whats-proved) and
+[What's only tested](#whats-only-tested) say which are which.
+
+## Laying out a book
+In your own project, run `stet add PATH/TO/THIS/FOLDER local/settle`. Then put this program in
+src/main.stet, and run it with `stet run`.
 
 ```stet
 import local/settle { Block, Book, Galley, Line, Listing, Options, Reference, Wording }
@@ -14,6 +23,8 @@ import local/settle { Block, Book, Galley, Line, Listing, Options, Reference, Wo
 fn measure(galley: Galley) -> List<Line> { settle.wrap(galley, 30, 1, text => text.char_count()) }
 
 fn main() -> u8 {
+  options = Options { page_height: 10 }
+
   see_map = Reference {
     target: "map",
     before: "on page ",
@@ -32,10 +43,12 @@ fn main() -> u8 {
     ],
   }
 
-  match settle.lay_out(book, Options { page_height: 20 }, measure) {
+  match settle.lay_out(book, options, measure) {
     :settled(layout) => {
       for page in layout.pages {
-        Console.print("{page.label}: {page.lines.map(line => line.text).join(" / ")}")
+        // A line keeps the spaces or the newline at which it was broken.
+        lines = page.lines.map(line => line.text.trim_end())
+        Console.print("{page.label}: {lines.join(" / ")}")
       }
 
       0
@@ -47,6 +60,7 @@ fn main() -> u8 {
   }
 }
 ```
+It prints each page's number and its lines:
 ```
 i: Contents / Map	3
 ii: 
@@ -54,56 +68,77 @@ ii:
 2: It's now on the facing page.
 3: A map
 ```
-demo/main.stet prints a longer book a spread at a time, including a reference that cycles and a
-figure that floats.
+For a longer example, run `stet run demo/main.stet` in this folder. It prints a small book two pages
+at a time. To check the package itself, run `stet prove --thorough` and then
+`stet test --thorough --scripts`.
 
-## What you supply
+## The book
 A `Book` has `front` and `body` blocks. The front matter is numbered i, ii, iii, and the body starts
-from 1 on a right-hand page. A `Block` is a list of pieces:
+from 1 on a right-hand page. A `Block` is a paragraph, a heading, a table or anything else that's
+measured as one. It has a list of pieces, of four kinds.
 
 | Piece | What it does |
 |-|-|
-| `:text(words)` | Prints the words. |
-| `:target(name)` | Names the place where the next piece begins. |
-| `:listing(Listing { title, level })` | Puts that place in the contents. |
-| `:reference(Reference { … })` | Prints the first of its `alternatives` that's true, or else the page's number between `before` and `after`. |
+| `:text(words)` | It prints the words. |
+| `:target(name)` | It names the place where the next piece begins, so that a reference can cite it. |
+| `:listing(Listing { title, level })` | It puts that place in the contents. |
+| `:reference(Reference { … })` | It prints the first of its `alternatives` that's true, or else the number of its target's page between `before` and `after`. |
 
 An alternative can be for the `:same_page`, the `:facing_page`, `:overleaf`, the `:next_page` or the
-`:previous_page`. A block can also have a `style` for your own use, a `start` on a `:new_page` or a
-`:right_page`, `space_before`, `keep_together`, `keep_with_next` and `floats`. One with a
-`contents_depth` is followed by the contents down to that level. Each entry is a block with its
-title, a tab and its number, in the style "contents 1", "contents 2" and so on.
+`:previous_page`. Each text that a reference could print is one of its *wordings*.
 
-Imported text often has a target in a block of its own. A block is an *anchor* if it has only targets
-and listings, has `keep_with_next`, neither floats nor asks for contents, and comes straight before a
-figure, the start of a chapter or another anchor. **Its targets and listings are on the page where
-the next block that isn't an anchor begins.** Its own empty line is placed like any other.
+A block's other fields are optional.
+
+| Field | What it does |
+|-|-|
+| `style` | It's passed to your measuring function, and means nothing to the package. |
+| `start` | It asks for a `:new_page` or a `:right_page`. |
+| `space_before` | It leaves space above the block. |
+| `keep_together` | It keeps the block on one page, if it would fit on one. |
+| `keep_with_next` | It keeps the block's last line on a page with the first line of the next block that doesn't float. |
+| `floats` | It lets the block move to where it fits, while the blocks after it flow past. |
+| `contents_depth` | It prints the contents after the block, down to that level. Each entry is a block with its title, a tab and its number, in the style "contents 1", "contents 2" and so on. |
+
+A block that `floats` is a *figure*, and any other is *text*. A *chapter* begins with the body, and
+at each block of text that asks for a new or a right-hand page.
 
 `keep_with_next` gives way to `keep_together`. If a heading and its table don't fit on one page, but
 the table alone does, the heading is left behind. Only a table that's itself taller than a page is
 split.
 
-`Options` has the `page_height`, the `pass_limit` (50) and the `fewest_lines_at_break` (2), which
-prevents widows and orphans. A book is printed on both sides of the paper unless `one_sided` is on.
+## The options
 Heights and widths are whole numbers of any unit.
+
+| Option | Default | What it sets |
+|-|-|-|
+| `page_height` | You must give it. | It's the height that a page has for lines. |
+| `pass_limit` | 50 | It's the most passes that are made. A book that hasn't settled by then comes back as a *draft*. |
+| `fewest_lines_at_break` | 2 | It's the fewest lines of a block that may be left at the foot of a page or carried over to the next, which prevents widows and orphans. |
+| `one_sided` | `false` | It prints on the front of each sheet only, and not on both sides. |
 
 A figure or a `keep_together` block that's taller than a page is split where each page is full, but
 has `fewest_lines_at_break` of its last lines on one page, if they'd fit on one.
 
-**The measuring function** gets a `Galley`, which is a block's `text` with its references filled in,
-its `style`, its `source` and a span of the text for each piece. It returns at least one `Line`,
-each with its `height` and the byte at which it ends. A picture is a line with no text. If the
-function fails, `lay_out` passes that failure on.
+## The measuring function
+Your function gets a `Galley`, which is a block's `text` with its references filled in, its `style`,
+its `source` in the book, and a span of the text for each piece. It returns at least one `Line`, each
+with its `height` and the byte at which it ends. A picture is a line with no text. If the function
+fails, `lay_out` passes that failure on.
 
 `settle.wrap` does this for plain paragraphs. It takes "\r\n" as it does "\n", in text or in a
 wording, and keeps both bytes on the line that they end. A "\r" by itself is part of a word.
 
+### Room for a reference that cycles
+A reference can *cycle*. "On the facing page" may take an extra line that pushes its target further
+on, while "on page 4" is short enough to bring it back. When a reference starts to go back and forth,
+`settle` reserves *room* for it, which is enough space for each wording that it has had. The choice
+then moves nothing, and the book can settle. The reference's span lists those texts in `room_for`.
+
 If you break lines yourself, **treat a span whose `room_for` isn't empty as one unbreakable word, as
-wide as the widest of those texts.** That's how cycles are broken. The room needn't be printed,
-since it only leaves its line a little short. Do as `settle.wrap` does, and go on wrapping the words
-and spaces that all those texts begin or end with, while each has a word left between them.
-Otherwise a long reference, or a run of them such as "9, 10, 12, " in an index, would run off the
-side of the page.
+wide as the widest of those texts.** The room needn't be printed, since it only leaves its line a
+little short. Do as `settle.wrap` does, and go on wrapping the words and spaces that all those texts
+begin or end with, while each has a word left between them. Otherwise a long reference, or a run of
+them such as "9, 10, 12, " in an index, would run off the side of the page.
 
 **A line with room is as tall as it would be with the tallest of that room's texts,** and your
 function needn't see to that. When a reference changes in a block that has room, the block is
@@ -114,21 +149,42 @@ If a block's last line has nothing but room, for texts of which one is empty, it
 the line before it, if both fit on one. That holds whichever text is printed and whatever the
 options, so that the room doesn't get a page to itself.
 
+## What you get
+`lay_out` ends in one of three ways.
+- It returns `:settled(layout)` if every reference is right. The layout has the `pages` with their
+  labels and placed lines, the `references` with their texts, the `contents`, the page of each of the
+  `targets`, and the `blocks` as they were measured. A page lists its lines from top to bottom.
+  `blocks`, `references` and `contents` are in the book's order, even where a figure makes their page
+  numbers go backward.
+- It returns `:unsettled(draft, references)` if the pass limit came first. The list has each
+  reference that was still changing. The draft has the lines of the last pass, with a question mark
+  for each byte of those references' words. A wording with no text leaves no mark, so go by the list.
+- It fails with a `Problem` if a target is missing or named twice, if a block's measured lines don't
+  cover its text in order or they split a character, or if a line is taller than a page. Each
+  reference is first measured with "00" as its number. A block that's too tall like that is only
+  refused if it's also too tall with each reference in its shortest wording. That's the one with the
+  fewest bytes, taking 1 as the number, and on a tie the first alternative.
+
+A made-up book of 5,000 pages and 22,000 references settles in 11 passes and under two seconds. With
+one block in ten floating, it takes 14 passes.
+
 ## Floating figures
-A block that `floats` is a *figure*, and any other is *text*. Text flows past figures in the room
-that they leave, so a figure that doesn't fit leaves no hole, and may interrupt a paragraph.
+Text flows past figures in the space that they leave, so a figure that doesn't fit leaves no hole,
+and may interrupt a paragraph. To try it, give the first program this `book`:
 ```stet
-body: [
-  Block { pieces: [:text("Six\nlines\nabout\nthe\nmap\n"), :reference(see_map)] },
-  Block {
-    pieces: [:target("map"), :text("A\nmap\nof\nfive\nlines")],
-    space_before: 1,
-    floats: true,
-  },
-  Block { pieces: [:text("And\nthe\ntext\ngoes\non\npast\nit")] },
-]
+book = Book {
+  body: [
+    Block { pieces: [:text("Six\nlines\nabout\nthe\nmap\n"), :reference(see_map)] },
+    Block {
+      pieces: [:target("map"), :text("A\nmap\nof\nfive\nlines")],
+      space_before: 1,
+      floats: true,
+    },
+    Block { pieces: [:text("And\nthe\ntext\ngoes\non\npast\nit")] },
+  ],
+}
 ```
-On pages of ten lines, that gives:
+It then prints:
 ```
 1: Six / lines / about / the / map / on page 2 / And / the / text / goes
 2: A / map / of / five / lines / on / past / it
@@ -151,9 +207,19 @@ On pages of ten lines, that gives:
 - **References follow the figure.** Its targets, listings and references are on the page where it's
   printed. It isn't measured again because it moved.
 
+## Anchors
+Imported text often has a target in a block of its own. Such a block is an *anchor* if it has only
+targets and listings, has `keep_with_next`, neither floats nor asks for contents, and comes straight
+before a figure, the start of a chapter or another anchor. **Its targets and listings are on the page
+where the next block that isn't an anchor begins.** Its own empty line is placed like any other.
+
 ## Printing on one side
-`Options { page_height: 20, one_sided: true }` lays the same book out for the front of each sheet
-only, as for a thesis or a report. The example at the top then gives:
+A thesis or a report is often printed on the front of each sheet only. To try that, give the first
+program these `options`:
+```stet
+options = Options { page_height: 10, one_sided: true }
+```
+It then prints:
 ```
 i: Contents / Map	3
 1: The map is on page 3.
@@ -170,23 +236,6 @@ i: Contents / Map	3
 
 Lines and figures are placed on each page by the same rules as in a two-sided book.
 
-## What you get
-- `:settled(layout)` has the `pages` with their labels and placed lines, the `references` with their
-  texts, the `contents`, the page of each of the `targets`, and the `blocks` as they were measured.
-  A page lists its lines from top to bottom. `blocks`, `references` and `contents` are in the book's
-  order, even where a figure makes their page numbers go backward.
-- `:unsettled(draft, references)` means that the pass limit came first. It lists each reference that
-  was still changing, and the draft has a question mark for each byte of their words. A wording with
-  no text leaves no mark, so go by the list.
-- It fails with a `Problem` if a target is missing or named twice, if a block's measured lines don't
-  cover its text in order or they split a character, or if a line is taller than a page. Each
-  reference is first measured with "00" as its number. A block that's too tall like that is only
-  refused if it's also too tall with each reference in its shortest wording. That's the one with the
-  fewest bytes, taking 1 as the number, and on a tie the first alternative.
-
-A made-up book of 5,000 pages and 22,000 references settles in 11 passes and under two seconds. With
-one block in ten floating, it takes 14 passes.
-
 ## Limits
 - **A block with no text keeps its targets, unless it's an anchor,** since it may be a picture. So
   without `keep_with_next`, a target in a block of its own is cited on that block's page, which may
@@ -195,11 +244,12 @@ one block in ten floating, it takes 14 passes.
   the words in which its texts differ stay one word, even if they're wider than a line or hold a
   newline. In a column of 16 characters, "on the facing page" sticks out if it has room for "page 4"
   too, and a longer wording can do so in a wide column. To check their lines, find the references
-  that have room:
+  that have room. In the first program, this would go in the `:settled` arm:
   ```stet
-  layout.references.filter(each => {
-    not layout.blocks[each.at.block].spans[each.at.piece].room_for.is_empty()
-  })
+  for each in layout.references {
+    span = layout.blocks[each.at.block].spans[each.at.piece]
+    if not span.room_for.is_empty() { Console.print("{each.source} has room for {span.room_for}") }
+  }
   ```
 - **One rare cycle may end in a draft.** A target straight before a wording with no text, at the end
   of a page, goes with what's printed next, so that it's cited on the right page. The wording's room
@@ -216,7 +266,8 @@ one block in ten floating, it takes 14 passes.
   later passes would have led to a wording that fits.
 - **A target before a space stays with that space,** so the word after it may be on the next page.
 - **A long catalog can need more than the default 50 passes,** if each reference moves the next
-  one's target. One of 20,000 entries with no chapters took 54. Raise `pass_limit` if you get a draft.
+  one's target. One of 20,000 entries with no chapters took 54. Raise `pass_limit` if you get a
+  draft.
 - **An indent can leave a blank line.** In `settle.wrap`, one that doesn't fit on a line with its
   first word keeps a line to itself.
 
@@ -237,7 +288,7 @@ claims at the top of that function.
 - **The text is in order, and so are the figures.** No figure is printed ahead of the text before
   it.
 - **Figures stay in their chapter,** and so does text. Each chapter ends on an earlier page than the
-  next begins. A chapter begins with the body, and at text that asks for a new or a right-hand page.
+  next begins.
 - **A figure or a `keep_together` block is on one page,** if its lines would fit on one.
 - **The numbering is right.** The front matter is on pages labeled i, ii, iii, and the body starts on
   page 1, which is a right-hand page. Neither skips a number.
@@ -261,8 +312,10 @@ pages is only tested.
 - Lines that are kept together are split in just two places: where they've filled a page by
   themselves, or before a `keep_together` block that couldn't share any page with the kept lines
   above it. A page counts as full if it has no room for a block's last lines that go on one page.
-- A figure only turns a page where its next line doesn't fit, or where its last lines go to the next
-  page together. Those are `fewest_lines_at_break` lines, or a line of empty room and the one before.
+- A figure only turns a page where its next line doesn't fit. The one exception is for last lines
+  that go to the next page together, because they'd fit there and not on this one. Those are
+  `fewest_lines_at_break` lines, or a line of empty room and the one before it. Telling whether a
+  line is empty room is only tested.
 - Text that asks for a right-hand page begins on one, and a page is left blank only to reach one.
 - Names and measured lines are refused for just the faults that "What you get" lists.
 - After the first pass, a block is measured again only when one of its references has just changed.
@@ -271,27 +324,30 @@ The proofs don't rule out a panic, and don't say that a book will settle, or how
 
 ## What's only tested
 Generated books have figures, anchors, pictures, lines of several heights, and from 0 to 4
-`fewest_lines_at_break`, on one side of the paper or both. A proofreader reads them back from their
-printed lines, and a plain compositor works out where each line belongs. Neither shares any logic
-with the package. Other books have wordings with no text, and lines that can end anywhere or are as
-tall as their letters. These and the example tests cover the rest:
-- That cycles are broken, whether their wordings differ in width or in height, and that books settle
-  within the default limit. Limits has the exceptions.
-- How tall a line with room is, and that a last line of empty room stays with the line before it.
-- That a valid book is accepted, even if it's too tall with the first guess, and which `Problem` an
-  invalid one gets.
-- That a block's `space_before` and `keep_with_next` are followed, along with
-  `fewest_lines_at_break`, also beneath a figure and at the end of a block that's taller than a page.
-  Also where such a block is split, and that a page doesn't end early for no reason.
-- Where in its chapter a figure goes: when it's reached, whether it's at the foot of that page or
-  the top of a later one, and how figures are stacked and spaced. Also that its own `start`,
-  `keep_together` and `keep_with_next` are ignored.
-- That a one-sided book's pages hold the same lines as those of a two-sided book with the same
-  words, once its blank pages are taken out.
-- That the lines on the pages, and a draft's `measured` texts, are those of your function's last call
-  for each block, apart from the heights that room adds. Also that it's never called twice running
-  with the same text, unless a room is empty.
-- Which line a target, a listing or an empty wording is on when it's at the same byte as a line with
-  no text, such as a picture. The proof allows that line or the one with the text that follows. It
-  also allows an empty wording that has room to be on either side of a break.
-- The styles of contents entries, the order of a draft's list, and `settle.wrap`.
+`fewest_lines_at_break`, on one side of the paper or both. One test helper, the proofreader, reads
+them back from their printed lines. Another, the compositor, works out in a slow and plain way where
+each line belongs. Neither shares any logic with the package. Other books have wordings with no text,
+and lines that can end anywhere or are as tall as their letters. These and the example tests check
+the following, which isn't proved.
+- Cycles are broken, whether their wordings differ in width or in height, and books settle within the
+  default limit. Limits has the exceptions.
+- A line with room is as tall as its tallest text, and a last line of empty room stays with the line
+  before it.
+- A valid book is accepted, even if it's too tall with the first guess, and an invalid one gets the
+  right `Problem`.
+- A block's `space_before` and `keep_with_next` are followed. So is `fewest_lines_at_break`, even
+  beneath a figure and at the end of a block that's taller than a page. Such a block is split in the
+  right place, and a page doesn't end early for no reason.
+- A figure goes to the right place in its chapter. That covers when it's reached, whether it's at the
+  foot of that page or the top of a later one, and how figures are stacked and spaced. Its own
+  `start`, `keep_together` and `keep_with_next` are ignored.
+- A one-sided book's pages hold the same lines as those of a two-sided book with the same words, once
+  its blank pages are taken out.
+- The lines on the pages, and a draft's `measured` texts, are those of your function's last call for
+  each block, apart from the heights that room adds. It's never called twice running with the same
+  text, unless a room is empty.
+- A target, a listing or an empty wording is on the right line when it's at the same byte as a line
+  with no text, such as a picture. The proof allows that line or the one with the text that follows.
+  It also allows an empty wording that has room to be on either side of a break.
+- Contents entries have the right styles, a draft's list is in the book's order, and `settle.wrap`
+  breaks lines as it's said to above.
