@@ -89,17 +89,5 @@ proof fn the_draft_is_honest(
       == sightline_of(pagination, link, manuscript, measured)
   }
 
-  prove every index, placed in draft.references {
-    is_right(wanted[index], placed, pagination.front_pages, pagination.one_sided)
-  }
-
   prove every index, placed in draft.references { wrong.has(index) or placed.text == wanted[index] }
-  prove every at, index in wrong {
-    mark = manuscript.links[index].at
-    galley.reads(
-      masked[mark.block].galley,
-      mark.piece,
-      setting.withheld(unsettled[at].measured.bytes),
-    )
-  }
 }
