@@ -38,8 +38,9 @@ pub fn compose(passage: Passage, choices: [Choice], instead: Map<Size, Text> = M
       :text(words) => text.add(words)
       :target(_) | :listing(_) => {}
       :reference(_) => {
-        text.add(instead.get(at) else choices[references].text)
-        room_for = choices[references].room_for()
+        choice = choices[references]
+        if instead.get(at) is some(other) { text.add(other) } else { text.add(choice.text) }
+        room_for = choice.room_for()
         references += 1
       }
     }
