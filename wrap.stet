@@ -63,6 +63,8 @@ data Middle { start: Size, end: Size, width: Size }
 // Only the words in which a room's texts differ need to be unbreakable. The rest wrap as usual.
 // `text` is the one that's in the room now.
 fn unbreakable_middle(text: Str, galley: Galley, piece: Size, width_of: fn(Str) -> Size) -> Middle {
+  require not galley.spans[piece].room_for.is_empty()
+
   own = crlf.normalized(text)
   others = galley.spans[piece].room_for.map(other => {
     crlf.normalized(crlf.without_split_return(other, galley, piece))
